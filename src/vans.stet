@@ -1,0 +1,27 @@
+// The club's vans, and the tools that each carries.
+import error
+import json { Json }
+import sql { Row }
+import server/db { Tx }
+import server/http { Created, Staff }
+import server/row_ids { Id }
+import server/verbs { Verbs }
+import ./access { Vans }
+import ./names { Name }
+
+pub fn add_routes(edit router: http.Router<Text>) { router.change("POST /vans", add_van) }
+
+type VanName = Text where 1 <= it.char_count() <= 100
+type Tools = List<Name> where it.size <= 500
+
+data NewVan is Json { name: VanName, tools: Tools }
+data Van is Json, Row { id: Id<Vans>, name: Text, tools: List<Name> }
+
+fn add_van(admin: Staff<Text>, edit tx: Tx, new: NewVan) -> Created<Van> {
+  van = tx.execute_one<Van>("""
+    insert into {access.vans_for_admin(admin)} (name, tools)
+    values ({new.name}, {new.tools}::text[])
+    on conflict (name) do nothing returning *
+    """)
+  Created(van else fail error.conflict("another van has that name", code: "name_taken"))
+}
