@@ -59,3 +59,5 @@ pub Vans is row_ids.Table {
 }
 
 pub fn vans_for_admin(_: Staff<Text>) -> sql.Writable<Vans, sql.Everyone> { Vans.rows() }
+
+pub fn vans(_: SignedIn<Text>) -> sql.Rows<Vans> { Vans.rows().read_only() }

@@ -34,3 +34,15 @@ test "an admin adds a van with its tools" {
     expect admin().post("/vans", `{"name":"Van 8","tools":["Multimeter"]}`).status() == 400
   })
 }
+
+test "everyone sees a van's tools, and only an admin changes them" {
+  with_server(() => {
+    ann = hire("ann", "mechanic")
+    id = admin().post("/vans", `{"name":"Van 7","tools":[]}`).int_at("id")
+    expect ann.put("/vans/{id}/tools", `{"tools":["jack"]}`).status() == 403
+    expect admin().put("/vans/{id}/tools", `{"tools":["jack"]}`).status() == 200
+    expect admin().put("/vans/{id + 1}/tools", `{"tools":["jack"]}`).status() == 404
+    expect ann.get("/vans").json_at("items.0.tools") == `["jack"]`
+    expect anonymous().get("/vans").status() == 401
+  })
+}

@@ -2,14 +2,19 @@
 import error
 import json { Json }
 import sql { Row }
-import server/db { Tx }
-import server/http { Created, Staff }
+import server/db { Page, Tx }
+import server/http { Created, SignedIn, Staff }
+import server/owned
 import server/row_ids { Id }
 import server/verbs { Verbs }
 import ./access { Vans }
 import ./names { Name }
 
-pub fn add_routes(edit router: http.Router<Text>) { router.change("POST /vans", add_van) }
+pub fn add_routes(edit router: http.Router<Text>) {
+  router.change("POST /vans", add_van)
+  router.read("GET /vans", list_vans)
+  router.change("PUT /vans/:id/tools", set_tools)
+}
 
 type VanName = Text where 1 <= it.char_count() <= 100
 type Tools = List<Name> where it.size <= 500
@@ -24,4 +29,17 @@ fn add_van(admin: Staff<Text>, edit tx: Tx, new: NewVan) -> Created<Van> {
     on conflict (name) do nothing returning *
     """)
   Created(van else fail error.conflict("another van has that name", code: "name_taken"))
+}
+
+fn list_vans(user: SignedIn<Text>, paging: owned.Wanted<100>) -> Page<Van> {
+  db.page<Van>(access.vans(user), "id", paging.page())
+}
+
+data NewTools is Json { tools: Tools }
+
+fn set_tools(admin: Staff<Text>, edit tx: Tx, id: Int, new: NewTools) -> Van {
+  error.found(tx.execute_one<Van>("""
+    update {access.vans_for_admin(admin)} set tools = {new.tools}::text[] where id = {id}
+    returning *
+    """))
 }
