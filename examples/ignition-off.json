@@ -1,0 +1,1 @@
+{"text": "Switch the ignition off, and keep the key with you.", "minutes": 1}

@@ -1,0 +1,11 @@
+// The documents in examples/, which README.md publishes too.
+import json
+import ./charts { Chart, SafetyStep }
+
+pub const ignition_off_json: Str = embed "../examples/ignition-off.json"
+pub const battery_json: Str = embed "../examples/battery.json"
+pub const no_crank_json: Str = embed "../examples/no-crank.json"
+
+pub fn ignition_off() -> SafetyStep { json.decode_strict<SafetyStep>(ignition_off_json) }
+pub fn battery() -> Chart { json.decode_strict<Chart>(battery_json) }
+pub fn no_crank() -> Chart { json.decode_strict<Chart>(no_crank_json) }
