@@ -8,6 +8,7 @@ import server/auth
 import server/http { MaybeStaff, SignedIn, Staff }
 import server/row_ids { Id }
 import server/tables
+import server/verbs
 
 // ## Callers
 
@@ -15,6 +16,8 @@ import server/tables
 pub type Role = mechanic | editor | admin
 pub Role is Json
 pub Role is Row
+
+pub type Editor = verbs.HasRole<Text, 1>  // An admin may edit too.
 
 // The first migration adds this account, which is an admin.
 const admin_id: Str = "1"
@@ -61,3 +64,28 @@ pub Vans is row_ids.Table {
 pub fn vans_for_admin(_: Staff<Text>) -> sql.Writable<Vans, sql.Everyone> { Vans.rows() }
 
 pub fn vans(_: SignedIn<Text>) -> sql.Rows<Vans> { Vans.rows().read_only() }
+
+pub type Documents {}
+
+Documents is tables.Shared {
+  name = "document"
+  fixed = ["kind", "name"]
+}
+
+pub type Revisions {}
+Revisions is tables.Shared { name = "revision" }
+
+pub type Dependencies {}
+Dependencies is tables.Shared { name = "dependency" }
+
+// The library is the whole club's to read.
+pub fn documents() -> sql.Rows<Documents> { Documents.rows().read_only() }
+pub fn revisions() -> sql.Rows<Revisions> { Revisions.rows().read_only() }
+pub fn dependencies() -> sql.Rows<Dependencies> { Dependencies.rows().read_only() }
+
+pub fn documents_for_editor(_: Editor) -> sql.Writable<Documents, sql.Everyone> { Documents.rows() }
+pub fn revisions_for_editor(_: Editor) -> sql.Writable<Revisions, sql.Everyone> { Revisions.rows() }
+
+pub fn dependencies_for_editor(_: Editor) -> sql.Writable<Dependencies, sql.Everyone> {
+  Dependencies.rows()
+}

@@ -17,7 +17,7 @@ type Results = Map<Name, Name> where 1 <= it.size <= 20
 type Steps = Map<Name, Step> where it.size <= 500
 
 pub data Chart { title: Title, start: Name, steps: Steps }
-pub Chart is Json { is_saved = true }
+pub Chart is Json
 
 // The name of a step that goes `back` is the procedure's result.
 pub type Step = check(Check) | call(Call) | back | end(Ending)
@@ -47,7 +47,7 @@ pub Outcome is Row
 
 // Safety steps are the whole club's, so one that's done in a guide is still done in a procedure.
 pub data SafetyStep { text: Wording, minutes: Minutes, tools: Names = [] }
-pub SafetyStep is Json { is_saved = true }
+pub SafetyStep is Json
 
 pub fn Step.successors(self) -> List<Name> {
   match self {

@@ -1,6 +1,7 @@
 // Helpers for scenes, which run the real server beside an empty database.
 import json
 import server/scenarios { TestClient, as_user }
+import ./samples
 
 pub const admin_token: Str = "the admin's token for tests"
 
@@ -14,4 +15,13 @@ pub fn hire(name: Str, role: Str) -> TestClient {
   body = json.object().put("name", name).put("role", role).finish()
   id = admin().post("/accounts", body).int_at("id")
   with_token(name, admin().post("/accounts/{id}/token", "").text_at("token"))
+}
+
+// Hires an editor, who publishes the guide "no-crank" and what it uses.
+pub fn publish_samples() -> TestClient {
+  eve = hire("eve", "editor")
+  expect eve.put("/safety-steps/ignition-off", samples.ignition_off_json).status() == 200
+  expect eve.put("/procedures/battery", samples.battery_json).status() == 200
+  expect eve.put("/guides/no-crank", samples.no_crank_json).status() == 200
+  eve
 }

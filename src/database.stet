@@ -1,5 +1,6 @@
 // The tables. `stet test` checks every statement in the program against them.
 import server/db
+import server/db_rules
 import server/idempotency_sql
 
 pub type Migrations {}
@@ -31,5 +32,35 @@ pub Migrations is db.Schema {
           tools text[] not null)
         """,
     ),
+    // A document is a guide, a procedure or a safety step. Its row, and its dependencies, are those
+    // of its latest revision.
+    db.step(
+      "create_library",
+      """
+        create table document (
+          id bigserial primary key,
+          kind text not null check (kind in ('guide', 'procedure', 'safety')),
+          name text not null,
+          title text not null,
+          version bigint not null,
+          bytes bigint not null,
+          unique (kind, name));
+        create table revision (
+          id bigserial primary key,
+          document_id bigint not null references document,
+          version bigint not null,
+          content text not null,
+          author_id bigint not null references account,
+          published_at timestamptz not null default now(),
+          unique (document_id, version));
+        create table dependency (
+          user_id bigint not null references document,
+          used_id bigint not null references document,
+          primary key (user_id, used_id));
+        create index dependency_by_used on dependency (used_id)
+        """,
+    ),
+    db_rules.on_update("revision_never_changes", "revision", "false"),
+    db_rules.on_delete("revision_is_kept", "revision", "false"),
   ]
 }

@@ -12,11 +12,14 @@ import server/http
 import ./access { Role }
 import ./accounts
 import ./database
+import ./editing
+import ./refusals
 import ./vans
 
 fn add_routes(edit router: http.Router<Text>) {
   accounts.add_routes(edit router)
   vans.add_routes(edit router)
+  editing.add_routes(edit router)
   router.health("/healthz", () => true)
 }
 
@@ -50,7 +53,7 @@ fn main() {
         port,
         http_config,
         request => access.sign_in(request, admin_token),
-        http.json_errors,
+        refusals.respond,
         add_routes,
       )
     }

@@ -1,9 +1,11 @@
 // These tests run the real server beside an empty database, on a simulated network and clock.
 import keys { FakeKeys }
+import tasks
 import server/db { Schema }
 import server/scenarios { anonymous }
 import server/test_db
-import ./club { admin, admin_token, hire }
+import ./club { admin, admin_token, hire, publish_samples }
+import ./samples { battery_json, no_crank_json }
 
 with scenarios
 
@@ -44,5 +46,84 @@ test "everyone sees a van's tools, and only an admin changes them" {
     expect admin().put("/vans/{id + 1}/tools", `{"tools":["jack"]}`).status() == 404
     expect ann.get("/vans").json_at("items.0.tools") == `["jack"]`
     expect anonymous().get("/vans").status() == 401
+  })
+}
+
+// ## Publishing
+
+test "only editors publish, and each time makes a new version" {
+  with_server(() => {
+    (eve, ann) = (publish_samples(), hire("ann", "mechanic"))
+    expect eve.put("/guides/no-crank", no_crank_json).int_at("version") == 2
+    expect ann.put("/guides/no-crank", no_crank_json).status() == 403
+    expect ann.put("/procedures/battery", battery_json).status() == 403
+    expect ann.put("/safety-steps/ignition-off", samples.ignition_off_json).status() == 403
+  })
+}
+
+test "a flawed guide is refused with the place of its flaw, and nothing is saved" {
+  with_server(() => {
+    refusal = admin().put("/guides/no-crank", no_crank_json)
+    expect refusal.status() == 422 and refusal.text_at("code") == "unknown_procedure"
+    expect refusal.text_at("step") == "first-test" and refusal.text_at("name") == "battery"
+    expect test_db.rows("select name from document").is_empty()
+  })
+}
+
+fn guide_that_calls(procedure: Str) -> Text { no_crank_json.replace("battery", procedure) }
+
+// A procedure that passes on another's results.
+fn wrapper_of(procedure: Str) -> Text {
+  chart = `
+    {"title": "Wrapper", "start": "call", "steps": {
+      "call": {"type": "call", "procedure": "?", "results": {"flat": "flat", "good": "good"}},
+      "flat": {"type": "return"},
+      "good": {"type": "return"}}}
+    `
+  chart.replace("?", procedure)
+}
+
+test "a procedure can't change in a way that breaks its callers" {
+  with_server(() => {
+    eve = publish_samples()
+    renamed = battery_json.replace(`"good"`, `"fine"`)
+    refusal = eve.put("/procedures/battery", renamed)
+    expect refusal.text_at("code") == "unhandled_result" and refusal.text_at("chart") == "no-crank"
+
+    // It can once they're ready for it.
+    ready = no_crank_json.replace(`"good":`, `"fine": "tow", "good":`)
+    expect eve.put("/guides/no-crank", ready).status() == 200
+    expect eve.put("/procedures/battery", renamed).int_at("version") == 2
+  })
+}
+
+test "a procedure can't take a distant caller past a limit" {
+  with_server(() => {
+    eve = publish_samples()
+    expect eve.put("/procedures/p1", wrapper_of("battery")).status() == 200
+    for n in 2..=7 {
+      expect eve.put("/procedures/p{n}", wrapper_of("p{n - 1}")).status() == 200
+    }
+
+    expect eve.put("/guides/deep", guide_that_calls("p7")).status() == 200
+
+    expect eve.put("/procedures/cells", battery_json).status() == 200
+    refusal = eve.put("/procedures/battery", wrapper_of("cells"))
+    expect refusal.text_at("code") == "too_deep" and refusal.text_at("chart") == "deep"
+  })
+}
+
+test "two editors at once can't make procedures that call each other" {
+  with_server(() => {
+    (editors, names) = ([publish_samples(), hire("ed", "editor")], ["a", "b"])
+    for name in names {
+      expect editors[0].put("/procedures/{name}", battery_json).status() == 200
+    }
+
+    statuses = tasks.map_index(2, i => {
+      editors[i].put("/procedures/{names[i]}", wrapper_of(names[1 - i])).status()
+    })
+
+    expect statuses.sorted() == [200, 422]
   })
 }
