@@ -1,11 +1,14 @@
 // The routes for guides, procedures and safety steps.
+import error
 import json { Json }
-import server/db { Tx }
-import server/http
+import sql { Row }
+import server/db { Page, Tx }
+import server/http { SignedIn }
+import server/owned
 import server/verbs { Verbs }
 import ./access { Editor }
 import ./charts { Chart, SafetyStep }
-import ./library { Content }
+import ./library { Content, Kind }
 import ./names { Name }
 import ./refusals
 import ./vetting { Flaw }
@@ -16,7 +19,16 @@ pub fn add_routes(edit router: http.Router<Text>) {
     group.change("PUT /procedures/:name", publish_procedure)
     group.change("PUT /safety-steps/:name", publish_safety_step)
   })
+
+  router.read("GET /guides", list_guides)
+  router.read("GET /procedures", list_procedures)
+  router.read("GET /safety-steps", list_safety_steps)
+  router.query("GET /guides/:name", show_guide)
+  router.query("GET /procedures/:name", show_procedure)
+  router.query("GET /safety-steps/:name", show_safety_step)
 }
+
+// ## Publishing
 
 data Published is Json { version: Int }
 
@@ -38,4 +50,44 @@ fn publish(edit tx: Tx, editor: Editor, name: Name, content: Content) -> Publish
   }
 
   Published { version }
+}
+
+// ## Lists
+
+type Paging = owned.Wanted<100>
+data Listed is Json, Row { name: Name, title: Text, version: Int }
+
+// A mechanic chooses a guide from this list, but only sees its checks in a job.
+fn list_guides(_: SignedIn<Text>, paging: Paging) -> Page<Listed> { list(:guide, paging) }
+fn list_procedures(_: Editor, paging: Paging) -> Page<Listed> { list(:procedure, paging) }
+fn list_safety_steps(_: Editor, paging: Paging) -> Page<Listed> { list(:safety, paging) }
+
+fn list(kind: Kind, paging: Paging) -> Page<Listed> {
+  db.page<Listed>(access.documents().where("kind = {kind}"), "name", paging.page())
+}
+
+// ## One document
+
+data Wanted is http.Query { version: Int? = none }
+
+fn show_guide(_: Editor, edit tx: Tx, name: Name, wanted: Wanted) -> http.Response {
+  show(edit tx, :guide, name, wanted)
+}
+
+fn show_procedure(_: Editor, edit tx: Tx, name: Name, wanted: Wanted) -> http.Response {
+  show(edit tx, :procedure, name, wanted)
+}
+
+fn show_safety_step(_: Editor, edit tx: Tx, name: Name, wanted: Wanted) -> http.Response {
+  show(edit tx, :safety, name, wanted)
+}
+
+// The reply is in the form that PUT takes, so an editor can change it and send it back.
+fn show(edit tx: Tx, kind: Kind, name: Name, wanted: Wanted) -> http.Response {
+  body = match error.found(library.find(edit tx, kind, name, wanted.version)) {
+    :guide(chart) | :procedure(chart) => json.encode(chart)
+    :safety(step) => json.encode(step)
+  }
+
+  http.json(200, body)
 }

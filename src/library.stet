@@ -38,6 +38,15 @@ fn Content.title(self) -> Str {
   }
 }
 
+// Returns a version of a document, or its latest.
+pub fn find(edit tx: Tx, kind: Kind, name: Name, version: Int?) -> Content? {
+  content = try tx.one<json.AsText<Content>>("""
+    select content from {access.revisions()} join {access.documents()} on document.id = document_id
+    where kind = {kind} and name = {name} and revision.version = coalesce({version}, document.version)
+    """)
+  content.value
+}
+
 data Saved is Row { id: Int, version: Int }
 
 // Saves a new revision, and returns its version. Fails with a Flaw if that would break it or

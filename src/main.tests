@@ -61,6 +61,26 @@ test "only editors publish, and each time makes a new version" {
   })
 }
 
+test "a mechanic sees the list of guides, and an editor each version of everything" {
+  with_server(() => {
+    (eve, ann) = (publish_samples(), hire("ann", "mechanic"))
+    _ = eve.put("/guides/no-crank", no_crank_json.replace("won't crank", "is silent"))
+    expect ann.get("/guides").json_at("items")
+      == `[{"name":"no-crank","title":"The engine is silent","version":2}]`
+    expect ann.get("/guides/no-crank").status() == 403
+    expect eve.get("/guides/no-crank").text_at("title") == "The engine is silent"
+    expect eve.get("/guides/no-crank?version=1").text_at("title") == "The engine won't crank"
+    expect eve.get("/guides/no-crank?version=3").status() == 404
+    expect eve.get("/guides/battery").status() == 404
+    expect eve.get("/procedures").text_at("items.0.name") == "battery"
+    expect eve.get("/safety-steps").text_at("items.0.name") == "ignition-off"
+
+    for path in ["/guides/no-crank", "/procedures/battery", "/safety-steps/ignition-off"] {
+      expect eve.put(path, eve.get(path).body).status() == 200
+    }
+  })
+}
+
 test "a flawed guide is refused with the place of its flaw, and nothing is saved" {
   with_server(() => {
     refusal = admin().put("/guides/no-crank", no_crank_json)
