@@ -1,5 +1,6 @@
 // The documents in examples/, which README.md publishes too.
 import json
+import ./books { Book }
 import ./charts { Chart, SafetyStep }
 
 pub const ignition_off_json: Str = embed "../examples/ignition-off.json"
@@ -9,3 +10,11 @@ pub const no_crank_json: Str = embed "../examples/no-crank.json"
 pub fn ignition_off() -> SafetyStep { json.decode_strict<SafetyStep>(ignition_off_json) }
 pub fn battery() -> Chart { json.decode_strict<Chart>(battery_json) }
 pub fn no_crank() -> Chart { json.decode_strict<Chart>(no_crank_json) }
+
+pub fn book() -> Book {
+  Book {
+    guide: no_crank(),
+    procedures: Map.of_pairs([("battery", battery())]),
+    safety: Map.of_pairs([("ignition-off", ignition_off())]),
+  }
+}
