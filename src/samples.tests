@@ -2,6 +2,7 @@
 import json
 import ./books { Book }
 import ./charts { Chart, SafetyStep }
+import ./names { Name }
 
 pub const ignition_off_json: Str = embed "../examples/ignition-off.json"
 pub const battery_json: Str = embed "../examples/battery.json"
@@ -18,3 +19,5 @@ pub fn book() -> Book {
     safety: Map.of_pairs([("ignition-off", ignition_off())]),
   }
 }
+
+pub fn full_van() -> Set<Name> { Set.of(["multimeter", "jump-pack", "spanners"]) }

@@ -1,0 +1,141 @@
+// A mechanic's way through a book: what to do next, and which answers are accepted.
+import json { Json }
+import ./books { Book }
+import ./charts { Check, Outcome }
+import ./cursors { Cursor }
+import ./names { Name }
+
+// The cursor rests at a check or an ending, since calls and returns need nothing of the mechanic.
+pub type Walk { pub readonly cursor: Cursor, pub readonly safety_done: Set<Name> }
+
+pub type Answer = safety(Name) | result(Name) | skip
+pub Answer is Json { is_saved = true }
+
+pub table Refusal  | explanation: Literal {
+  safety_first     | "the check has a safety step that isn't done"
+  not_asked_for    | "that isn't the safety step that was asked for"
+  unknown_result   | "the check has no such result"
+  no_way_round     | "the guide has no way round this check"
+  nothing_to_check | "the guide has ended, so record the outcome"
+}
+
+pub type Instruction =
+  | safety(DoSafetyStep)
+  | check(DoCheck)
+  | missing_tools(MissingTools)
+  | end(RecordOutcome)
+
+pub Instruction is Json { tag = :member("type") }
+
+pub data DoSafetyStep { name: Name, text: Text, tools: List<Name> }
+pub data DoCheck { text: Text, tools: List<Name>, results: List<Name>, can_skip: Bool }
+pub data MissingTools { tools: List<Name>, can_skip: Bool }
+pub data RecordOutcome { text: Text, expected: Outcome }
+
+pub fn Walk.new(take book: Book) -> Walk {
+  claim result.safety_done.is_empty()
+
+  var cursor = Cursor(book)
+  follow_calls(edit cursor)
+  Walk { cursor, safety_done: Set() }
+}
+
+spec fn Walk.is_safe_for(self, check: Check) -> Bool {
+  every name in check.safety { @safety_done.has(name) }
+}
+
+spec fn Walk.step(self) -> charts.Step? { @cursor.book.written(@cursor.at) }
+
+// A check's wording is held back until its safety steps are done, so a client can't show it early.
+pub fn Walk.instruction(self, van: Set<Name>) -> Instruction {
+  claim if result is :check(shown) {
+    @step() is some(:check(check)) and shown.text == check.text and @is_safe_for(check)
+  }
+
+  // Nor is it held back for any other reason than a tool.
+  claim if @step() is some(:check(check)) and @is_safe_for(check) {
+    result is :check(_) | :missing_tools(_)
+  }
+
+  book = @cursor.book
+  match book.step(@cursor.at) {
+    :check(check) => {
+      can_skip = check.if_skipped is not none
+      missing = book.missing_tools(check, van)
+      if not missing.is_empty() {
+        return :missing_tools(MissingTools { tools: missing, can_skip })
+      }
+
+      if @safety_due(check) is some(name) {
+        step = book.safety_step(name)
+        return :safety(DoSafetyStep { name, text: step.text, tools: step.tools })
+      }
+
+      :check(DoCheck {
+        text: check.text,
+        tools: check.tools,
+        results: check.results.keys(),
+        can_skip,
+      })
+    }
+    :end(ending) => :end(RecordOutcome { text: ending.text, expected: ending.outcome })
+    :call(_) | :back => panic("the cursor rests at a check or an ending")
+  }
+}
+
+fn Walk.safety_due(self, check: Check) -> Name? {
+  check.safety.first_where(name => not @safety_done.has(name))
+}
+
+// Fails with a Refusal. It doesn't ask what's in the van, so that a job's answers can always be
+// replayed, whatever has happened to the van since.
+pub fn Walk.record(edit self, answer: Answer) {
+  claim if fails { identical(self, old self) }
+
+  // A check's result is accepted exactly when its safety steps are done.
+  claim if answer is :result(name) {
+    succeeds
+      == ((old self).step() is some(:check(check))
+        and check.results.has(name)
+        and (old self).is_safe_for(check))
+  }
+
+  // A safety step only becomes done because the mechanic says so.
+  claim every name: Name {
+    if @safety_done.has(name) { (old @safety_done).has(name) or answer == :safety(name) }
+  }
+
+  // Once a check is left behind, nothing that it undoes counts as done.
+  claim if succeeds and answer is not :safety(_) and (old self).step() is some(:check(check)) {
+    every name in check.undoes { not @safety_done.has(name) }
+  }
+
+  :check(check) = @cursor.book.step(@cursor.at) else fail Refusal.nothing_to_check
+  next = match answer {
+    :safety(name) => {
+      if @safety_due(check) != name { fail Refusal.not_asked_for }
+      @safety_done.add(name)
+      return
+    }
+    :result(name) => {
+      if @safety_due(check) is not none { fail Refusal.safety_first }
+      check.results.get(name) else fail Refusal.unknown_result
+    }
+    :skip => check.if_skipped else fail Refusal.no_way_round
+  }
+
+  // A skip undoes them too, since the mechanic may have given up halfway.
+  @safety_done.retain(name => not check.undoes.has(name))
+  @cursor.leave_check(next)
+  follow_calls(edit @cursor)
+}
+
+fn follow_calls(edit cursor: Cursor) {
+  loop {
+    match cursor.book.step(cursor.at) {
+      :call(_) => cursor.enter_procedure()
+      :back => cursor.return_to_caller()
+      :check(_) | :end(_) => return
+    }
+  }
+}

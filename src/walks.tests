@@ -1,0 +1,52 @@
+import ./samples { full_van }
+
+const ignition_off: Answer = :safety("ignition-off")
+
+fn after(answers: [Answer]) -> Walk {
+  var walk = Walk(samples.book())
+  for answer in answers { walk.record(answer) }
+  walk
+}
+
+fn next_after(answers: [Answer]) -> Instruction { after(answers).instruction(full_van()) }
+
+test "a safety step comes before the check that needs it" {
+  expect next_after([]) is :safety(DoSafetyStep { name: "ignition-off", .. })
+  expect after([:result("low")]) fails Refusal.safety_first
+  expect next_after([ignition_off]) is :check(check) and check.results == ["low", "normal"]
+}
+
+test "a safety step that was done in a procedure is still done in the guide" {
+  expect next_after([ignition_off, :result("low")]) is :check(check)
+    and check.text.starts_with("Connect the jump pack")
+}
+
+test "a safety step is asked for again once a check has undone it" {
+  expect next_after([ignition_off, :result("low"), :result("starts")]) is :safety(_)
+  expect next_after([ignition_off, :skip, :result("dim")]) is :safety(_)
+}
+
+test "a safety step can't be confirmed ahead of time, or twice" {
+  expect after([:skip, ignition_off]) fails Refusal.not_asked_for
+  expect after([ignition_off, ignition_off]) fails Refusal.not_asked_for
+  expect after([:safety("chocks")]) fails Refusal.not_asked_for
+}
+
+test "an answer has to be one that the step has" {
+  expect after([ignition_off, :result("dim")]) fails Refusal.unknown_result
+  expect after([:skip, :skip]) fails Refusal.no_way_round
+
+  to_the_end: List<Answer> = [ignition_off, :result("normal"), :result("silent")]
+  expect next_after(to_the_end) is :end(RecordOutcome { expected: :towed, .. })
+  expect after(to_the_end + [:skip]) fails Refusal.nothing_to_check
+}
+
+test "a van needs the tools for a check's safety steps too" {
+  var book = samples.book()
+  book.safety["ignition-off"] = charts.SafetyStep { ..samples.ignition_off(), tools: ["gloves"] }
+  walk = Walk(book)
+  expect walk.instruction(Set())
+    == :missing_tools(MissingTools { tools: ["multimeter", "gloves"], can_skip: true })
+  expect walk.instruction(full_van())
+    == :missing_tools(MissingTools { tools: ["gloves"], can_skip: true })
+}
