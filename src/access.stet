@@ -1,6 +1,7 @@
 // Who is calling, and which rows they may reach. A statement takes each table from one of these
 // functions, and the library adds the owner's condition, so a handler can't forget it.
 
+import error
 import json { Json }
 import keys
 import sql { Row }
@@ -18,6 +19,18 @@ pub Role is Json
 pub Role is Row
 
 pub type Editor = verbs.HasRole<Text, 1>  // An admin may edit too.
+
+// Only mechanics have jobs, so that an editor who tries out a guide can't skew its estimates.
+pub check Mechanic { user: SignedIn<Text> }
+
+pub Mechanic is verbs.Caller<Text> {
+  checks = ["mechanic"]
+
+  fn admit(take by: SignedIn<Text>, _given: (), edit _tx: verbs.NoDatabase) -> Mechanic {
+    if by.role != Int(Role.mechanic) { fail error.forbidden("only a mechanic has jobs") }
+    Mechanic { user: by }
+  }
+}
 
 // The first migration adds this account, which is an admin.
 const admin_id: Str = "1"
@@ -63,7 +76,7 @@ pub Vans is row_ids.Table {
 
 pub fn vans_for_admin(_: Staff<Text>) -> sql.Writable<Vans, sql.Everyone> { Vans.rows() }
 
-pub fn vans(_: SignedIn<Text>) -> sql.Rows<Vans> { Vans.rows().read_only() }
+pub fn vans() -> sql.Rows<Vans> { Vans.rows().read_only() }
 
 pub type Documents {}
 
@@ -89,3 +102,12 @@ pub fn revisions_for_editor(_: Editor) -> sql.Writable<Revisions, sql.Everyone> 
 pub fn dependencies_for_editor(_: Editor) -> sql.Writable<Dependencies, sql.Everyone> {
   Dependencies.rows()
 }
+
+pub type Jobs {}
+
+Jobs is tables.OfMember {
+  name = "job"
+  member_column = "mechanic_id"
+}
+
+pub fn own_jobs(mechanic: Mechanic) -> sql.Writable<Jobs> { Jobs.writable(mechanic.user.owner()) }

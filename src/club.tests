@@ -1,6 +1,6 @@
 // Helpers for scenes, which run the real server beside an empty database.
 import json
-import server/scenarios { TestClient, as_user }
+import server/scenarios { Reply, TestClient, as_user }
 import ./samples
 
 pub const admin_token: Str = "the admin's token for tests"
@@ -24,4 +24,12 @@ pub fn publish_samples() -> TestClient {
   expect eve.put("/procedures/battery", samples.battery_json).status() == 200
   expect eve.put("/guides/no-crank", samples.no_crank_json).status() == 200
   eve
+}
+
+pub fn add_van(name: Str, tools: [Str] = ["multimeter", "jump-pack", "spanners"]) -> Int {
+  admin().post("/vans", json.object().put("name", name).put("tools", tools).finish()).int_at("id")
+}
+
+pub fn open_job(mechanic: TestClient, van_id: Int, guide: Str = "no-crank") -> Reply {
+  mechanic.post("/jobs", json.object().put("guide", guide).put("van_id", van_id).finish())
 }

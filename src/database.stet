@@ -62,5 +62,29 @@ pub Migrations is db.Schema {
     ),
     db_rules.on_update("revision_never_changes", "revision", "false"),
     db_rules.on_delete("revision_is_kept", "revision", "false"),
+    db.step(
+      "create_job",
+      """
+        create table job (
+          id bigserial primary key,
+          mechanic_id bigint not null references account,
+          van_id bigint not null references van,
+          guide text not null,
+          guide_version bigint not null,
+          revision_ids bigint[] not null,
+          status text not null default 'open'
+            check (status in ('open', 'repaired', 'towed', 'canceled')),
+          opened_at timestamptz not null default now());
+        create index job_by_mechanic on job (mechanic_id, id)
+        """,
+    ),
+    db_rules.on_update(
+      "job_keeps_its_guide",
+      "job",
+      """
+        (new.guide, new.guide_version, new.revision_ids)
+          = (old.guide, old.guide_version, old.revision_ids)
+        """,
+    ),
   ]
 }

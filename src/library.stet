@@ -5,6 +5,7 @@ import sql { Row }
 import server/db { Tx }
 import server/row
 import ./access { Editor }
+import ./books { Book }
 import ./charts { Chart, SafetyStep }
 import ./names { Name }
 import ./vetting { Library }
@@ -45,6 +46,26 @@ pub fn find(edit tx: Tx, kind: Kind, name: Name, version: Int?) -> Content? {
     where kind = {kind} and name = {name} and revision.version = coalesce({version}, document.version)
     """)
   content.value
+}
+
+// A guide and all that it uses, as they were at one moment.
+pub data Edition is Row { guide: Name, guide_version: Int, revision_ids: List<Int> }
+
+pub fn latest_edition(edit tx: Tx, guide: Name) -> Edition? {
+  id = try tx.one<Int>(
+    "select id from {access.documents()} where kind = 'guide' and name = {guide}"
+  )
+  revision_ids = latest_revisions(edit tx, [id])
+  guide_version = row.required(tx.one<Int>("""
+    select version from {access.revisions()} where document_id = {id} and id = any({revision_ids})
+    """))
+  Edition { guide, guide_version, revision_ids }
+}
+
+pub fn book_of(edit tx: Tx, edition: Edition) -> Book {
+  var library = load(edit tx, edition.revision_ids)
+  guide = library.guides.swap_remove(edition.guide) else panic("an edition has its guide")
+  Book { guide, procedures: take library.procedures, safety: take library.safety }
 }
 
 data Saved is Row { id: Int, version: Int }

@@ -13,6 +13,7 @@ import ./access { Role }
 import ./accounts
 import ./database
 import ./editing
+import ./jobs
 import ./refusals
 import ./vans
 
@@ -20,6 +21,7 @@ fn add_routes(edit router: http.Router<Text>) {
   accounts.add_routes(edit router)
   vans.add_routes(edit router)
   editing.add_routes(edit router)
+  jobs.add_routes(edit router)
   router.health("/healthz", () => true)
 }
 

@@ -4,7 +4,7 @@ import tasks
 import server/db { Schema }
 import server/scenarios { anonymous }
 import server/test_db
-import ./club { admin, admin_token, hire, publish_samples }
+import ./club { add_van, admin, admin_token, hire, open_job, publish_samples }
 import ./samples { battery_json, no_crank_json }
 
 with scenarios
@@ -145,5 +145,35 @@ test "two editors at once can't make procedures that call each other" {
     })
 
     expect statuses.sorted() == [200, 422]
+  })
+}
+
+// ## Jobs
+
+test "a mechanic opens a job, and is told what to do first" {
+  with_server(() => {
+    (eve, ann, van) = (publish_samples(), hire("ann", "mechanic"), add_van("Van 7"))
+    job = open_job(ann, van)
+    expect job.status() == 201 and job.text_at("status") == "open"
+    expect job.text_at("next.step") == "first-test/voltage" and job.text_at("next.type") == "safety"
+    expect not job.contains("Measure across")
+    expect ann.get("/jobs/{job.int_at("id")}").body == job.body
+    expect ann.get("/jobs?status=open").int_at("items.size") == 1
+    expect ann.get("/jobs?status=towed").int_at("items.size") == 0
+
+    expect open_job(ann, van, "battery").text_at("code") == "unknown_guide"
+    expect open_job(ann, van + 1).text_at("code") == "unknown_van"
+    expect open_job(eve, van).status() == 403
+    expect hire("bo", "mechanic").get("/jobs/{job.int_at("id")}").status() == 404
+  })
+}
+
+test "a retry doesn't open a second job, even if a reply is lost" {
+  with_server(() => {
+    _ = publish_samples()
+    (ann, van) = (hire("ann", "mechanic").with_header("idempotency-key", "k"), add_van("Van 7"))
+    _ = simulate(only: [:lost_reply], () => open_job(ann, van))
+    expect open_job(ann, van).status() == 201
+    expect ann.get("/jobs").int_at("items.size") == 1
   })
 }

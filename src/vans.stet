@@ -31,8 +31,8 @@ fn add_van(admin: Staff<Text>, edit tx: Tx, new: NewVan) -> Created<Van> {
   Created(van else fail error.conflict("another van has that name", code: "name_taken"))
 }
 
-fn list_vans(user: SignedIn<Text>, paging: owned.Wanted<100>) -> Page<Van> {
-  db.page<Van>(access.vans(user), "id", paging.page())
+fn list_vans(_: SignedIn<Text>, paging: owned.Wanted<100>) -> Page<Van> {
+  db.page<Van>(access.vans(), "id", paging.page())
 }
 
 data NewTools is Json { tools: Tools }
@@ -42,4 +42,8 @@ fn set_tools(admin: Staff<Text>, edit tx: Tx, id: Int, new: NewTools) -> Van {
     update {access.vans_for_admin(admin)} set tools = {new.tools}::text[] where id = {id}
     returning *
     """))
+}
+
+pub fn tools_in(edit tx: Tx, id: Int) -> Set<Name>? {
+  Set.of((try tx.find<Van>(access.vans(), id)).tools)
 }
