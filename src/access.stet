@@ -111,3 +111,15 @@ Jobs is tables.OfMember {
 }
 
 pub fn own_jobs(mechanic: Mechanic) -> sql.Writable<Jobs> { Jobs.writable(mechanic.user.owner()) }
+
+pub type Entries {}
+
+Entries is tables.OfParent {
+  Parent = Jobs
+  name = "entry"
+  parent_column = "job_id"
+}
+
+pub fn own_entries(mechanic: Mechanic, job_id: Int) -> sql.Writable<Entries> {
+  Entries.under(own_jobs(mechanic).as_parents()).writable().under_parent(job_id)
+}

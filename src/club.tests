@@ -33,3 +33,21 @@ pub fn add_van(name: Str, tools: [Str] = ["multimeter", "jump-pack", "spanners"]
 pub fn open_job(mechanic: TestClient, van_id: Int, guide: Str = "no-crank") -> Reply {
   mechanic.post("/jobs", json.object().put("guide", guide).put("van_id", van_id).finish())
 }
+
+pub const ignition_off: Str = `{"answer":{"safety":"ignition-off"}}`
+pub const skip: Str = `{"answer":"skip"}`
+
+pub fn found(name: Str) -> Text {
+  json.object().object("answer", json.object().put("result", name)).finish()
+}
+
+// Gives each answer in turn, and returns the job as it then is.
+pub fn answer(mechanic: TestClient, job_id: Int, answers: [Text]) -> Reply {
+  var job = mechanic.get("/jobs/{job_id}")
+  for body in answers {
+    job = mechanic.put("/jobs/{job_id}/answers/{job.int_at("next.turn")}", body)
+    expect job.status() == 200
+  }
+
+  job
+}

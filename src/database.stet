@@ -86,5 +86,19 @@ pub Migrations is db.Schema {
           = (old.guide, old.guide_version, old.revision_ids)
         """,
     ),
+    db.step(
+      "create_entry",
+      """
+        create table entry (
+          job_id bigint not null references job,
+          turn bigint not null check (turn >= 1),
+          step text not null,
+          answer text not null,
+          seconds bigint check (seconds >= 0),
+          recorded_at timestamptz not null,
+          primary key (job_id, turn))
+        """,
+    ),
+    db_rules.on_update("entry_never_changes", "entry", "false"),
   ]
 }

@@ -9,21 +9,30 @@ import server/owned
 import server/row
 import server/verbs { Verbs }
 import ./access { Mechanic }
+import ./charts { Minutes }
+import ./entries { Entry }
 import ./library { Edition }
 import ./names { Name }
+import ./refusals
 import ./vans
-import ./walks { Instruction, Walk }
+import ./walks { Answer, Instruction, Refusal, Walk }
 
 // Each change replies with the job as it then is, which is worked out after the commit.
 pub fn add_routes(edit router: http.Router<Text>) {
   router.change_then("POST /jobs", open_job, show_new_job)
   router.read("GET /jobs", list_jobs)
   router.query("GET /jobs/:id", show_job)
+  router.query("GET /jobs/:id/answers", list_answers)
+
+  // This is safe to repeat as it is, so it needs no idempotency key.
+  router.change_then("PUT /jobs/:id/answers/:turn", record_answer, show_changed_job, key: :ignored)
 }
 
 // The id of the job to reply with. There's no audit note to go with it.
 type Changed = http.Noted<db.NoNote, Int>
 fn changed(id: Int) -> Changed { http.Noted { note: (), reply: id } }
+
+type Paging = owned.Wanted<100>
 
 type Status = open | repaired | towed | canceled
 Status is Json
@@ -39,6 +48,20 @@ data Summary is Json, Row {
 }
 
 data Job is Row { id: Int, edition: Edition, van_id: Int, status: Status, opened_at: Moment }
+
+// Every change to a job begins with this, so they take turns.
+fn lock_job(edit tx: Tx, mechanic: Mechanic, id: Int) -> Job {
+  error.found(tx.find_for_update<Job>(access.own_jobs(mechanic), id))
+}
+
+fn replay(edit tx: Tx, job: Job, history: [Entry]) -> Walk {
+  var walk = Walk(library.book_of(edit tx, job.edition))
+  for entry in history {
+    walk.record(entry.answer.value) catch _ { panic("a saved answer was accepted by this book") }
+  }
+
+  walk
+}
 
 // ## Opening a job
 
@@ -63,28 +86,70 @@ fn show_new_job(mechanic: Mechanic, edit tx: Tx, id: Int) -> Created<JobView>? {
   Created(show_job(mechanic, edit tx, id))
 }
 
+// ## Answering
+
+data NewAnswer is Json { answer: Answer, minutes: Minutes? = none }
+
+// The turn keeps a late or repeated request from being taken as the answer to a later question.
+fn record_answer(mechanic: Mechanic, edit tx: Tx, id: Int, turn: Int, new: NewAnswer) -> Changed {
+  job = lock_job(edit tx, mechanic, id)
+  history = entries.of_job(edit tx, mechanic, id)
+  if history.any(entry => entry.turn == turn and entry.answer.value == new.answer) {
+    return changed(id)
+  }
+
+  if turn != history.size + 1 {
+    fail error.conflict("the job is at turn {history.size + 1}", code: "wrong_turn")
+  }
+
+  var walk = replay(edit tx, job, history)
+  step = walk.cursor.path()
+  walk.record(new.answer) catch Refusal(refusal) { fail refusals.of_answer(refusal) }
+
+  now = row.required(tx.one<Moment>("select now()"))
+  seconds = entries.time_taken(new.minutes, now - (history.last()?.recorded_at else job.opened_at))
+  entry = Entry { turn, step, answer: json.AsText(new.answer), seconds, recorded_at: now }
+  entries.add(edit tx, mechanic, id, entry)
+  changed(id)
+}
+
+fn list_answers(mechanic: Mechanic, edit tx: Tx, id: Int, paging: Paging) -> Page<Entry> {
+  job = error.found(tx.find<Job>(access.own_jobs(mechanic), id))
+  entries.page(edit tx, mechanic, job.id, paging.page())
+}
+
 // ## Showing jobs
 
 data Filter is http.Query { status: Status? = none }
 
-fn list_jobs(mechanic: Mechanic, filter: Filter, paging: owned.Wanted<100>) -> Page<Summary> {
+fn list_jobs(mechanic: Mechanic, filter: Filter, paging: Paging) -> Page<Summary> {
   var rows = access.own_jobs(mechanic).read_only()
   if filter.status is some(status) { rows = rows.where("status = {status}") }
   db.page<Summary>(rows, "id desc", paging.page())
 }
 
 data JobView is Json { summary: format.Flat<Summary>, next: Next? = none }
-data Next { step: Text, instruction: format.Flat<Instruction> }
+data Next { turn: Int, step: Text, instruction: format.Flat<Instruction> }
 
 fn show_job(mechanic: Mechanic, edit tx: Tx, id: Int) -> JobView {
   job = error.found(tx.find<Job>(access.own_jobs(mechanic), id))
   summary = format.Flat(job.summary())
   if job.status != :open { return JobView { summary } }
 
-  walk = Walk(library.book_of(edit tx, job.edition))
+  history = entries.of_job(edit tx, mechanic, id)
+  walk = replay(edit tx, job, history)
   van = vans.tools_in(edit tx, job.van_id) else panic("a foreign key keeps a job's van")
-  next = Next { step: walk.cursor.path(), instruction: format.Flat(walk.instruction(van)) }
+  next = Next {
+    turn: history.size + 1,
+    step: walk.cursor.path(),
+    instruction: format.Flat(walk.instruction(van)),
+  }
+
   JobView { summary, next }
+}
+
+fn show_changed_job(mechanic: Mechanic, edit tx: Tx, id: Int) -> JobView? {
+  show_job(mechanic, edit tx, id)
 }
 
 fn Job.summary(self) -> Summary {

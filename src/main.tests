@@ -2,9 +2,11 @@
 import keys { FakeKeys }
 import tasks
 import server/db { Schema }
-import server/scenarios { anonymous }
+import server/scenarios { TestClient, anonymous, kill, start, wait }
 import server/test_db
-import ./club { add_van, admin, admin_token, hire, open_job, publish_samples }
+import ./club {
+  add_van, admin, admin_token, answer, found, hire, ignition_off, open_job, skip, publish_samples,
+}
 import ./samples { battery_json, no_crank_json }
 
 with scenarios
@@ -175,5 +177,100 @@ test "a retry doesn't open a second job, even if a reply is lost" {
     _ = simulate(only: [:lost_reply], () => open_job(ann, van))
     expect open_job(ann, van).status() == 201
     expect ann.get("/jobs").int_at("items.size") == 1
+  })
+}
+
+// Publishes the samples, and has Ann open a job in van 1, which has all the tools.
+fn first_job() -> (TestClient, Int) {
+  _ = publish_samples()
+  ann = hire("ann", "mechanic")
+  (ann, open_job(ann, add_van("Van 7")).int_at("id"))
+}
+
+test "a job goes through the same procedure twice, and outlasts a restart" {
+  with_server(() => {
+    (ann, id) = first_job()
+    expect ann.put("/jobs/{id}/answers/1", found("low")).text_at("code") == "safety_first"
+    expect answer(ann, id, [ignition_off]).json_at("next.results") == `["low","normal"]`
+    expect answer(ann, id, [found("low")]).text_at("next.step") == "jump"
+    job = answer(ann, id, [found("starts")])
+    expect job.text_at("next.step") == "second-test/voltage"
+      and job.text_at("next.type") == "safety"
+
+    kill()
+    start([])
+    job_at_end = answer(ann, id, [ignition_off, found("normal")])
+    expect job_at_end.text_at("next.step") == "running"
+    expect job_at_end.text_at("next.expected") == "repaired"
+  })
+}
+
+test "a repeated answer changes nothing, and can't confirm a safety step that has been undone" {
+  with_server(() => {
+    (ann, id) = first_job()
+    job = answer(ann, id, [ignition_off, found("low"), found("starts")])
+    expect ann.put("/jobs/{id}/answers/1", ignition_off).body == job.body
+    expect ann.put("/jobs/{id}/answers/2", found("normal")).text_at("code") == "wrong_turn"
+    expect ann.put("/jobs/{id}/answers/{each(-1, 0, 5)}", ignition_off).text_at("code")
+      == "wrong_turn"
+    expect ann.get("/jobs/{id}/answers").int_at("items.size") == 3
+  })
+}
+
+test "of two different answers at once, only one is recorded" {
+  with_server(() => {
+    (ann, id) = first_job()
+    _ = answer(ann, id, [ignition_off])
+    answers = [found("low"), found("normal")]
+    statuses = tasks.map_index(2, i => ann.put("/jobs/{id}/answers/2", answers[i]).status())
+    expect statuses.sorted() == [200, 409]
+    expected = if statuses[0] == 200 { "jump" } else { "starter" }
+    expect ann.get("/jobs/{id}").text_at("next.step") == expected
+  })
+}
+
+test "an answer takes the time since the last one, unless the mechanic says how long" {
+  with_server(() => {
+    (ann, id) = first_job()
+    wait(1m)
+    _ = answer(ann, id, [ignition_off])
+    wait(5m)
+    _ = answer(ann, id, [found("low"), `{"answer":{"result":"starts"},"minutes":7}`])
+    history = ann.get("/jobs/{id}/answers")
+    expect history.int_at("items.1.seconds") == 300 and history.int_at("items.2.seconds") == 420
+    expect history.text_at("items.1.step") == "first-test/voltage"
+    expect history.text_at("items.1.answer.result") == "low"
+  })
+}
+
+test "a van that lacks a tool is told so, and can take the way round" {
+  with_server(() => {
+    (ann, id) = first_job()
+    _ = admin().put("/vans/1/tools", `{"tools":["spanners"]}`)
+    job = ann.get("/jobs/{id}")
+    expect job.text_at("next.type") == "missing_tools"
+      and job.json_at("next.tools") == `["multimeter"]`
+    expect answer(ann, id, [skip]).text_at("next.step") == "first-test/headlights"
+  })
+}
+
+test "an open job keeps its guide, procedures and safety steps, and a new job gets the latest" {
+  with_server(() => {
+    (ann, id) = first_job()
+    for (path, body) in [
+      ("/safety-steps/ignition-off", samples.ignition_off_json.replace("Switch", "NEW")),
+      ("/procedures/battery", battery_json.replace("Measure", "NEW")),
+      ("/guides/no-crank", no_crank_json.replace("Connect", "NEW")),
+    ] {
+      expect admin().put(path, body).int_at("version") == 2
+    }
+
+    new_id = open_job(ann, 1).int_at("id")
+    answers: List<List<Text>> = [[], [ignition_off], [found("low")]]
+    for step in answers {
+      (old_job, new_job) = (answer(ann, id, step), answer(ann, new_id, step))
+      expect not old_job.contains("NEW") and old_job.int_at("guide_version") == 1
+      expect new_job.contains("NEW") and new_job.int_at("guide_version") == 2
+    }
   })
 }

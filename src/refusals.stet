@@ -3,6 +3,7 @@ import error
 import json
 import server/http
 import ./vetting { Flaw }
+import ./walks { Refusal }
 
 pub fn of_flaw(flaw: Flaw) -> error.Error {
   var place: List<(Text, Text)> = [("chart", flaw.chart)]
@@ -10,6 +11,10 @@ pub fn of_flaw(flaw: Flaw) -> error.Error {
   if flaw.name is some(name) { place.push(("name", name)) }
   refusal = error.new(422, "{flaw.problem.explanation}", code: "{flaw.problem}")
   error.with_sentence(refusal, flaw.problem.explanation, place)
+}
+
+pub fn of_answer(refusal: Refusal) -> error.Error {
+  error.conflict("{refusal.explanation}", code: "{refusal}")
 }
 
 // This is the library's format, with a field for each name that says where a flaw is.

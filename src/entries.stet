@@ -1,0 +1,39 @@
+// The answers that a mechanic has given on a job. Replaying them on its book gives the job's state.
+import json { Json }
+import sql { Row }
+import server/db { Page, PageRequest, Tx }
+import ./access { Mechanic }
+import ./charts { Minutes, max_minutes }
+import ./walks { Answer }
+
+pub type Seconds = Int where 0 <= it <= max_minutes * 60
+
+// A job's turns are numbered from 1. `step` is the path of the check that it was at.
+pub data Entry is Json, Row {
+  turn: Int,
+  step: Text,
+  answer: json.AsText<Answer>,
+  seconds: Seconds?,
+  recorded_at: Moment,
+}
+
+// A longer gap than any step may take means that the job was left open, and isn't a timing.
+pub fn time_taken(reported: Minutes?, since_last_answer: Duration) -> Seconds? {
+  if reported is some(minutes) { return minutes * 60 }
+  Seconds.of(since_last_answer.seconds())
+}
+
+expect time_taken(3, 9h) == 180 and time_taken(none, 90s) == 90 and time_taken(none, 4h) == 14_400
+expect time_taken(none, 4h + 1s) is none and time_taken(none, 0s - 5s) is none
+
+pub fn of_job(edit tx: Tx, mechanic: Mechanic, job_id: Int) -> List<Entry> {
+  tx.all<Entry>("select * from {access.own_entries(mechanic, job_id)} order by turn")
+}
+
+pub fn page(edit tx: Tx, mechanic: Mechanic, job_id: Int, wanted: PageRequest) -> Page<Entry> {
+  tx.page<Entry>(access.own_entries(mechanic, job_id), "turn", wanted)
+}
+
+pub fn add(edit tx: Tx, mechanic: Mechanic, job_id: Int, entry: Entry) {
+  tx.insert(access.own_entries(mechanic, job_id), entry)
+}
