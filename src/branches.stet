@@ -1,0 +1,51 @@
+// Which branches a finished job took, and what all such jobs add up to.
+import json { Json }
+import sql { Row }
+import ./charts { Outcome }
+import ./entries { Entry, Seconds }
+
+// A way out of a step, which is named by its path. An ending's branches are the two outcomes.
+pub data Branch is Json, Row { step: Text, result: Text }
+
+pub const skipped: Str = "(skipped)"  // No result can have this name.
+
+// `seconds` is the total for the jobs that were timed.
+pub data Count is Json, Row { jobs: Size = 0, timed_jobs: Size = 0, seconds: Size = 0 }
+
+spec fn took(entry: Entry, branch: Branch) -> Bool {
+  entry.step == branch.step and match entry.answer.value {
+    :result(name) => branch.result == name
+    :skip => branch.result == skipped
+    :safety(_) => false
+  }
+}
+
+// Returns what one job adds to the counts. `ending` is the path of the ending, if it got to one.
+pub fn tally(history: [Entry], ending: Text?, outcome: Outcome) -> Map<Branch, Count> {
+  claim every branch: Branch {
+    result.has(branch)
+      == ((any entry in history { took(entry, branch) })
+        or (ending == some(branch.step) and branch.result == outcome.name))
+  }
+
+  claim every _, count in result { count.jobs == 1 }
+
+  var taken = Map<Branch, Count>()
+  for entry in history {
+    name: Text = match entry.answer.value {
+      :result(found) => found
+      :skip => skipped
+      :safety(_) => continue
+    }
+
+    taken[Branch { step: entry.step, result: name }] = one_job(entry.seconds)
+  }
+
+  if ending is some(step) { taken[Branch { step, result: outcome.name }] = one_job(none) }
+  taken
+}
+
+fn one_job(time: Seconds?) -> Count {
+  seconds = time else return Count { jobs: 1 }
+  Count { jobs: 1, timed_jobs: 1, seconds }
+}
