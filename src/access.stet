@@ -123,3 +123,9 @@ Entries is tables.OfParent {
 pub fn own_entries(mechanic: Mechanic, job_id: Int) -> sql.Writable<Entries> {
   Entries.under(own_jobs(mechanic).as_parents()).writable().under_parent(job_id)
 }
+
+pub type Counts {}
+Counts is tables.Shared { name = "branch_count" }
+
+pub fn counts() -> sql.Rows<Counts> { Counts.rows().read_only() }
+pub fn counts_for_mechanic(_: Mechanic) -> sql.Writable<Counts, sql.Everyone> { Counts.rows() }

@@ -100,5 +100,25 @@ pub Migrations is db.Schema {
         """,
     ),
     db_rules.on_update("entry_never_changes", "entry", "false"),
+    db.step(
+      "create_branch_count",
+      """
+        create table branch_count (
+          guide text not null,
+          step text not null,
+          result text not null,
+          jobs bigint not null,
+          timed_jobs bigint not null check (timed_jobs between 0 and jobs),
+          seconds bigint not null check (seconds >= 0),
+          primary key (guide, step, result))
+        """,
+    ),
+    // A job is counted as it's closed, so it mustn't be closed again, or take another branch.
+    db_rules.on_update("job_closes_once", "job", "old.status = 'open'"),
+    db_rules.on_insert(
+      "entry_needs_open_job",
+      "entry",
+      "exists (select 1 from job where job.id = new.job_id and job.status = 'open')",
+    ),
   ]
 }

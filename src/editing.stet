@@ -8,6 +8,7 @@ import server/owned
 import server/verbs { Verbs }
 import ./access { Editor }
 import ./charts { Chart, SafetyStep }
+import ./counts { Total }
 import ./library { Content, Kind }
 import ./names { Name }
 import ./refusals
@@ -26,6 +27,7 @@ pub fn add_routes(edit router: http.Router<Text>) {
   router.query("GET /guides/:name", show_guide)
   router.query("GET /procedures/:name", show_procedure)
   router.query("GET /safety-steps/:name", show_safety_step)
+  router.query("GET /guides/:name/branches", list_branches)
 }
 
 // ## Publishing
@@ -64,6 +66,11 @@ fn list_safety_steps(_: Editor, paging: Paging) -> Page<Listed> { list(:safety, 
 
 fn list(kind: Kind, paging: Paging) -> Page<Listed> {
   db.page<Listed>(access.documents().where("kind = {kind}"), "name", paging.page())
+}
+
+fn list_branches(_: Editor, edit tx: Tx, name: Name, paging: Paging) -> Page<Total> {
+  _ = error.found(library.latest_edition(edit tx, name))
+  counts.page(edit tx, name, paging.page())
 }
 
 // ## One document

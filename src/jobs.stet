@@ -9,7 +9,9 @@ import server/owned
 import server/row
 import server/verbs { Verbs }
 import ./access { Mechanic }
-import ./charts { Minutes }
+import ./branches
+import ./charts { Minutes, Outcome }
+import ./counts
 import ./entries { Entry }
 import ./library { Edition }
 import ./names { Name }
@@ -24,8 +26,9 @@ pub fn add_routes(edit router: http.Router<Text>) {
   router.query("GET /jobs/:id", show_job)
   router.query("GET /jobs/:id/answers", list_answers)
 
-  // This is safe to repeat as it is, so it needs no idempotency key.
+  // These are safe to repeat as they are, so they need no idempotency key.
   router.change_then("PUT /jobs/:id/answers/:turn", record_answer, show_changed_job, key: :ignored)
+  router.change_then("PUT /jobs/:id/outcome", close_job, show_changed_job, key: :ignored)
 }
 
 // The id of the job to reply with. There's no audit note to go with it.
@@ -98,6 +101,7 @@ fn record_answer(mechanic: Mechanic, edit tx: Tx, id: Int, turn: Int, new: NewAn
     return changed(id)
   }
 
+  if job.status != :open { fail already_closed(job) }
   if turn != history.size + 1 {
     fail error.conflict("the job is at turn {history.size + 1}", code: "wrong_turn")
   }
@@ -116,6 +120,45 @@ fn record_answer(mechanic: Mechanic, edit tx: Tx, id: Int, turn: Int, new: NewAn
 fn list_answers(mechanic: Mechanic, edit tx: Tx, id: Int, paging: Paging) -> Page<Entry> {
   job = error.found(tx.find<Job>(access.own_jobs(mechanic), id))
   entries.page(edit tx, mechanic, job.id, paging.page())
+}
+
+// ## Closing a job
+
+// A canceled job, such as one that was opened by mistake, isn't finished and counts for nothing.
+table Closing | status: Status | outcome: Outcome? {
+  repaired    | :repaired      | :repaired
+  towed       | :towed         | :towed
+  canceled    | :canceled      | none
+}
+
+data NewOutcome is Json { outcome: Closing }
+
+// The mechanic has the last word, so a job can close at any step and with either outcome.
+fn close_job(mechanic: Mechanic, edit tx: Tx, id: Int, new: NewOutcome) -> Changed {
+  claim counts.add.calls.size <= 1
+  claim before counts.add(_, _, _, _) {
+    last lock_job(_, _, id) returned found and found.status == :open
+  }
+
+  job = lock_job(edit tx, mechanic, id)
+  if job.status == new.outcome.status { return changed(id) }
+  if job.status != :open { fail already_closed(job) }
+
+  tx.must_change(
+    "update {access.own_jobs(mechanic)} set status = {new.outcome.status} where id = {id}"
+  )
+  if new.outcome.outcome is some(outcome) {
+    history = entries.of_job(edit tx, mechanic, id)
+    walk = replay(edit tx, job, history)
+    ending = if walk.is_at_end() { some(walk.cursor.path()) } else { none }
+    counts.add(edit tx, mechanic, job.edition.guide, branches.tally(history, ending, outcome))
+  }
+
+  changed(id)
+}
+
+fn already_closed(job: Job) -> error.Error {
+  error.conflict("the job was closed as {job.status}", code: "job_closed")
 }
 
 // ## Showing jobs

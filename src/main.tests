@@ -5,7 +5,8 @@ import server/db { Schema }
 import server/scenarios { TestClient, anonymous, kill, start, wait }
 import server/test_db
 import ./club {
-  add_van, admin, admin_token, answer, found, hire, ignition_off, open_job, skip, publish_samples,
+  add_van, admin, admin_token, answer, branch_counts, close, found, hire, ignition_off, open_job,
+  skip, publish_samples,
 }
 import ./samples { battery_json, no_crank_json }
 
@@ -271,6 +272,78 @@ test "an open job keeps its guide, procedures and safety steps, and a new job ge
       (old_job, new_job) = (answer(ann, id, step), answer(ann, new_id, step))
       expect not old_job.contains("NEW") and old_job.int_at("guide_version") == 1
       expect new_job.contains("NEW") and new_job.int_at("guide_version") == 2
+    }
+  })
+}
+
+// ## Finished jobs
+
+fn jump_start() -> List<Text> {
+  [ignition_off, found("low"), found("starts"), ignition_off, found("normal")]
+}
+
+fn counts_of_jump_starts(jobs: Int) -> List<Text> {
+  ["first-test/voltage low", "jump starts", "running repaired", "second-test/voltage normal"].map(
+    branch => "{branch} {jobs}"
+  )
+}
+
+test "a job counts on its branches when it's finished, and can't be finished again" {
+  with_server(() => {
+    (ann, id) = first_job()
+    _ = answer(ann, id, jump_start())
+    expect branch_counts().is_empty()
+
+    job = close(ann, id, "repaired")
+    expect job.text_at("status") == "repaired" and not job.contains("next")
+    expect close(ann, id, "repaired").body == job.body
+    expect close(ann, id, each("towed", "canceled")).text_at("code") == "job_closed"
+    expect branch_counts() == counts_of_jump_starts(1)
+  })
+}
+
+test "a job that's towed early counts as far as it got, and a canceled one not at all" {
+  with_server(() => {
+    (ann, id) = first_job()
+    _ = answer(ann, id, [skip, found("dim")])
+    expect close(ann, id, "towed").status() == 200
+    expect ann.put("/jobs/{id}/answers/3", ignition_off).text_at("code") == "job_closed"
+
+    mistake = open_job(ann, 1).int_at("id")
+    _ = answer(ann, mistake, jump_start())
+    expect close(ann, mistake, "canceled").text_at("status") == "canceled"
+    expect branch_counts() == ["first-test/headlights dim 1", "first-test/voltage (skipped) 1"]
+  })
+}
+
+test "jobs that are each finished twice at once count once, whatever fails" {
+  set_time_limit(5m)
+  with_server(() => {
+    (ann, first) = first_job()
+    ids = [first, open_job(ann, 1).int_at("id")]
+    for id in ids { _ = answer(ann, id, jump_start()) }
+
+    _ = simulate(() => tasks.map_index(4, i => close(ann, ids[i % 2], "repaired")))
+    for id in ids { expect close(ann, id, "repaired").status() == 200 }
+    expect branch_counts() == counts_of_jump_starts(2)
+  })
+}
+
+test "an answer that races with the outcome is either counted or refused" {
+  with_server(() => {
+    (ann, id) = first_job()
+    _ = answer(ann, id, [ignition_off])
+    closer = each(0, 1)
+    statuses = tasks.map_index(2, i => {
+      if i == closer { return close(ann, id, "towed").status() }
+      ann.put("/jobs/{id}/answers/2", found("low")).status()
+    })
+
+    expect statuses[closer] == 200
+    if statuses[1 - closer] == 200 {
+      expect branch_counts() == ["first-test/voltage low 1"]
+    } else {
+      expect statuses[1 - closer] == 409 and branch_counts().is_empty()
     }
   })
 }

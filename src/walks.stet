@@ -83,6 +83,8 @@ pub fn Walk.instruction(self, van: Set<Name>) -> Instruction {
   }
 }
 
+pub fn Walk.is_at_end(self) -> Bool { @cursor.book.step(@cursor.at) is :end(_) }
+
 fn Walk.safety_due(self, check: Check) -> Name? {
   check.safety.first_where(name => not @safety_done.has(name))
 }
