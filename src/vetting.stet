@@ -46,6 +46,7 @@ type Vetter {
   under_way: List<Name> = [],  // The procedures that are being vetted, outermost first.
 }
 
+// allow(may-not-terminate): `under_way` grows with each level, and is limited by max_nesting.
 fn Vetter.vet_procedure(edit self, name: Name, procedure: Chart) -> Outline {
   if @vetted.get(name) is some(outline) { return outline }
   if @under_way.has(name) { fail Flaw { problem: :call_loop, chart: name } }
