@@ -65,4 +65,6 @@ pub fn Cursor.return_to_caller(edit self) {
 }
 
 // Names the step by the calls that led to it, as in "first-test/voltage".
-pub fn Cursor.path(self) -> Text { (@callers + [@at]).map(place => place.step).join("/") }
+pub fn Cursor.path(self) -> Text { path_prefix(@callers) + @at.step }
+
+pub fn path_prefix(callers: [Place]) -> Text { callers.map(caller => "{caller.step}/").join("") }

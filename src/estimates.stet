@@ -1,0 +1,146 @@
+// Weighs every remaining branch of a job by past jobs and the van's tools.
+//
+// There can be exponentially many ways through a guide, so they aren't tried one by one. The job's
+// chance is poured in at its cursor, is split at each check, and is added up where ways meet again.
+import ./books { Book }
+import ./branches { Branch, Count }
+import ./charts { Check, Ending, Outcome }
+import ./cursors
+import ./names { Name }
+import ./walks { Walk }
+
+pub data Estimate {
+  repair_chance: F64 = 0.0,
+  minutes_left: F64 = 0.0,  // Until the guide ends either way, or the van's tools run out.
+}
+
+pub fn estimate(walk: Walk, van: Set<Name>, counts: Map<Branch, Count>) -> Estimate {
+  cursor = walk.cursor
+  safety_names = cursor.book.safety.keys()
+  var forecast = Forecast { book: cursor.book, van, counts, safety_slots: slots_of(safety_names) }
+
+  not_done = safety_names.map(name => if walk.safety_done.has(name) { 0.0 } else { 1.0 })
+  arrivals: Flows = Map.of_pairs([(cursor.at.step, Flow { chance: 1.0, not_done })])
+  var returns = forecast.pour(cursor.at.procedure, cursors.path_prefix(cursor.callers), arrivals)
+
+  // What returns from a procedure that's under way goes on in its caller.
+  for depth, caller in reverse cursor.callers {
+    :call(call) = cursor.book.step(caller) else panic("only a call is remembered")
+    var resumed: Flows = Map()
+    pass_on(edit resumed, returns, call)
+    returns = forecast.pour(caller.procedure, cursors.path_prefix(cursor.callers[..depth]), resumed)
+  }
+
+  forecast.total
+}
+
+fn slots_of(names: [Name]) -> Map<Name, Size> {
+  var slots = Map<Name, Size>()
+  for slot, name in names { slots[name] = slot }
+  slots
+}
+
+// The chance of getting to a step, and for each safety step, of getting there with that not done.
+// Expected times add up, so it doesn't matter which safety steps tend to be done together.
+type Flow { chance: F64, not_done: List<F64> }
+type Flows = Map<Name, Flow>
+
+fn add_share(edit flows: Flows, step: Name, flow: Flow, share: F64) {
+  edit sum = flows.get_or_insert_by(step, () => {
+    Flow { chance: 0.0, not_done: List.filled(flow.not_done.size, 0.0) }
+  })
+
+  sum.chance += flow.chance * share
+  for slot, chance in flow.not_done { sum.not_done[slot] += chance * share }
+}
+
+fn pass_on(edit flows: Flows, returns: Flows, call: charts.Call) {
+  for name, flow in returns {
+    next = call.results.get(name) else panic("a vetted call handles every result")
+    add_share(edit flows, next, flow, 1.0)
+  }
+}
+
+type Forecast {
+  book: read Book,
+  van: read Set<Name>,
+  counts: read Map<Branch, Count>,
+  safety_slots: Map<Name, Size>,  // Where each safety step is in a Flow's `not_done`.
+  total: Estimate = Estimate {},
+}
+
+// Carries the flows through one chart, and returns those that reach its returns.
+// allow(may-not-terminate): vetted calls have no loops, and their nesting is limited.
+fn Forecast.pour(edit self, procedure: Name?, prefix: Str, take flows: Flows) -> Flows {
+  chart = @book.chart(procedure)
+  :sorted(order) = chart.order() else panic("a vetted chart has no loops")
+
+  var returns: Flows = Map()
+  for id in order {
+    flow = flows.swap_remove(id) else continue
+    path = "{prefix}{id}"
+    match chart.steps.get(id) else panic("a vetted link leads to a step") {
+      :check(check) => @pour_check(path, check, flow, edit flows)
+      :call(call) => {
+        arrivals: Flows = Map.of_pairs([(@book.chart(call.procedure).start, flow)])
+        pass_on(edit flows, @pour(call.procedure, "{path}/", arrivals), call)
+      }
+      :back => returns[id] = flow
+      :end(ending) => @total.repair_chance += flow.chance * @repair_rate(path, ending)
+    }
+  }
+
+  returns
+}
+
+fn Forecast.pour_check(edit self, path: Str, check: Check, take flow: Flow, edit flows: Flows) {
+  if not @book.missing_tools(check, @van).is_empty() {
+    // With no way round, this share of the chance ends in a tow.
+    detour = check.if_skipped else return
+    @undo_safety(check, edit flow)
+    add_share(edit flows, detour, flow, 1.0)
+    return
+  }
+
+  for name in check.safety {
+    slot = @slot(name)
+    @total.minutes_left += flow.not_done[slot] * F64(@book.safety_step(name).minutes)
+    flow.not_done[slot] = 0.0
+  }
+
+  counts = check.results.map((name, _) => @count(path, name))
+  @total.minutes_left += flow.chance * usual_minutes(check, counts)
+  @undo_safety(check, edit flow)
+
+  // Each result gets one job more than it has had, so one that's never been seen isn't ruled out.
+  jobs = counts.sum(count => count.jobs + 1)
+  for at, next in check.results.values() {
+    add_share(edit flows, next, flow, F64(counts[at].jobs + 1) / F64(jobs))
+  }
+}
+
+fn Forecast.undo_safety(self, check: Check, edit flow: Flow) {
+  for name in check.undoes { flow.not_done[@slot(name)] = flow.chance }
+}
+
+// The editor's guess counts as one job.
+fn usual_minutes(check: Check, counts: [Count]) -> F64 {
+  seconds = check.minutes * 60 + counts.sum(count => count.seconds)
+  F64(seconds) / 60.0 / F64(1 + counts.sum(count => count.timed_jobs))
+}
+
+// A repair doesn't always hold, so it goes by the outcomes, with the editor's word as one job. But
+// a guide may say to tow because the car isn't safe, so past jobs don't overrule that.
+fn Forecast.repair_rate(self, path: Str, ending: Ending) -> F64 {
+  if ending.outcome == :towed { return 0.0 }
+  repaired = @count(path, Outcome.repaired.name).jobs + 1
+  F64(repaired) / F64(repaired + @count(path, Outcome.towed.name).jobs)
+}
+
+fn Forecast.count(self, step: Str, name: Str) -> Count {
+  @counts.get(Branch { step, result: name }) else Count {}
+}
+
+fn Forecast.slot(self, name: Name) -> Size {
+  @safety_slots.get(name) else panic("a vetted check names a safety step")
+}
