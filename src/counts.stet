@@ -34,3 +34,8 @@ pub data Total is Json, Row { branch: format.Flat<Branch>, count: format.Flat<Co
 pub fn page(edit tx: Tx, guide: Name, wanted: PageRequest) -> Page<Total> {
   tx.page<Total>(access.counts().where("guide = {guide}"), "step, result", wanted)
 }
+
+pub fn of_guide(edit tx: Tx, guide: Name) -> Map<Branch, Count> {
+  totals = tx.all<Total>("select * from {access.counts()} where guide = {guide}")
+  Map.of(totals, total => (total.branch.value, total.count.value))
+}

@@ -2,6 +2,7 @@
 import error
 import format
 import json { Json }
+import settings
 import sql { Row }
 import server/db { Page, Tx }
 import server/http { Created }
@@ -9,10 +10,12 @@ import server/owned
 import server/row
 import server/verbs { Verbs }
 import ./access { Mechanic }
+import ./advice { Advice, TowPolicy }
 import ./branches
 import ./charts { Minutes, Outcome }
 import ./counts
 import ./entries { Entry }
+import ./estimates
 import ./library { Edition }
 import ./names { Name }
 import ./refusals
@@ -171,7 +174,7 @@ fn list_jobs(mechanic: Mechanic, filter: Filter, paging: Paging) -> Page<Summary
   db.page<Summary>(rows, "id desc", paging.page())
 }
 
-data JobView is Json { summary: format.Flat<Summary>, next: Next? = none }
+data JobView is Json { summary: format.Flat<Summary>, next: Next? = none, estimate: Advice? = none }
 data Next { turn: Int, step: Text, instruction: format.Flat<Instruction> }
 
 fn show_job(mechanic: Mechanic, edit tx: Tx, id: Int) -> JobView {
@@ -188,7 +191,8 @@ fn show_job(mechanic: Mechanic, edit tx: Tx, id: Int) -> JobView {
     instruction: format.Flat(walk.instruction(van)),
   }
 
-  JobView { summary, next }
+  estimate = estimates.estimate(walk, van, counts.of_guide(edit tx, job.edition.guide))
+  JobView { summary, next, estimate: advice.advise(estimate, settings.Given<TowPolicy>.get()) }
 }
 
 fn show_changed_job(mechanic: Mechanic, edit tx: Tx, id: Int) -> JobView? {

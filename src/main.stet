@@ -11,6 +11,7 @@ import server/db { Db, Tx }
 import server/http
 import ./access { Role }
 import ./accounts
+import ./advice { TowPolicy }
 import ./database
 import ./editing
 import ./jobs
@@ -35,6 +36,11 @@ fn main() {
     fail config.invalid("ADMIN_TOKEN", "it's under 16 bytes, so it could be guessed")
   }
 
+  var tow_policy = TowPolicy {}
+  if settings.int("TOW_BELOW_PERCENT", 1, 100) is some(percent) {
+    tow_policy.below_percent = percent
+  }
+
   http_config = http.Config { max_body: 65_536, staff_role: Int(Role.admin) }
 
   // Check the settings first, since a migration can't be undone.
@@ -49,7 +55,7 @@ fn main() {
   // connections. Each has its own copy of anything that's created inside this call
   // (`stet doc SERVICE.cores`).
   cores.each(config.core_count(port), _ => {
-    with Db = opened {
+    with Db = opened, settings.Given = settings.give(tow_policy) {
       http.serve(
         host,
         port,

@@ -347,3 +347,42 @@ test "an answer that races with the outcome is either counted or refused" {
     }
   })
 }
+
+// ## Estimates
+
+test "finished jobs turn the advice to a tow, even on an open job and after a new version" {
+  with_server(() => {
+    (ann, id) = first_job()
+    to_starter = [ignition_off, found("normal")]
+    expect answer(ann, id, to_starter).json_at("estimate")
+      == `{"repair_percent":50,"minutes_left":15,"recommend_tow":false}`
+
+    _ = admin().put("/guides/no-crank", no_crank_json.replace("Tighten", "Clean"))
+    for _ in 0..2 {
+      past = open_job(ann, 1).int_at("id")
+      _ = answer(ann, past, to_starter + [`{"answer":{"result":"silent"},"minutes":30}`])
+      _ = close(ann, past, "towed")
+    }
+
+    // It's only advice, so the next check comes with it.
+    job = ann.get("/jobs/{id}")
+    expect job.json_at("estimate") == `{"repair_percent":25,"minutes_left":25,"recommend_tow":true}`
+    expect job.text_at("next.type") == "check"
+  })
+}
+
+test "a van with fewer tools gets a worse estimate for the same guide" {
+  with_server(() => {
+    (ann, _) = first_job()
+    expect open_job(ann, add_van("Empty", [])).json_at("estimate")
+      == `{"repair_percent":0,"minutes_left":2,"recommend_tow":true}`
+  })
+}
+
+test "the club can choose when to recommend a tow" {
+  test_db.run(main, database.Migrations.steps, settings: ["TOW_BELOW_PERCENT=51"], () => {
+    (ann, id) = first_job()
+    expect ann.get("/jobs/{id}").json_at("estimate")
+      == `{"repair_percent":50,"minutes_left":22,"recommend_tow":true}`
+  })
+}

@@ -1,0 +1,21 @@
+// An estimate as the mechanic sees it.
+import json { Json }
+import ./estimates { Estimate }
+
+// A tow is recommended when the chance of a repair is under this.
+pub data TowPolicy { below_percent: Int = 30 }
+
+pub data Advice is Json { repair_percent: Int, minutes_left: Int, recommend_tow: Bool }
+
+// It goes by the rounded chance, so the advice never disagrees with the figure beside it.
+pub fn advise(estimate: Estimate, policy: TowPolicy) -> Advice {
+  repair_percent =
+    (estimate.repair_chance * 100.0).round().to_int(0, 100) else panic("a chance is from 0 to 1")
+  minutes_left = estimate.minutes_left.round().to_int() else panic("a guide's length is limited")
+  Advice { repair_percent, minutes_left, recommend_tow: repair_percent < policy.below_percent }
+}
+
+expect advise(Estimate { repair_chance: 0.296, minutes_left: 7.5 }, TowPolicy {})
+  == Advice { repair_percent: 30, minutes_left: 8, recommend_tow: false }
+
+expect advise(Estimate { repair_chance: 0.294 }, TowPolicy {}).recommend_tow
