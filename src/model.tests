@@ -1,0 +1,103 @@
+// A slow, plain version of a job, which shares no logic with the program. It writes a guide out as
+// a tree, with a copy of a procedure in place of each call, and tries every way through it.
+import ./books { Book }
+import ./branches { Branch, Count }
+import ./charts { Chart, Check, Ending }
+import ./names { Name }
+
+pub type Tree = fork(Fork) | leaf(Text, Ending)
+pub data Fork { path: Text, check: Check, ways: Map<Name, Frozen<Tree>>, detour: Frozen<Tree>? }
+
+pub fn write_out(book: Book) -> Frozen<Tree> {
+  tree_from(book, book.guide, book.guide.start, "", Map())
+}
+
+// `afterward` has what follows each of this chart's returns.
+fn tree_from(
+  book: Book,
+  chart: Chart,
+  id: Name,
+  prefix: Str,
+  afterward: Map<Name, Frozen<Tree>>,
+) -> Frozen<Tree> {
+  path = "{prefix}{id}"
+  match chart.steps.get(id) else panic("no such step") {
+    :end(ending) => Frozen.of(Tree.leaf(path, ending))
+    :back => afterward.get(id) else panic("nowhere to return to")
+    :call(call) => {
+      var ways = Map<Name, Frozen<Tree>>()
+      for name, next in call.results {
+        ways[name] = tree_from(book, chart, next, prefix, afterward)
+      }
+
+      called = book.procedures.get(call.procedure) else panic("no such procedure")
+      tree_from(book, called, called.start, "{path}/", ways)
+    }
+    :check(check) => {
+      var ways = Map<Name, Frozen<Tree>>()
+      for name, next in check.results {
+        ways[name] = tree_from(book, chart, next, prefix, afterward)
+      }
+
+      detour = check.if_skipped.map(next => tree_from(book, chart, next, prefix, afterward))
+      Frozen.of(Tree.fork(Fork { path, check, ways, detour }))
+    }
+  }
+}
+
+pub data World { book: Book, van: Set<Name>, counts: Map<Branch, Count> }
+
+fn World.safety_step(self, name: Name) -> read charts.SafetyStep {
+  @book.safety.get(name) else panic("no such safety step")
+}
+
+pub fn World.has_tools(self, check: Check) -> Bool {
+  check.tools.all(tool => @van.has(tool))
+    and check.safety.all(name => @safety_step(name).tools.all(tool => @van.has(tool)))
+}
+
+fn World.past(self, step: Str, name: Str) -> Count {
+  @counts.get(Branch { step, result: name }) else Count {}
+}
+
+// Returns the chance of a repair and the expected minutes, from here on.
+pub fn World.outlook(self, tree: Frozen<Tree>, done: [Name]) -> (F64, F64) {
+  match tree {
+    :leaf(path, ending) => {
+      (held, failed) = (F64(@past(path, "repaired").jobs), F64(@past(path, "towed").jobs))
+      (if ending.outcome == :repaired { (held + 1.0) / (held + failed + 1.0) } else { 0.0 }, 0.0)
+    }
+    :fork(fork) => {
+      check = fork.check
+      if not @has_tools(check) {
+        detour = fork.detour else return (0.0, 0.0)
+        return @outlook(detour, done.filter(name => not check.undoes.has(name)))
+      }
+
+      var chance = 0.0, minutes = 0.0, now_done = copy done
+      for name in check.safety {
+        if now_done.has(name) { continue }
+        minutes += F64(@safety_step(name).minutes)
+        now_done.push(name)
+      }
+
+      var jobs = 0.0, timings = 1.0, timed_minutes = F64(check.minutes)
+      for name, _ in fork.ways {
+        past = @past(fork.path, name)
+        jobs += F64(past.jobs) + 1.0
+        timings += F64(past.timed_jobs)
+        timed_minutes += F64(past.seconds) / 60.0
+      }
+
+      minutes += timed_minutes / timings
+      for name, way in fork.ways {
+        odds = (F64(@past(fork.path, name).jobs) + 1.0) / jobs
+        later = @outlook(way, now_done.filter(safety => not check.undoes.has(safety)))
+        chance += odds * later.0
+        minutes += odds * later.1
+      }
+
+      (chance, minutes)
+    }
+  }
+}

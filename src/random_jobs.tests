@@ -1,0 +1,183 @@
+// Plays random jobs on random guides, and compares each turn with the model.
+import random { Rng }
+import ./books { Book }
+import ./branches { Branch, Count }
+import ./charts { Call, Chart, Check, Ending, SafetyStep, Step }
+import ./estimates
+import ./model { Tree, World }
+import ./names { Name }
+import ./vetting { Flaw, Library }
+import ./walks { Walk }
+
+const tools: List<Name> = ["jack", "meter", "pump"]
+const safety_steps: List<Name> = ["chocks", "gloves", "key-out"]
+
+fn one_of<T: Copy + Owned>(edit rng: Rng, items: [T]) -> T { items[rng.below(items.size)] }
+
+fn some_of(edit rng: Rng, names: [Name], at_most: Size) -> List<Name> {
+  List.filled_by(rng.below(at_most + 1), _ => one_of(edit rng, names))
+}
+
+// It's built from its exits backward. The steps a, b and c have the same names in every chart.
+fn random_chart(edit rng: Rng, exits: [(Name, Step)], procedures: [Name]) -> Chart {
+  var steps = Map.of(exits, ((name, step)) => (name, step))
+  var unlinked = steps.keys()
+  ids: List<Name> = ["a", "b", "c"]
+  for id in ids[..1 + rng.below(3)] {
+    // A result leads to a step that nothing leads to yet, if there's one.
+    var results = Map<Name, Name>()
+    for name in ["yes", "no"] {
+      results[name] = unlinked.pop() else one_of(edit rng, steps.keys())
+    }
+
+    steps[id] = if not procedures.is_empty() and rng.below(2) == 0 {
+      :call(Call { procedure: one_of(edit rng, procedures), results })
+    } else {
+      :check(Check {
+        text: "Check {rng.below(1_000)}",
+        minutes: rng.below(20),
+        tools: some_of(edit rng, tools, 1),
+        safety: some_of(edit rng, safety_steps, 3),
+        undoes: some_of(edit rng, safety_steps, 2),
+        results,
+        if_skipped: if rng.below(3) > 0 { one_of(edit rng, steps.keys()) } else { none },
+      })
+    }
+
+    unlinked.push(id)
+  }
+
+  Chart { title: "Random", start: unlinked[0], steps }
+}
+
+fn random_book(edit rng: Rng) -> Book {
+  returns: List<(Name, Step)> = [("yes", :back), ("no", :back)]
+  endings: List<(Name, Step)> = [
+    ("fixed", :end(Ending { text: "Fixed", outcome: :repaired })),
+    ("tow", :end(Ending { text: "Tow", outcome: :towed })),
+  ]
+
+  var book = Book {
+    guide: random_chart(edit rng, endings, ["inner", "outer"]),
+    procedures: Map(),
+    safety: Map(),
+  }
+
+  book.procedures["inner"] = random_chart(edit rng, returns, [])
+  book.procedures["outer"] = random_chart(edit rng, returns, ["inner"])
+  for name in safety_steps {
+    needs = some_of(edit rng, tools, 1)
+    book.safety[name] = SafetyStep { text: "Do it", minutes: rng.below(9), tools: needs }
+  }
+
+  book
+}
+
+fn add_random_counts(edit rng: Rng, tree: Frozen<Tree>, edit counts: Map<Branch, Count>) {
+  step = match tree {
+    :leaf(path, _) => path
+    :fork(fork) => fork.path
+  }
+
+  if counts.has(Branch { step, result: "(skipped)" }) { return }
+  for name in ["(skipped)", "yes", "no", "repaired", "towed"] {
+    jobs = rng.below(6)
+    timed_jobs = rng.below(jobs + 1)
+    counts[Branch { step, result: name }] = Count {
+      jobs,
+      timed_jobs,
+      seconds: timed_jobs * rng.below(900),
+    }
+  }
+
+  if tree is :fork(fork) {
+    for _, way in fork.ways { add_random_counts(edit rng, way, edit counts) }
+  }
+}
+
+fn vet(book: Book) {
+  guides = Map.of_pairs<Name, Chart>([("guide", book.guide)])
+  vetting.vet(Library { guides, procedures: book.procedures, safety: book.safety })
+}
+
+fn play(edit rng: Rng, book: Book) {
+  var tree = model.write_out(book), done = List<Name>(), walk = Walk(book)
+  var world = World { book, van: Set.of(tools.filter(_ => rng.below(5) > 0)), counts: Map() }
+  add_random_counts(edit rng, tree, edit world.counts)
+
+  loop {
+    (chance, minutes) = world.outlook(tree, done)
+    estimate = estimates.estimate(walk, world.van, world.counts)
+    expect (estimate.repair_chance - chance).abs() < 1e-9
+    expect (estimate.minutes_left - minutes).abs() < 1e-9
+
+    told = walk.instruction(world.van)
+    fork = match copy tree {
+      :fork(fork) => fork
+      :leaf(path, ending) => {
+        expect walk.cursor.path() == path and told is :end(end) and end.expected == ending.outcome
+        return
+      }
+    }
+
+    expect walk.cursor.path() == fork.path
+    due = fork.check.safety.first_where(name => not done.has(name))
+    if not world.has_tools(fork.check) {
+      expect told is :missing_tools(_)
+    } else if due is some(name) {
+      expect told is :safety(step) and step.name == name
+    } else {
+      expect told is :check(shown) and shown.text == fork.check.text
+    }
+
+    // The mechanic sometimes skips a check, and otherwise borrows any tool that's missing.
+    if fork.detour is some(detour) and rng.below(5) == 0 {
+      walk.record(:skip)
+      tree = detour
+    } else if due is some(name) {
+      expect walk.record(:result("yes")) fails :safety_first
+      walk.record(:safety(name))
+      done.push(name)
+      continue
+    } else {
+      name = one_of(edit rng, fork.ways.keys())
+      walk.record(:result(name))
+      tree = fork.ways.get(name) else panic("it's one of the keys")
+    }
+
+    done.retain(name => not fork.check.undoes.has(name))
+  }
+}
+
+test "a job's steps and estimates agree with the model" (seed: u32) {
+  var rng = random.new(seed)
+  book = random_book(edit rng)
+  vet(book)
+  play(edit rng, book)
+}
+
+// Writing out a guide follows every way through it, and panics at one that leads nowhere.
+test "a guide that's damaged at random is either refused, or can be played to its end" (seed: u32) {
+  var rng = random.new(seed), book = random_book(edit rng)
+  names: List<Name> = ["a", "b", "c", "yes", "no", "fixed", "inner", "outer"]
+  name = one_of(edit rng, names)
+  edit chart = match rng.below(3) {
+    0 => book.guide
+    1 => book.procedures.get("inner") else panic("every book has it")
+    else => book.procedures.get("outer") else panic("every book has it")
+  }
+
+  edit step =
+    chart.steps.get(one_of(edit rng, chart.steps.keys())) else panic("it's one of the keys")
+  match (rng.below(3), edit step) {
+    (0, :check(check)) => check.results["yes"] = name
+    (1, :check(check)) => check.if_skipped = name
+    (0, :call(call)) => call.procedure = name
+    (1, :call(call)) => call.results = Map.of_pairs([("yes", name)])
+    (_, :back) => step = :end(Ending { text: "Stop", outcome: :towed })
+    else => step = :back
+  }
+
+  vet(book) catch Flaw(_) { return }
+  play(edit rng, book)
+}
