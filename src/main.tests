@@ -1,6 +1,8 @@
 // These tests run the real server beside an empty database, on a simulated network and clock.
 import keys { FakeKeys }
+import sql
 import tasks
+import server/access_test { Customer }
 import server/db { Schema }
 import server/scenarios { TestClient, anonymous, kill, start, wait }
 import server/test_db
@@ -384,5 +386,87 @@ test "the club can choose when to recommend a tow" {
     (ann, id) = first_job()
     expect ann.get("/jobs/{id}").json_at("estimate")
       == `{"repair_percent":50,"minutes_left":22,"recommend_tow":true}`
+  })
+}
+
+// ## Who may do what
+
+fn set_up_mechanic(name: Str) -> Customer {
+  (mechanic, van) = (hire(name, "mechanic"), add_van("A van for {name}"))
+  (finished, open) = (open_job(mechanic, van).int_at("id"), open_job(mechanic, van).int_at("id"))
+  _ = answer(mechanic, finished, jump_start())
+  _ = close(mechanic, finished, "repaired")
+  for outcome in ["towed", "canceled"] {
+    _ = close(mechanic, open_job(mechanic, van).int_at("id"), outcome)
+  }
+
+  _ = answer(mechanic, open, [ignition_off, skip])
+  for list in ["/jobs", "/jobs/{open}/answers"] {
+    _ = mechanic.get("{list}?after={mechanic.get("{list}?limit=1").text_at("next")}")
+  }
+
+  Customer {
+    people: [mechanic],
+    staff: [admin()],
+    staff_only: ["/accounts/*", "/guides/:name/*", "/procedures/*", "/safety-steps/*"],
+  }
+}
+
+// Jobs start at 1000, or the test takes one mechanic's job 3 for the other's account 3 or turn 3.
+fn with_library(scene: fn()) {
+  inserts: List<Sql> = ["alter sequence job_id_seq restart with 1000"]
+  test_db.run(main, database.Migrations.steps, inserts: inserts, () => {
+    _ = publish_samples()
+    scene()
+  })
+}
+
+// This finds each route by itself, and fails if one mechanic can see or change another's jobs.
+test "each route keeps mechanics apart" {
+  set_time_limit(5m)
+  access_test.run(with_library, set_up_mechanic, [
+    :shared("/vans/*"),
+    :shared("GET /guides"),
+    :shared_input("POST /jobs", "van_id"),
+    :shared_input("POST /jobs", "guide"),
+    :shared_table("branch_count"),
+  ])
+}
+
+test "another mechanic can't read, answer or close my job" {
+  with_server(() => {
+    (ann, id) = first_job()
+    (before, bo) = (answer(ann, id, [ignition_off]), hire("bo", "mechanic"))
+    expect bo.get("/jobs/{id}/answers").status() == 404
+    expect bo.put("/jobs/{id}/answers/2", found("low")).status() == 404
+    expect close(bo, id, "towed").status() == 404
+    expect ann.get("/jobs/{id}").body == before.body
+  })
+}
+
+// ## The database's own rules
+
+fn is_refused(statement: sql.Statement) -> Bool {
+  with db.Pool = db.new_pool(), db.Db = test_db.of_scene() {
+    db.transaction(tx => tx.execute(statement)) catch _ { return true }
+  }
+
+  false
+}
+
+test "the database refuses to rewrite a job's past, whoever asks" {
+  with_server(() => {
+    (ann, _) = first_job()
+    _ = answer(ann, 1, [ignition_off])
+    expect not is_refused("update job set van_id = 1")
+    expect is_refused("update job set revision_ids = array[1]")
+    expect is_refused("update revision set content = ''")
+    expect is_refused("delete from revision")
+    expect is_refused("update entry set answer = ''")
+
+    expect not is_refused("insert into entry values (1, 2, 'a', '\"skip\"', null, now())")
+    _ = close(ann, 1, "canceled")
+    expect is_refused("insert into entry values (1, 3, 'a', '\"skip\"', null, now())")
+    expect is_refused("update job set status = 'open'")
   })
 }
