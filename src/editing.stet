@@ -15,7 +15,8 @@ import ./refusals
 import ./vetting { Flaw }
 
 pub fn add_routes(edit router: http.Router<Text>) {
-  router.with(http.Options { max_body: 1_000_000, cpu: 10s }, group => {
+  // A procedure may be called from the whole library, which is then loaded and vetted.
+  router.with(http.Options { max_body: 1_000_000, cpu: 10s, memory: 1 << 30 }, group => {
     group.change("PUT /guides/:name", publish_guide)
     group.change("PUT /procedures/:name", publish_procedure)
     group.change("PUT /safety-steps/:name", publish_safety_step)

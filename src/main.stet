@@ -22,7 +22,10 @@ fn add_routes(edit router: http.Router<Text>) {
   accounts.add_routes(edit router)
   vans.add_routes(edit router)
   editing.add_routes(edit router)
-  jobs.add_routes(edit router)
+
+  // The largest guide takes a few hundred milliseconds to load and weigh.
+  router.with(http.Options { cpu: 5s }, group => jobs.add_routes(edit group))
+
   router.health("/healthz", () => true)
 }
 

@@ -1,0 +1,88 @@
+#!/usr/bin/env python3
+"""Runs a job on the largest guide that the limits allow, and publishes into a full library."""
+import sys
+import time
+
+sys.dont_write_bytecode = True
+from service import ADMIN, running
+
+WORDING = "\N{WRENCH}" * 1000
+RETURN = {"type": "return"}
+END = {"type": "end", "text": "Done", "outcome": "repaired"}
+
+
+def name(kind, number):
+    return f"{kind}-{number}-".ljust(40, "x")
+
+
+def check(number, next_step):
+    safety = [name("safety", (number * 20 + n) % 200) for n in range(20)]
+    return {
+        "type": "check", "text": WORDING, "minutes": 240, "safety": safety, "undoes": safety,
+        "tools": [name("tool", n) for n in range(20)],
+        "results": {name("result", n): next_step for n in range(20)},
+        "if_skipped": next_step,
+    }
+
+
+def chart(procedures, checks, last):
+    """Calls the procedures in turn, and then goes through the checks."""
+    ids = [name("step", n) for n in range(len(procedures) + checks)] + ["done"]
+    steps = {"done": last}
+    for n, step in enumerate(ids[:-1]):
+        if n < len(procedures):
+            steps[step] = {"type": "call", "procedure": procedures[n], "results": {"done": ids[n + 1]}}
+        else:
+            steps[step] = check(n, ids[n + 1])
+    return {"title": "Large", "start": ids[0], "steps": steps}
+
+
+def timed(what, action):
+    start = time.monotonic()
+    reply = action()
+    print(f"{what}: {time.monotonic() - start:.2f} s", flush=True)
+    return reply
+
+
+with running() as service:
+    def put(path, body, status=200):
+        return service.call(ADMIN, "PUT", path, body, status)
+
+    safety_step = {"text": WORDING, "minutes": 240, "tools": [name("tool", n) for n in range(20)]}
+    for n in range(200):
+        put(f"/safety-steps/{name('safety', n)}", safety_step)
+    assert put("/safety-steps/one-more", safety_step, 409)["code"] == "library_full"
+
+    # 19 procedures of 100 steps are called from one of 20, which is inside six of 2 and the guide.
+    leaves = [f"leaf-{n}" for n in range(19)]
+    for leaf in leaves:
+        put(f"/procedures/{leaf}", chart([], 99, RETURN))
+    put("/procedures/level-7", chart(leaves, 0, RETURN))
+    for level in range(6, 0, -1):
+        put(f"/procedures/level-{level}", chart([f"level-{level + 1}"], 0, RETURN))
+    timed("publish 2,000 steps", lambda: put("/guides/large", chart(["level-1"], 66, END)))
+    assert put("/guides/large", chart(["level-1"], 67, END), 422)["code"] == "too_long"
+
+    token = service.hire("ann")
+    tools = [name("tool", n) for n in range(500)]
+    van = service.call(ADMIN, "POST", "/vans", {"name": "Van", "tools": tools}, 201)
+    new_job = {"guide": "large", "van_id": van["id"]}
+    job = timed("open a job", lambda: service.call(token, "POST", "/jobs", new_job, 201))
+
+    # There are 1,947 checks, and each takes 240 minutes, as does each of its 20 safety steps.
+    expected = {"repair_percent": 100, "minutes_left": 1947 * 21 * 240, "recommend_tow": False}
+    assert job["estimate"] == expected, job["estimate"]
+    while job["next"]["type"] == "safety":
+        job = service.answer(token, job, {"safety": job["next"]["name"]})
+    job = timed("answer", lambda: service.answer(token, job, {"result": name("result", 0)}))
+    assert job["estimate"]["minutes_left"] == 1946 * 21 * 240
+    outcome = f"/jobs/{job['id']}/outcome"
+    timed("close", lambda: service.call(token, "PUT", outcome, {"outcome": "towed"}))
+
+    # Every guide calls leaf-0, so publishing that again has to vet the whole library.
+    for n in range(100):
+        reply = put(f"/guides/filler-{n}", chart(["leaf-0"], 99, END), None)
+        if "version" not in reply:
+            break
+    assert reply["code"] == "library_full", reply
+    timed("vet a full library", lambda: put("/procedures/leaf-0", chart([], 99, RETURN)))
