@@ -21,3 +21,42 @@ SPEC.md is silent on these. Each has the answer that the program gives today.
 5. No guide leaves me stuck: every result leads somewhere, and every way comes to an end.
 6. The estimate never counts on a check that my van has no tools for.
 7. Nobody else records on my job, and only editors change a guide.
+
+## Other rules
+Estimates
+- A result's odds are its jobs plus one, out of the same total for all of the check's results. So a
+  new check's results are equally likely, and a new guide's advice rests on no evidence.
+- A check's time is the mean of its timings, with the editor's minutes as one of them. A safety step
+  always takes the editor's minutes, and is only charged where it isn't already done.
+- An answer is timed from the one before, unless the mechanic gives `minutes`. A gap of over four
+  hours isn't used as a timing.
+- At an ending that expects a repair, the chance is the share of jobs there that were repaired, with
+  the editor's word as one more. At one that expects a tow it's 0, whatever past jobs did.
+- A check needs the tools of its safety steps too. If the van lacks one, the estimate takes the way
+  round, or counts that branch as a tow if there's none.
+- The minutes left run until the guide ends either way, and leave out the tow.
+- An open job's estimate uses the latest counts, and the van's tools as they are now.
+
+Jobs
+- A mechanic may use any van, and may close a job at any step. It then counts as far as it got.
+- A canceled job isn't finished, and counts for nothing.
+- An answer can't be taken back. After a wrong one, cancel the job and open another.
+- Any check with a way round may be skipped. A skip is counted apart and doesn't move the odds. It
+  undoes the check's `undoes` too, in case the mechanic had begun.
+- Safety steps are confirmed one at a time, in the check's order, and only when they're asked for.
+- An answer isn't refused for a missing tool, since the mechanic may have borrowed one.
+
+Publishing
+- A new version of a procedure or a safety step applies to every new job at once. It's refused if it
+  would break a caller. To give a procedure a new result, add that to its callers first.
+- Counts go by the names of the guide, the calls, the step and the result, so they carry over to a
+  new version. An editor who changes what a step means should rename it.
+- The last editor to publish wins. Every version is kept, and nothing can be deleted.
+
+Limits
+- A name is 1 to 40 lower-case letters, digits and hyphens. A title has up to 100 characters, and a
+  step's text 1,000. A step takes up to 240 minutes, and each of its lists has up to 20 items.
+- A guide or a procedure has up to 500 steps and 1 MB, and 2,000 steps with each call written out.
+  Calls nest up to 8 deep.
+- The library has up to 2,000 guides, 2,000 procedures and 200 safety steps, whose latest versions
+  come to at most 32 MB. A van has up to 500 tools.
