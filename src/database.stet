@@ -120,5 +120,23 @@ pub Migrations is db.Schema {
       "entry",
       "exists (select 1 from job where job.id = new.job_id and job.status = 'open')",
     ),
+    // A job's state is replayed from its answers, so none may go missing or change hands.
+    db_rules.on_delete("job_is_kept", "job", "false"),
+    db_rules.on_update("job_keeps_its_mechanic", "job", "new.mechanic_id = old.mechanic_id"),
+    db_rules.on_delete("entry_is_kept", "entry", "false"),
+    db_rules.on_insert(
+      "entry_follows_the_last",
+      "entry",
+      """
+        new.turn = 1
+          or exists (select 1 from entry where entry.job_id = new.job_id and entry.turn = new.turn - 1)
+        """,
+    ),
+    // A job's revisions find each other by their documents' names.
+    db_rules.on_update(
+      "document_keeps_its_name",
+      "document",
+      "(new.id, new.kind, new.name) = (old.id, old.kind, old.name)",
+    ),
   ]
 }

@@ -446,27 +446,49 @@ test "another mechanic can't read, answer or close my job" {
 
 // ## The database's own rules
 
-fn is_refused(statement: sql.Statement) -> Bool {
+// Returns the name of the rule that refused the statement, or none if it was committed.
+fn rule_against(statement: sql.Statement) -> Text? {
   with db.Pool = db.new_pool(), db.Db = test_db.of_scene() {
-    db.transaction(tx => tx.execute(statement)) catch _ { return true }
+    db.transaction(tx => tx.execute(statement)) catch e {
+      return "{e}".trim_prefix("it broke the rule ")
+    }
   }
 
-  false
+  none
+}
+
+fn add_skip(turn: Int) -> Text? {
+  rule_against("insert into entry values (1, {turn}, 'a', '\"skip\"', null, now())")
 }
 
 test "the database refuses to rewrite a job's past, whoever asks" {
   with_server(() => {
     (ann, _) = first_job()
+    expect rule_against("delete from job") == "job_is_kept"
     _ = answer(ann, 1, [ignition_off])
-    expect not is_refused("update job set van_id = 1")
-    expect is_refused("update job set revision_ids = array[1]")
-    expect is_refused("update revision set content = ''")
-    expect is_refused("delete from revision")
-    expect is_refused("update entry set answer = ''")
+    expect rule_against("update job set van_id = 1") is none
+    expect rule_against("update job set mechanic_id = 1") == "job_keeps_its_mechanic"
+    expect rule_against("update entry set answer = ''") == "entry_never_changes"
+    expect rule_against("delete from entry") == "entry_is_kept"
 
-    expect not is_refused("insert into entry values (1, 2, 'a', '\"skip\"', null, now())")
+    expect add_skip(3) == "entry_follows_the_last"
+    expect add_skip(2) is none
     _ = close(ann, 1, "canceled")
-    expect is_refused("insert into entry values (1, 3, 'a', '\"skip\"', null, now())")
-    expect is_refused("update job set status = 'open'")
+    expect add_skip(3) == "entry_needs_open_job"
+    expect rule_against("update job set status = 'open'") == "job_closes_once"
+  })
+}
+
+test "the database refuses to change what a job's book is loaded from, whoever asks" {
+  with_server(() => {
+    _ = first_job()
+    expect rule_against("update job set revision_ids = array[1]") == "job_keeps_its_guide"
+    expect rule_against("update job set guide = 'other'") == "job_keeps_its_guide"
+    expect rule_against("update job set guide_version = 2") == "job_keeps_its_guide"
+    expect rule_against("update revision set content = ''") == "revision_never_changes"
+    expect rule_against("delete from revision") == "revision_is_kept"
+    expect rule_against("update document set title = 'Other'") is none
+    expect rule_against("update document set name = name || '-2'") == "document_keeps_its_name"
+    expect rule_against("update document set kind = 'guide'") == "document_keeps_its_name"
   })
 }
