@@ -1,5 +1,6 @@
 // These tests run the real server beside an empty database, on a simulated network and clock.
 import keys { FakeKeys }
+import sim
 import sql
 import tasks
 import server/access_test { Customer }
@@ -274,6 +275,27 @@ test "an open job keeps its guide, procedures and safety steps, and a new job ge
       (old_job, new_job) = (answer(ann, id, step), answer(ann, new_id, step))
       expect not old_job.contains("NEW") and old_job.int_at("guide_version") == 1
       expect new_job.contains("NEW") and new_job.int_at("guide_version") == 2
+    }
+  })
+}
+
+// The new version calls another procedure, so a job that mixed the two would have no way to start.
+test "a job that's opened while an editor publishes gets one whole edition, and keeps it" {
+  with_server(() => {
+    (eve, ann, van) = (publish_samples(), hire("ann", "mechanic"), add_van("Van 7"))
+    expect eve.put("/procedures/cells", battery_json.replace("Measure", "NEW")).status() == 200
+    new_guide = guide_that_calls("cells").replace("Connect", "NEW")
+
+    replies = simulate(only: [], () => tasks.map_index(2, i => {
+      wait(100us * Sim.below(200))
+      if i == 0 { open_job(ann, van) } else { eve.put("/guides/no-crank", new_guide) }
+    }))
+
+    expect replies[0].status() == 201 and replies[1].status() == 200
+    (id, version) = (replies[0].int_at("id"), replies[0].int_at("guide_version"))
+    for body in [ignition_off, found("low")] {
+      job = answer(ann, id, [body])
+      expect job.int_at("guide_version") == version and job.contains("NEW") == (version == 2)
     }
   })
 }
