@@ -46,16 +46,48 @@ spec fn Walk.is_safe_for(self, check: Check) -> Bool {
 
 spec fn Walk.step(self) -> charts.Step? { @cursor.book.written(@cursor.at) }
 
+// The first of the check's safety steps that isn't done.
+spec fn Walk.is_due(self, check: Check, name: Name) -> Bool {
+  any at, due in check.safety {
+    due == name
+      and not @safety_done.has(name)
+      and every earlier in check.safety[..at] { @safety_done.has(earlier) }
+  }
+}
+
+// Just one kind of instruction is right at a time, and it has to be in the editor's words.
+pub spec fn Walk.is_right_instruction(self, instruction: Instruction, van: Set<Name>) -> Bool {
+  book = @cursor.book
+  match (@step(), instruction) {
+    (some(:check(check)), :missing_tools(shown)) => not book.has_tools_for(check, van)
+      and shown.can_skip == (check.if_skipped is not none)
+      and every tool: Name {
+        shown.tools.has(tool) == (book.needs(check, tool) and not van.has(tool))
+      }
+    (some(:check(check)), :safety(shown)) => book.has_tools_for(check, van)
+      and @is_due(check, shown.name)
+      and book.safety.get(shown.name) is some(step)
+      and shown.text == step.text
+      and shown.tools == step.tools
+    (some(:check(check)), :check(shown)) => book.has_tools_for(check, van)
+      and @is_safe_for(check)
+      and shown.text == check.text
+      and shown.tools == check.tools
+      and shown.can_skip == (check.if_skipped is not none)
+      and every name: Name { shown.results.has(name) == check.results.has(name) }
+    (some(:end(ending)), :end(shown)) =>
+      shown.text == ending.text and shown.expected == ending.outcome
+    else => false
+  }
+}
+
 // A check's wording is held back until its safety steps are done, so a client can't show it early.
 pub fn Walk.instruction(self, van: Set<Name>) -> Instruction {
   claim if result is :check(shown) {
     @step() is some(:check(check)) and shown.text == check.text and @is_safe_for(check)
   }
 
-  // Nor is it held back for any other reason than a tool.
-  claim if @step() is some(:check(check)) and @is_safe_for(check) {
-    result is :check(_) | :missing_tools(_)
-  }
+  claim @is_right_instruction(result, van)
 
   book = @cursor.book
   match book.step(@cursor.at) {
@@ -100,6 +132,15 @@ pub fn Walk.record(edit self, answer: Answer) {
       == ((old self).step() is some(:check(check))
         and check.results.has(name)
         and (old self).is_safe_for(check))
+  }
+
+  // The safety step that's due is always accepted, and so is a skip if there's a way round.
+  claim if answer is :safety(name) {
+    succeeds == ((old self).step() is some(:check(check)) and (old self).is_due(check, name))
+  }
+
+  claim if answer is :skip {
+    succeeds == ((old self).step() is some(:check(check)) and check.if_skipped is not none)
   }
 
   // A safety step only becomes done because the mechanic says so.
