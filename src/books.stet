@@ -1,9 +1,44 @@
 // The guide that a job follows, with its procedures and safety steps as they were when it began.
-// All of it was vetted, so a name that's missing is a bug, and panics.
 import ./charts { Chart, Check, SafetyStep, Step }
 import ./names { Name }
+import ./surveys { Shelf, Survey, Surveys }
 
-pub data Book { guide: Chart, procedures: Map<Name, Chart>, safety: Map<Name, SafetyStep> }
+pub type Book {
+  pub readonly guide: Chart,
+  pub readonly procedures: Map<Name, Chart>,
+  pub readonly safety: Map<Name, SafetyStep>,
+  pub readonly guide_survey: Survey,
+  pub readonly surveys: Surveys,
+}
+  // Every name in it is there, and every link leads nearer to an end.
+  claim Shelf { procedures: @procedures, safety: @safety, surveys: @surveys }.is_sound()
+  claim Shelf { procedures: @procedures, safety: @safety, surveys: @surveys }.is_sound_chart(
+    @guide,
+    @guide_survey,
+    is_guide: true,
+  )
+
+// Returns none if a mechanic could get stuck in it.
+pub fn Book.of(
+  take guide: Chart,
+  take procedures: Map<Name, Chart>,
+  take safety: Map<Name, SafetyStep>,
+) -> Book? {
+  claim if result is some(book) {
+    identical(book.guide, guide)
+      and identical(book.procedures, procedures)
+      and identical(book.safety, safety)
+  }
+
+  of_procedures = surveys.of_procedures(procedures)
+  guide_survey = surveys.of_chart(guide, of_procedures)
+  shelf = Shelf { procedures, safety, surveys: of_procedures }
+  if not shelf.is_sound() or not shelf.is_sound_chart(guide, guide_survey, is_guide: true) {
+    return none
+  }
+
+  Book { guide, procedures, safety, guide_survey, surveys: of_procedures }
+}
 
 // A step of a procedure, or of the guide if that's none.
 pub data Place { procedure: Name?, step: Name }
@@ -11,6 +46,11 @@ pub data Place { procedure: Name?, step: Name }
 pub fn Book.chart(self, procedure: Name?) -> read Chart {
   name = procedure else return @guide
   @procedures.get(name) else panic("a vetted call names a procedure")
+}
+
+pub fn Book.survey(self, procedure: Name?) -> read Survey {
+  name = procedure else return @guide_survey
+  @surveys.get(name) else panic("a sound book has a survey of each procedure")
 }
 
 pub fn Book.step(self, place: Place) -> read Step {

@@ -73,10 +73,8 @@ type Forecast {
 // allow(may-not-terminate): vetted calls have no loops, and their nesting is limited.
 fn Forecast.pour(edit self, procedure: Name?, prefix: Str, take flows: Flows) -> Flows {
   chart = @book.chart(procedure)
-  :sorted(order) = chart.order() else panic("a vetted chart has no loops")
-
   var returns: Flows = Map()
-  for id in order {
+  for id in @book.survey(procedure).order {
     flow = flows.swap_remove(id) else continue
     path = "{prefix}{id}"
     match chart.steps.get(id) else panic("a vetted link leads to a step") {

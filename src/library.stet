@@ -65,7 +65,7 @@ pub fn latest_edition(edit tx: Tx, guide: Name) -> Edition? {
 pub fn book_of(edit tx: Tx, edition: Edition) -> Book {
   var library = load(edit tx, edition.revision_ids)
   guide = library.guides.swap_remove(edition.guide) else panic("an edition has its guide")
-  Book { guide, procedures: take library.procedures, safety: take library.safety }
+  Book.of(guide, take library.procedures, take library.safety) else panic("an edition was vetted")
 }
 
 data Saved is Row { id: Int, version: Int }

@@ -50,14 +50,19 @@ fn random_chart(edit rng: Rng, exits: [(Name, Step)], procedures: [Name]) -> Cha
   Chart { title: "Random", start: unlinked[0], steps }
 }
 
-fn random_book(edit rng: Rng) -> Book {
+// A book that hasn't been vetted.
+data Draft { guide: Chart, procedures: Map<Name, Chart>, safety: Map<Name, SafetyStep> }
+
+fn Draft.bound(self) -> Book? { Book.of(@guide, @procedures, @safety) }
+
+fn random_book(edit rng: Rng) -> Draft {
   returns: List<(Name, Step)> = [("yes", :back), ("no", :back)]
   endings: List<(Name, Step)> = [
     ("fixed", :end(Ending { text: "Fixed", outcome: :repaired })),
     ("tow", :end(Ending { text: "Tow", outcome: :towed })),
   ]
 
-  var book = Book {
+  var book = Draft {
     guide: random_chart(edit rng, endings, ["inner", "outer"]),
     procedures: Map(),
     safety: Map(),
@@ -95,12 +100,13 @@ fn add_random_counts(edit rng: Rng, tree: Frozen<Tree>, edit counts: Map<Branch,
   }
 }
 
-fn vet(book: Book) {
+fn vet(book: Draft) {
   guides = Map.of_pairs<Name, Chart>([("guide", book.guide)])
   vetting.vet(Library { guides, procedures: book.procedures, safety: book.safety })
 }
 
-fn play(edit rng: Rng, book: Book) {
+fn play(edit rng: Rng, draft: Draft) {
+  book = draft.bound() else panic("a vetted book is sound")
   var tree = model.write_out(book), done = List<Name>(), walk = Walk(book)
   var world = World { book, van: Set.of(tools.filter(_ => rng.below(5) > 0)), counts: Map() }
   add_random_counts(edit rng, tree, edit world.counts)
@@ -178,6 +184,11 @@ test "a guide that's damaged at random is either refused, or can be played to it
     else => step = :back
   }
 
-  vet(book) catch Flaw(_) { return }
+  vet(book) catch Flaw(flaw) {
+    // A step that nothing leads to is the one flaw here that traps nobody.
+    expect flaw.problem == :unreachable_step or book.bound() is none
+    return
+  }
+
   play(edit rng, book)
 }

@@ -12,12 +12,12 @@ pub fn ignition_off() -> SafetyStep { json.decode_strict<SafetyStep>(ignition_of
 pub fn battery() -> Chart { json.decode_strict<Chart>(battery_json) }
 pub fn no_crank() -> Chart { json.decode_strict<Chart>(no_crank_json) }
 
-pub fn book() -> Book {
-  Book {
-    guide: no_crank(),
-    procedures: Map.of_pairs([("battery", battery())]),
-    safety: Map.of_pairs([("ignition-off", ignition_off())]),
-  }
+pub fn book(safety_step: SafetyStep = ignition_off()) -> Book {
+  Book.of(
+    no_crank(),
+    Map.of_pairs([("battery", battery())]),
+    Map.of_pairs([("ignition-off", safety_step)]),
+  ) else panic("the samples are sound")
 }
 
 pub fn full_van() -> Set<Name> { Set.of(["multimeter", "jump-pack", "spanners"]) }

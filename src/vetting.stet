@@ -1,6 +1,7 @@
 // Finds what would leave a mechanic stuck in a guide, so that it's never published.
 import ./charts { Call, Chart, SafetyStep }
 import ./names { Name }
+import ./surveys { Shelf }
 
 // These two limit the work in a request. A procedure's steps count again for each call of it.
 pub const max_steps_in_full = 2_000
@@ -32,9 +33,26 @@ pub data Flaw { problem: Problem, chart: Name, step: Name? = none, name: Name? =
 
 // Fails with the first Flaw in any of the library's guides and procedures.
 pub fn vet(library: Library) {
+  claim if succeeds { library.is_sound() }
+
   var vetter = Vetter { library }
   for name, procedure in library.procedures { _ = vetter.vet_procedure(name, procedure) }
   for name, guide in library.guides { _ = vetter.vet_chart(name, guide, is_guide: true) }
+  if not library.is_sound() { panic("vetting missed a flaw") }
+}
+
+// Whether each guide would pass the test that a job's book has to.
+pub fn Library.is_sound(self) -> Bool {
+  of_procedures = surveys.of_procedures(@procedures)
+  shelf = Shelf { procedures: @procedures, safety: @safety, surveys: of_procedures }
+  shelf.is_sound()
+    and @guides.all(
+      (_, guide) => shelf.is_sound_chart(
+        guide,
+        surveys.of_chart(guide, of_procedures),
+        is_guide: true,
+      )
+    )
 }
 
 // What a caller needs to know of a chart that has no flaws.

@@ -42,9 +42,7 @@ test "an answer has to be one that the step has" {
 }
 
 test "a van needs the tools for a check's safety steps too" {
-  var book = samples.book()
-  book.safety["ignition-off"] = charts.SafetyStep { ..samples.ignition_off(), tools: ["gloves"] }
-  walk = Walk(book)
+  walk = Walk(samples.book(charts.SafetyStep { ..samples.ignition_off(), tools: ["gloves"] }))
   expect walk.instruction(Set())
     == :missing_tools(MissingTools { tools: ["multimeter", "gloves"], can_skip: true })
   expect walk.instruction(full_van())
