@@ -63,6 +63,8 @@ pub fn Book.safety_step(self, name: Name) -> read SafetyStep {
 
 // Returns the tools that a check or its safety steps need, and that the van doesn't carry.
 pub fn Book.missing_tools(self, check: Check, van: Set<Name>) -> List<Name> {
+  proved require @has_safety_for(check)
+  claim never panics
   claim result.is_empty() == @has_tools_for(check, van)
   claim every tool: Name {
     result.has(tool) == (@needs(check, tool) and not van.has(tool))
@@ -90,6 +92,16 @@ pub spec fn Book.written(self, place: Place) -> Step? {
   (try @procedures.get(name)).steps.get(place.step)
 }
 
+// Each safety step that the check needs or undoes is in the book.
+pub spec fn Book.has_safety_for(self, check: Check) -> Bool {
+  (every name in check.safety { @safety.has(name) })
+    and every name in check.undoes { @safety.has(name) }
+}
+
+pub proof fn checks_name_safety_steps(book: Book, place: Place) {
+  claim if book.written(place) is some(:check(check)) { book.has_safety_for(check) }
+}
+
 pub spec fn Book.needs(self, check: Check, tool: Name) -> Bool {
   check.tools.has(tool) or @is_safety_tool(check.safety, tool)
 }
@@ -102,4 +114,20 @@ pub spec fn Book.has_tools_for(self, check: Check, van: Set<Name>) -> Bool {
   every tool: Name {
     if @needs(check, tool) { van.has(tool) }
   }
+}
+
+pub spec fn Book.distance(self, place: Place) -> Int {
+  claim result >= 0
+
+  name = place.procedure else return @guide_survey.distance(place.step)
+  if @surveys.get(name) is some(survey) { survey.distance(place.step) } else { 0 }
+}
+
+// What's left of a call's distance once its procedure has been gone through.
+pub spec fn Book.distance_after_call(self, place: Place) -> Int {
+  claim result >= 0
+
+  some(:call(call)) = @written(place) else return 0
+  called = @surveys.get(call.procedure) else return 0
+  max(@distance(place) - called.length, 0)
 }

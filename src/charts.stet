@@ -38,6 +38,10 @@ pub data Check {
   if_skipped: Name? = none,  // The way round, as for a van that lacks the tools.
 }
 
+pub spec fn Check.leads_to(self, step: Name) -> Bool {
+  @if_skipped == some(step) or any _, next in @results { next == step }
+}
+
 pub data Call { procedure: Name, results: Results }
 pub data Ending { text: Wording, outcome: Outcome }
 

@@ -9,6 +9,8 @@ pub type Cursor {
 }
   // A mechanic is only ever in a procedure because the latest open call asked for it.
   claim is_called(@book, @callers, @at.procedure)
+  // It's always at a step that's there.
+  claim @book.written(@at) is not none
 
 spec fn is_called(book: Book, callers: [Place], procedure: Name?) -> Bool {
   caller = callers.last() else return procedure is none
@@ -17,7 +19,17 @@ spec fn is_called(book: Book, callers: [Place], procedure: Name?) -> Bool {
     and is_called(book, callers[..callers.size - 1], caller.procedure)
 }
 
+// The most moves that a job can still make: in this chart, and then after each open call.
+pub spec fn moves_left(book: Book, callers: [Place], at: Place) -> Int {
+  claim result >= 0
+
+  book.distance(at) + callers.sum(caller => book.distance_after_call(caller))
+}
+
+pub spec fn Cursor.moves_left(self) -> Int { moves_left(@book, @callers, @at) }
+
 pub fn Cursor.new(take book: Book) -> Cursor {
+  claim never panics
   claim identical(result.book, old book) and result.callers.is_empty()
   claim result.at.procedure is none and result.at.step == result.book.guide.start
 
@@ -27,7 +39,9 @@ pub fn Cursor.new(take book: Book) -> Cursor {
 
 // Goes from a check to another step of the same chart. The open calls stay as they are.
 pub fn Cursor.leave_check(edit self, next: Name) {
-  proved require @book.written(@at) is some(:check(_))
+  proved require @book.written(@at) is some(:check(check)) and check.leads_to(next)
+  claim never panics
+  claim @moves_left() < (old self).moves_left()
   claim identical(@book, old @book) and @callers == old @callers
   claim @at.procedure == old @at.procedure and @at.step == next
 
@@ -36,6 +50,9 @@ pub fn Cursor.leave_check(edit self, next: Name) {
 
 // Goes from a call to the start of its procedure, and remembers the call.
 pub fn Cursor.enter_procedure(edit self) {
+  proved require @book.written(@at) is some(:call(_))
+  claim never panics
+  claim @moves_left() < (old self).moves_left()
   claim identical(@book, old @book) and @callers == old @callers + [old @at]
   claim @book.written(old @at) is some(:call(call))
     and @at.procedure == some(call.procedure)
@@ -51,6 +68,8 @@ pub fn Cursor.enter_procedure(edit self) {
 // Goes from a return to the step that the latest open call names for it, and closes that call.
 pub fn Cursor.return_to_caller(edit self) {
   proved require @book.written(@at) is some(:back)
+  claim never panics
+  claim @moves_left() < (old self).moves_left()
   claim identical(@book, old @book)
   claim (old @callers).last() is some(caller)
     and @callers + [caller] == old @callers

@@ -2,7 +2,7 @@
 //
 // There can be exponentially many ways through a guide, so they aren't tried one by one. The job's
 // chance is poured in at its cursor, is split at each check, and is added up where ways meet again.
-import ./books { Book }
+import ./books { Book, Place }
 import ./branches { Branch, Count }
 import ./charts { Check, Ending, Outcome }
 import ./cursors
@@ -77,6 +77,7 @@ fn Forecast.pour(edit self, procedure: Name?, prefix: Str, take flows: Flows) ->
   for id in @book.survey(procedure).order {
     flow = flows.swap_remove(id) else continue
     path = "{prefix}{id}"
+    proof books.checks_name_safety_steps(@book, Place { procedure, step: id })
     match chart.steps.get(id) else panic("a vetted link leads to a step") {
       :check(check) => @pour_check(path, check, flow, edit flows)
       :call(call) => {
@@ -92,6 +93,8 @@ fn Forecast.pour(edit self, procedure: Name?, prefix: Str, take flows: Flows) ->
 }
 
 fn Forecast.pour_check(edit self, path: Str, check: Check, take flow: Flow, edit flows: Flows) {
+  proved require @book.has_safety_for(check)
+
   if not @book.missing_tools(check, @van).is_empty() {
     // With no way round, this share of the chance ends in a tow.
     detour = check.if_skipped else return

@@ -5,8 +5,9 @@ import ./charts { Check, Outcome }
 import ./cursors { Cursor }
 import ./names { Name }
 
-// The cursor rests at a check or an ending, since calls and returns need nothing of the mechanic.
 pub type Walk { pub readonly cursor: Cursor, pub readonly safety_done: Set<Name> }
+  // The cursor rests at a check or an ending, since calls and returns need nothing of the mechanic.
+  claim @cursor.book.written(@cursor.at) is some(:check(_) | :end(_))
 
 pub type Answer = safety(Name) | result(Name) | skip
 pub Answer is Json { is_saved = true }
@@ -33,6 +34,8 @@ pub data MissingTools { tools: List<Name>, can_skip: Bool }
 pub data RecordOutcome { text: Text, expected: Outcome }
 
 pub fn Walk.new(take book: Book) -> Walk {
+  claim never panics
+  claim terminates
   claim result.safety_done.is_empty()
 
   var cursor = Cursor(book)
@@ -52,6 +55,15 @@ spec fn Walk.is_due(self, check: Check, name: Name) -> Bool {
     due == name
       and not @safety_done.has(name)
       and every earlier in check.safety[..at] { @safety_done.has(earlier) }
+  }
+}
+
+// A check's result is accepted exactly when its safety steps are done.
+pub spec fn Walk.accepts(self, answer: Answer) -> Bool {
+  @step() is some(:check(check)) and match answer {
+    :safety(name) => @is_due(check, name)
+    :result(name) => check.results.has(name) and @is_safe_for(check)
+    :skip => check.if_skipped is not none
   }
 }
 
@@ -83,6 +95,8 @@ pub spec fn Walk.is_right_instruction(self, instruction: Instruction, van: Set<N
 
 // A check's wording is held back until its safety steps are done, so a client can't show it early.
 pub fn Walk.instruction(self, van: Set<Name>) -> Instruction {
+  claim never panics
+  claim terminates
   claim if result is :check(shown) {
     @step() is some(:check(check)) and shown.text == check.text and @is_safe_for(check)
   }
@@ -90,6 +104,7 @@ pub fn Walk.instruction(self, van: Set<Name>) -> Instruction {
   claim @is_right_instruction(result, van)
 
   book = @cursor.book
+  proof books.checks_name_safety_steps(book, @cursor.at)
   match book.step(@cursor.at) {
     :check(check) => {
       can_skip = check.if_skipped is not none
@@ -115,7 +130,24 @@ pub fn Walk.instruction(self, van: Set<Name>) -> Instruction {
   }
 }
 
-pub fn Walk.is_at_end(self) -> Bool { @cursor.book.step(@cursor.at) is :end(_) }
+// Whatever a mechanic is invited to answer is accepted, and a check always has a result to give.
+pub proof fn offers_are_accepted(walk: Walk, van: Set<Name>) {
+  claim match walk.instruction(van) {
+    :safety(shown) => walk.accepts(:safety(shown.name))
+    :check(shown) => not shown.results.is_empty()
+      and (every name in shown.results { walk.accepts(:result(name)) })
+      and shown.can_skip == walk.accepts(:skip)
+    :missing_tools(shown) => shown.can_skip == walk.accepts(:skip)
+    :end(_) => walk.is_at_end()
+  }
+}
+
+pub fn Walk.is_at_end(self) -> Bool {
+  claim never panics
+  claim result == (@step() is some(:end(_)))
+
+  @cursor.book.step(@cursor.at) is :end(_)
+}
 
 fn Walk.safety_due(self, check: Check) -> Name? {
   check.safety.first_where(name => not @safety_done.has(name))
@@ -124,23 +156,15 @@ fn Walk.safety_due(self, check: Check) -> Name? {
 // Fails with a Refusal. It doesn't ask what's in the van, so that a job's answers can always be
 // replayed, whatever has happened to the van since.
 pub fn Walk.record(edit self, answer: Answer) {
+  claim never panics
+  claim terminates
   claim if fails { identical(self, old self) }
 
-  // A check's result is accepted exactly when its safety steps are done.
-  claim if answer is :result(name) {
-    succeeds
-      == ((old self).step() is some(:check(check))
-        and check.results.has(name)
-        and (old self).is_safe_for(check))
-  }
+  claim succeeds == (old self).accepts(answer)
 
-  // The safety step that's due is always accepted, and so is a skip if there's a way round.
-  claim if answer is :safety(name) {
-    succeeds == ((old self).step() is some(:check(check)) and (old self).is_due(check, name))
-  }
-
-  claim if answer is :skip {
-    succeeds == ((old self).step() is some(:check(check)) and check.if_skipped is not none)
+  // Each result or skip brings the end nearer, so a job can't go on for ever.
+  claim if succeeds and answer is not :safety(_) {
+    @cursor.moves_left() < (old @cursor).moves_left()
   }
 
   // A safety step only becomes done because the mechanic says so.
@@ -174,7 +198,11 @@ pub fn Walk.record(edit self, answer: Answer) {
 }
 
 fn follow_calls(edit cursor: Cursor) {
+  claim cursor.moves_left() <= (old cursor).moves_left()
+
   loop {
+    decreases cursor.moves_left()
+
     match cursor.book.step(cursor.at) {
       :call(_) => cursor.enter_procedure()
       :back => cursor.return_to_caller()
