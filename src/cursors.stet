@@ -1,6 +1,7 @@
 // Where a job is in its book. Only the methods here can move a cursor, and each claims where to.
 import ./books { Book, Place }
 import ./names { Name }
+import ./positions { Position }
 
 pub type Cursor {
   pub readonly book: Book,
@@ -19,14 +20,8 @@ spec fn is_called(book: Book, callers: [Place], procedure: Name?) -> Bool {
     and is_called(book, callers[..callers.size - 1], caller.procedure)
 }
 
-// The most moves that a job can still make: in this chart, and then after each open call.
-pub spec fn moves_left(book: Book, callers: [Place], at: Place) -> Int {
-  claim result >= 0
-
-  book.distance(at) + callers.sum(caller => book.distance_after_call(caller))
-}
-
-pub spec fn Cursor.moves_left(self) -> Int { moves_left(@book, @callers, @at) }
+pub spec fn Cursor.position(self) -> Position { Position { callers: @callers, at: @at } }
+pub spec fn Cursor.moves_left(self) -> Int { @position().moves_left(@book) }
 
 pub fn Cursor.new(take book: Book) -> Cursor {
   claim never panics

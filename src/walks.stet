@@ -4,6 +4,7 @@ import ./books { Book }
 import ./charts { Check, Outcome }
 import ./cursors { Cursor }
 import ./names { Name }
+import ./positions
 
 pub type Walk { pub readonly cursor: Cursor, pub readonly safety_done: Set<Name> }
   // The cursor rests at a check or an ending, since calls and returns need nothing of the mechanic.
@@ -37,6 +38,8 @@ pub fn Walk.new(take book: Book) -> Walk {
   claim never panics
   claim terminates
   claim result.safety_done.is_empty()
+  claim identical(result.cursor.book, book)
+  claim result.cursor.position() == positions.start_of(book).at_rest(book)
 
   var cursor = Cursor(book)
   follow_calls(edit cursor)
@@ -146,6 +149,9 @@ pub fn Walk.is_at_end(self) -> Bool {
   claim never panics
   claim result == (@step() is some(:end(_)))
 
+  // No job gets to its end with a procedure that hasn't returned.
+  claim if result { @cursor.callers.is_empty() }
+
   @cursor.book.step(@cursor.at) is :end(_)
 }
 
@@ -161,6 +167,11 @@ pub fn Walk.record(edit self, answer: Answer) {
   claim if fails { identical(self, old self) }
 
   claim succeeds == (old self).accepts(answer)
+
+  claim identical(@cursor.book, old @cursor.book)
+  claim if succeeds {
+    @cursor.position() == (old @cursor).position().after(@cursor.book, answer)
+  }
 
   // Each result or skip brings the end nearer, so a job can't go on for ever.
   claim if succeeds and answer is not :safety(_) {
@@ -198,9 +209,13 @@ pub fn Walk.record(edit self, answer: Answer) {
 }
 
 fn follow_calls(edit cursor: Cursor) {
+  claim identical(cursor.book, old cursor.book)
+  claim cursor.position() == (old cursor).position().at_rest(cursor.book)
   claim cursor.moves_left() <= (old cursor).moves_left()
 
   loop {
+    invariant identical(cursor.book, old cursor.book)
+    invariant cursor.position().at_rest(cursor.book) == (old cursor).position().at_rest(cursor.book)
     decreases cursor.moves_left()
 
     match cursor.book.step(cursor.at) {

@@ -1,0 +1,61 @@
+// Where a job ought to be, going by what the editors wrote. Only claims use this.
+import ./books { Book, Place }
+import ./walks { Answer }
+
+// `callers` has the calls that haven't returned yet, outermost first.
+pub spec data Position { callers: List<Place>, at: Place }
+
+pub spec fn start_of(book: Book) -> Position {
+  Position { callers: [], at: Place { procedure: none, step: book.guide.start } }
+}
+
+// The most moves that a job can still make: in this chart, and then after each open call.
+pub spec fn Position.moves_left(self, book: Book) -> Int {
+  claim result >= 0
+
+  book.distance(@at) + @callers.sum(caller => book.distance_after_call(caller))
+}
+
+// A call goes to the start of its procedure. A return goes back to the latest open call, and on to
+// the step that it names for that return. At any other step, the job waits for the mechanic.
+spec fn Position.moved(self, book: Book) -> Position? {
+  claim if result is some(next) { next.moves_left(book) < @moves_left(book) }
+
+  match try book.written(@at) {
+    :call(call) => Position {
+      callers: @callers + [@at],
+      at: Place {
+        procedure: call.procedure,
+        step: (try book.procedures.get(call.procedure)).start,
+      },
+    }
+    :back => {
+      caller = try @callers.last()
+      :call(call) = try book.written(caller) else return none
+      Position {
+        callers: @callers[..@callers.size - 1],
+        at: Place { procedure: caller.procedure, step: try call.results.get(@at.step) },
+      }
+    }
+    :check(_) | :end(_) => none
+  }
+}
+
+pub spec fn Position.at_rest(self, book: Book) -> Position {
+  decreases @moves_left(book)
+
+  if @moved(book) is some(next) { next.at_rest(book) } else { self }
+}
+
+// Where an answer to the check here leads. Confirming a safety step leads nowhere.
+pub spec fn Position.after(self, book: Book, answer: Answer) -> Position {
+  some(:check(check)) = book.written(@at) else return self
+  link = match answer {
+    :result(name) => check.results.get(name)
+    :skip => check.if_skipped
+    :safety(_) => none
+  }
+
+  step = link else return self
+  Position { callers: @callers, at: Place { procedure: @at.procedure, step } }.at_rest(book)
+}
