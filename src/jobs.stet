@@ -61,12 +61,12 @@ fn lock_job(edit tx: Tx, mechanic: Mechanic, id: Int) -> Job {
 }
 
 fn replay(edit tx: Tx, job: Job, history: [Entry]) -> Walk {
-  var walk = Walk(library.book_of(edit tx, job.edition))
-  for entry in history {
-    walk.record(entry.answer.value) catch _ { panic("a saved answer was accepted by this book") }
+  walks.replay(
+    library.book_of(edit tx, job.edition),
+    history.map(entry => entry.answer.value),
+  ) catch Refusal(_) {
+    panic("a saved answer was accepted by this book")
   }
-
-  walk
 }
 
 // ## Opening a job

@@ -4,11 +4,22 @@ import ./books { Book }
 import ./charts { Check, Outcome }
 import ./cursors { Cursor }
 import ./names { Name }
-import ./positions
+import ./transcripts { Transcript }
 
-pub type Walk { pub readonly cursor: Cursor, pub readonly safety_done: Set<Name> }
+pub type Walk {
+  pub readonly cursor: Cursor,
+  pub readonly safety_done: Set<Name>,
+  answers: ProofOnly<List<Answer>>,
+}
+  // Its state is just what its answers say.
+  claim @cursor.position() == @transcript().position()
+  claim every name: Name { @safety_done.has(name) == @transcript().is_done(name) }
   // The cursor rests at a check or an ending, since calls and returns need nothing of the mechanic.
   claim @cursor.book.written(@cursor.at) is some(:check(_) | :end(_))
+
+pub spec fn Walk.transcript(self) -> Transcript {
+  Transcript { book: @cursor.book, answers: @answers }
+}
 
 pub type Answer = safety(Name) | result(Name) | skip
 pub Answer is Json { is_saved = true }
@@ -38,62 +49,29 @@ pub fn Walk.new(take book: Book) -> Walk {
   claim never panics
   claim terminates
   claim result.safety_done.is_empty()
-  claim identical(result.cursor.book, book)
-  claim result.cursor.position() == positions.start_of(book).at_rest(book)
+  claim identical(result.transcript(), Transcript { book, answers: [] })
 
   var cursor = Cursor(book)
   follow_calls(edit cursor)
-  Walk { cursor, safety_done: Set() }
+  Walk { cursor, safety_done: Set(), answers: proof_only([]) }
 }
 
-spec fn Walk.is_safe_for(self, check: Check) -> Bool {
-  every name in check.safety { @safety_done.has(name) }
-}
+// Rebuilds a job's state from its answers. Fails with a Refusal if one couldn't have been given.
+pub fn replay(take book: Book, answers: [Answer]) -> Walk {
+  claim never panics
+  claim succeeds == Transcript { book, answers }.is_valid()
+  claim if succeeds { identical(result.transcript(), Transcript { book, answers }) }
 
-spec fn Walk.step(self) -> charts.Step? { @cursor.book.written(@cursor.at) }
+  spec whole = Transcript { book, answers }
+  var walk = Walk(book)
+  for index, answer in answers {
+    invariant identical(walk.transcript(), whole.until(index))
+    invariant every i in 0..index { whole.until(i).accepts(answers[i]) }
 
-// The first of the check's safety steps that isn't done.
-spec fn Walk.is_due(self, check: Check, name: Name) -> Bool {
-  any at, due in check.safety {
-    due == name
-      and not @safety_done.has(name)
-      and every earlier in check.safety[..at] { @safety_done.has(earlier) }
+    walk.record(answer)
   }
-}
 
-// A check's result is accepted exactly when its safety steps are done.
-pub spec fn Walk.accepts(self, answer: Answer) -> Bool {
-  @step() is some(:check(check)) and match answer {
-    :safety(name) => @is_due(check, name)
-    :result(name) => check.results.has(name) and @is_safe_for(check)
-    :skip => check.if_skipped is not none
-  }
-}
-
-// Just one kind of instruction is right at a time, and it has to be in the editor's words.
-pub spec fn Walk.is_right_instruction(self, instruction: Instruction, van: Set<Name>) -> Bool {
-  book = @cursor.book
-  match (@step(), instruction) {
-    (some(:check(check)), :missing_tools(shown)) => not book.has_tools_for(check, van)
-      and shown.can_skip == (check.if_skipped is not none)
-      and every tool: Name {
-        shown.tools.has(tool) == (book.needs(check, tool) and not van.has(tool))
-      }
-    (some(:check(check)), :safety(shown)) => book.has_tools_for(check, van)
-      and @is_due(check, shown.name)
-      and book.safety.get(shown.name) is some(step)
-      and shown.text == step.text
-      and shown.tools == step.tools
-    (some(:check(check)), :check(shown)) => book.has_tools_for(check, van)
-      and @is_safe_for(check)
-      and shown.text == check.text
-      and shown.tools == check.tools
-      and shown.can_skip == (check.if_skipped is not none)
-      and every name: Name { shown.results.has(name) == check.results.has(name) }
-    (some(:end(ending)), :end(shown)) =>
-      shown.text == ending.text and shown.expected == ending.outcome
-    else => false
-  }
+  walk
 }
 
 // A check's wording is held back until its safety steps are done, so a client can't show it early.
@@ -101,10 +79,12 @@ pub fn Walk.instruction(self, van: Set<Name>) -> Instruction {
   claim never panics
   claim terminates
   claim if result is :check(shown) {
-    @step() is some(:check(check)) and shown.text == check.text and @is_safe_for(check)
+    @transcript().step() is some(:check(check))
+      and shown.text == check.text
+      and @transcript().is_safe_for(check)
   }
 
-  claim @is_right_instruction(result, van)
+  claim @transcript().is_right_instruction(result, van)
 
   book = @cursor.book
   proof books.checks_name_safety_steps(book, @cursor.at)
@@ -136,18 +116,18 @@ pub fn Walk.instruction(self, van: Set<Name>) -> Instruction {
 // Whatever a mechanic is invited to answer is accepted, and a check always has a result to give.
 pub proof fn offers_are_accepted(walk: Walk, van: Set<Name>) {
   claim match walk.instruction(van) {
-    :safety(shown) => walk.accepts(:safety(shown.name))
+    :safety(shown) => walk.transcript().accepts(:safety(shown.name))
     :check(shown) => not shown.results.is_empty()
-      and (every name in shown.results { walk.accepts(:result(name)) })
-      and shown.can_skip == walk.accepts(:skip)
-    :missing_tools(shown) => shown.can_skip == walk.accepts(:skip)
+      and (every name in shown.results { walk.transcript().accepts(:result(name)) })
+      and shown.can_skip == walk.transcript().accepts(:skip)
+    :missing_tools(shown) => shown.can_skip == walk.transcript().accepts(:skip)
     :end(_) => walk.is_at_end()
   }
 }
 
 pub fn Walk.is_at_end(self) -> Bool {
   claim never panics
-  claim result == (@step() is some(:end(_)))
+  claim result == (@transcript().step() is some(:end(_)))
 
   // No job gets to its end with a procedure that hasn't returned.
   claim if result { @cursor.callers.is_empty() }
@@ -166,11 +146,10 @@ pub fn Walk.record(edit self, answer: Answer) {
   claim terminates
   claim if fails { identical(self, old self) }
 
-  claim succeeds == (old self).accepts(answer)
+  claim succeeds == (old self).transcript().accepts(answer)
 
-  claim identical(@cursor.book, old @cursor.book)
   claim if succeeds {
-    @cursor.position() == (old @cursor).position().after(@cursor.book, answer)
+    identical(@transcript(), (old self).transcript().then(answer))
   }
 
   // Each result or skip brings the end nearer, so a job can't go on for ever.
@@ -184,15 +163,19 @@ pub fn Walk.record(edit self, answer: Answer) {
   }
 
   // Once a check is left behind, nothing that it undoes counts as done.
-  claim if succeeds and answer is not :safety(_) and (old self).step() is some(:check(check)) {
+  claim if succeeds
+      and answer is not :safety(_)
+      and (old self).transcript().step() is some(:check(check)) {
     every name in check.undoes { not @safety_done.has(name) }
   }
 
+  proof transcripts.one_more_answer(@transcript(), answer)
   :check(check) = @cursor.book.step(@cursor.at) else fail Refusal.nothing_to_check
   next = match answer {
     :safety(name) => {
       if @safety_due(check) != name { fail Refusal.not_asked_for }
       @safety_done.add(name)
+      @answers = proof_only(@answers + [answer])
       return
     }
     :result(name) => {
@@ -206,10 +189,12 @@ pub fn Walk.record(edit self, answer: Answer) {
   @safety_done.retain(name => not check.undoes.has(name))
   @cursor.leave_check(next)
   follow_calls(edit @cursor)
+  @answers = proof_only(@answers + [answer])
 }
 
 fn follow_calls(edit cursor: Cursor) {
   claim identical(cursor.book, old cursor.book)
+  claim cursor.book.written(cursor.at) is some(:check(_) | :end(_))
   claim cursor.position() == (old cursor).position().at_rest(cursor.book)
   claim cursor.moves_left() <= (old cursor).moves_left()
 

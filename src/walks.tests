@@ -2,11 +2,7 @@ import ./samples { full_van }
 
 const ignition_off: Answer = :safety("ignition-off")
 
-fn after(answers: [Answer]) -> Walk {
-  var walk = Walk(samples.book())
-  for answer in answers { walk.record(answer) }
-  walk
-}
+fn after(answers: [Answer]) -> Walk { replay(samples.book(), answers) }
 
 fn next_after(answers: [Answer]) -> Instruction { after(answers).instruction(full_van()) }
 

@@ -1,0 +1,140 @@
+// What a job's book and its answers mean, with no state in between. Only claims use this.
+import ./books { Book }
+import ./charts { Check, Step }
+import ./names { Name }
+import ./positions { Position }
+import ./walks { Answer, Instruction }
+
+pub spec data Transcript { book: Book, answers: List<Answer> }
+
+// As it was before the answer at this index.
+pub spec fn Transcript.until(self, index: Int) -> Transcript {
+  require 0 <= index <= @answers.size
+
+  Transcript { book: @book, answers: @answers[..index] }
+}
+
+pub spec fn Transcript.then(self, answer: Answer) -> Transcript {
+  Transcript { book: @book, answers: @answers + [answer] }
+}
+
+pub spec fn Transcript.position(self) -> Position {
+  decreases @answers.size
+
+  last = @answers.last() else return positions.start_of(@book).at_rest(@book)
+  @until(@answers.size - 1).position().after(@book, last)
+}
+
+pub spec fn Transcript.step(self) -> Step? { @book.written(@position().at) }
+
+// ## Safety steps
+
+// Whether giving this answer now would undo the safety step.
+pub spec fn Transcript.undoes(self, answer: Answer, name: Name) -> Bool {
+  answer is not :safety(_) and @step() is some(:check(check)) and check.undoes.has(name)
+}
+
+// The mechanic has confirmed it, and no later answer has undone it.
+pub spec fn Transcript.is_done(self, name: Name) -> Bool {
+  decreases @answers.size
+
+  last = @answers.last() else return false
+  before = @until(@answers.size - 1)
+  last == :safety(name) or (before.is_done(name) and not before.undoes(last, name))
+}
+
+pub spec fn Transcript.is_safe_for(self, check: Check) -> Bool {
+  every name in check.safety { @is_done(name) }
+}
+
+// It's the first of the check's safety steps that isn't done.
+pub spec fn Transcript.is_due(self, check: Check, name: Name) -> Bool {
+  any at, due in check.safety {
+    due == name and not @is_done(name) and every earlier in check.safety[..at] { @is_done(earlier) }
+  }
+}
+
+// ## What may be answered, and what's shown
+
+// A check's result is accepted exactly when its safety steps are done.
+pub spec fn Transcript.accepts(self, answer: Answer) -> Bool {
+  @step() is some(:check(check)) and match answer {
+    :safety(name) => @is_due(check, name)
+    :result(name) => check.results.has(name) and @is_safe_for(check)
+    :skip => check.if_skipped is not none
+  }
+}
+
+// Each answer was accepted in its turn.
+pub spec fn Transcript.is_valid(self) -> Bool {
+  every index, answer in @answers { @until(index).accepts(answer) }
+}
+
+// Just one kind of instruction is right at a time, and it has to be in the editor's words.
+pub spec fn Transcript.is_right_instruction(
+  self,
+  instruction: Instruction,
+  van: Set<Name>,
+) -> Bool {
+  match (@step(), instruction) {
+    (some(:check(check)), :missing_tools(shown)) => not @book.has_tools_for(check, van)
+      and shown.can_skip == (check.if_skipped is not none)
+      and every tool: Name {
+        shown.tools.has(tool) == (@book.needs(check, tool) and not van.has(tool))
+      }
+    (some(:check(check)), :safety(shown)) => @book.has_tools_for(check, van)
+      and @is_due(check, shown.name)
+      and @book.safety.get(shown.name) is some(step)
+      and shown.text == step.text
+      and shown.tools == step.tools
+    (some(:check(check)), :check(shown)) => @book.has_tools_for(check, van)
+      and @is_safe_for(check)
+      and shown.text == check.text
+      and shown.tools == check.tools
+      and shown.can_skip == (check.if_skipped is not none)
+      and every name: Name { shown.results.has(name) == check.results.has(name) }
+    (some(:end(ending)), :end(shown)) =>
+      shown.text == ending.text and shown.expected == ending.outcome
+    else => false
+  }
+}
+
+// ## Lemmas
+
+pub proof fn one_more_answer(before: Transcript, answer: Answer) {
+  claim before.then(answer).position() == before.position().after(before.book, answer)
+  claim every name: Name {
+    before.then(answer).is_done(name)
+      == (answer == :safety(name) or (before.is_done(name) and not before.undoes(answer, name)))
+  }
+
+  prove identical(before.then(answer).until(before.answers.size), before)
+}
+
+// The answer at this index confirmed the safety step, and none since has undone it.
+pub spec fn Transcript.stands_since(self, index: Int, name: Name) -> Bool {
+  0 <= index < @answers.size
+    and @answers[index] == :safety(name)
+    and every later in index + 1..@answers.size { not @until(later).undoes(@answers[later], name) }
+}
+
+// The same rule, looking back from the check: nothing counts as done without such an answer.
+pub proof fn done_means_confirmed(transcript: Transcript, name: Name) {
+  decreases transcript.answers.size
+  claim if transcript.is_done(name) {
+    any index in 0..transcript.answers.size { transcript.stands_since(index, name) }
+  }
+
+  if transcript.answers.size > 0 {
+    last = transcript.answers.size - 1
+    before = transcript.until(last)
+    done_means_confirmed(before, name)
+    prove every index in 0..last { identical(before.until(index), transcript.until(index)) }
+    prove if transcript.answers[last] == :safety(name) { transcript.stands_since(last, name) }
+    prove every index in 0..last {
+      if before.stands_since(index, name) and not before.undoes(transcript.answers[last], name) {
+        transcript.stands_since(index, name)
+      }
+    }
+  }
+}
