@@ -8,5 +8,6 @@ limits src/main.stet
   // One file says which rows a statement can reach. Plain SQL can reach any (stet doc POSTGRES).
   only src/access may use server/tables
   only src/counts may use src/access.counts_for_mechanic
-  only src/jobs may use src/counts.add
+  only src/entries may use src/access.own_entries
+  only src/jobs may use src/access.own_jobs, src/counts.add
   nobody may use db.unchecked

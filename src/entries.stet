@@ -27,7 +27,16 @@ expect time_taken(3, 9h) == 180 and time_taken(none, 90s) == 90 and time_taken(n
 expect time_taken(none, 4h + 1s) is none and time_taken(none, 0s - 5s) is none
 
 pub fn of_job(edit tx: Tx, mechanic: Mechanic, job_id: Int) -> List<Entry> {
-  tx.all<Entry>("select * from {access.own_entries(mechanic, job_id)} order by turn")
+  claim if succeeds {
+    every index, entry in result { entry.turn == index + 1 }
+  }
+
+  history = tx.all<Entry>("select * from {access.own_entries(mechanic, job_id)} order by turn")
+  for index, entry in history {
+    if entry.turn != index + 1 { panic("the database keeps every turn of a job") }
+  }
+
+  history
 }
 
 pub fn page(edit tx: Tx, mechanic: Mechanic, job_id: Int, wanted: PageRequest) -> Page<Entry> {

@@ -19,6 +19,7 @@ import ./estimates
 import ./library { Edition }
 import ./names { Name }
 import ./refusals
+import ./transcripts { Transcript }
 import ./vans
 import ./walks { Answer, Instruction, Refusal, Walk }
 
@@ -55,12 +56,26 @@ data Summary is Json, Row {
 
 data Job is Row { id: Int, edition: Edition, van_id: Int, status: Status, opened_at: Moment }
 
+fn find_job(edit tx: Tx, mechanic: Mechanic, id: Int) -> Job {
+  error.found(tx.find<Job>(access.own_jobs(mechanic), id))
+}
+
 // Every change to a job begins with this, so they take turns.
 fn lock_job(edit tx: Tx, mechanic: Mechanic, id: Int) -> Job {
   error.found(tx.find_for_update<Job>(access.own_jobs(mechanic), id))
 }
 
 fn replay(edit tx: Tx, job: Job, history: [Entry]) -> Walk {
+  // The book is that of the job's own edition, and the answers are all of these, in order.
+  claim if succeeds {
+    last library.book_of(_, edition) returned book
+      and edition == job.edition
+      and identical(result.transcript(), Transcript {
+        book,
+        answers: history.map(entry => entry.answer.value),
+      })
+  }
+
   walks.replay(
     library.book_of(edit tx, job.edition),
     history.map(entry => entry.answer.value),
@@ -98,6 +113,34 @@ data NewAnswer is Json { answer: Answer, minutes: Minutes? = none }
 
 // The turn keeps a late or repeated request from being taken as the answer to a later question.
 fn record_answer(mechanic: Mechanic, edit tx: Tx, id: Int, turn: Int, new: NewAnswer) -> Changed {
+  // What's saved is this answer, as the next turn of an open job, whose saved answers allow it.
+  claim before entries.add(_, _, job_id, entry) {
+    job_id == id
+      and entry.turn == turn
+      and entry.answer.value == new.answer
+      and last lock_job(_, _, id) returned job
+      and job.status == :open
+      and last entries.of_job(_, _, id) returned history
+      and turn == history.size + 1
+      and last replay(_, job, history) returned walk
+      and walk.transcript().accepts(new.answer)
+      and entry.step == walk.cursor.path()
+  }
+
+  // An answer that's acknowledged is saved once, now or before.
+  claim if succeeds {
+    last entries.of_job(_, _, id) returned history
+      and entries.add.calls.size
+        == if history.any(entry => entry.turn == turn and entry.answer.value == new.answer) {
+          0
+        } else {
+          1
+        }
+  }
+
+  // Those that it's judged by are read under the lock.
+  claim before entries.of_job(_, _, _) { lock_job(_, _, id) returned _ }
+
   job = lock_job(edit tx, mechanic, id)
   history = entries.of_job(edit tx, mechanic, id)
   if history.any(entry => entry.turn == turn and entry.answer.value == new.answer) {
@@ -121,7 +164,7 @@ fn record_answer(mechanic: Mechanic, edit tx: Tx, id: Int, turn: Int, new: NewAn
 }
 
 fn list_answers(mechanic: Mechanic, edit tx: Tx, id: Int, paging: Paging) -> Page<Entry> {
-  job = error.found(tx.find<Job>(access.own_jobs(mechanic), id))
+  job = find_job(edit tx, mechanic, id)
   entries.page(edit tx, mechanic, job.id, paging.page())
 }
 
@@ -178,7 +221,21 @@ data JobView is Json { summary: format.Flat<Summary>, next: Next? = none, estima
 data Next { turn: Int, step: Text, instruction: format.Flat<Instruction> }
 
 fn show_job(mechanic: Mechanic, edit tx: Tx, id: Int) -> JobView {
-  job = error.found(tx.find<Job>(access.own_jobs(mechanic), id))
+  // An open job shows the instruction that's right for its saved answers and its van.
+  claim if succeeds {
+    last find_job(_, _, id) returned job
+      and (result.next is not none) == (job.status == :open)
+      and if result.next is some(next) {
+        last entries.of_job(_, _, id) returned history
+          and last replay(_, job, history) returned walk
+          and last vans.tools_in(_, job.van_id) returned some(van)
+          and walk.transcript().is_right_instruction(next.instruction.value, van)
+          and next.turn == history.size + 1
+          and next.step == walk.cursor.path()
+      }
+  }
+
+  job = find_job(edit tx, mechanic, id)
   summary = format.Flat(job.summary())
   if job.status != :open { return JobView { summary } }
 

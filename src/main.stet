@@ -14,9 +14,13 @@ import ./accounts
 import ./advice { TowPolicy }
 import ./database
 import ./editing
+import ./entries
 import ./jobs
 import ./refusals
 import ./vans
+
+// An answer is only saved by the handler whose claims say that the job allows it.
+claim never uses entries.add except [jobs.record_answer]
 
 fn add_routes(edit router: http.Router<Text>) {
   accounts.add_routes(edit router)
