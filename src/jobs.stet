@@ -182,17 +182,40 @@ data NewOutcome is Json { outcome: Closing }
 // The mechanic has the last word, so a job can close at any step and with either outcome.
 fn close_job(mechanic: Mechanic, edit tx: Tx, id: Int, new: NewOutcome) -> Changed {
   claim counts.add.calls.size <= 1
-  claim before counts.add(_, _, _, _) {
-    last lock_job(_, _, id) returned found and found.status == :open
+
+  // A job that's found open is closed, and is counted unless it's canceled. A repeat does neither.
+  claim if succeeds {
+    last lock_job(_, _, id) returned job
+      and if job.status == :open {
+        set_status.calls.size == 1
+          and counts.add.calls.size == if new.outcome == :canceled { 0 } else { 1 }
+      } else {
+        job.status.name == new.outcome.name and set_status never called and counts.add never called
+      }
   }
+
+  claim before set_status(_, _, job_id, status) { job_id == id and status.name == new.outcome.name }
+
+  // What's added is this job's tally, as far as its saved answers got, and goes to its own guide.
+  claim before counts.add(_, _, guide, tally) {
+    last lock_job(_, _, id) returned job
+      and job.status == :open
+      and guide == job.edition.guide
+      and last entries.of_job(_, _, id) returned history
+      and last replay(_, job, history) returned walk
+      and branches.is_tally_of(tally, history, ending_of(walk), new.outcome.name)
+      and last branches.tally(history, _, _) returned made
+      and identical(made, tally)
+  }
+
+  // The answers are read under the lock, so none is added after they're counted.
+  claim before entries.of_job(_, _, _) { lock_job(_, _, id) returned _ }
 
   job = lock_job(edit tx, mechanic, id)
   if job.status == new.outcome.status { return changed(id) }
   if job.status != :open { fail already_closed(job) }
 
-  tx.must_change(
-    "update {access.own_jobs(mechanic)} set status = {new.outcome.status} where id = {id}"
-  )
+  set_status(edit tx, mechanic, id, new.outcome.status)
   if new.outcome.outcome is some(outcome) {
     history = entries.of_job(edit tx, mechanic, id)
     walk = replay(edit tx, job, history)
@@ -201,6 +224,14 @@ fn close_job(mechanic: Mechanic, edit tx: Tx, id: Int, new: NewOutcome) -> Chang
   }
 
   changed(id)
+}
+
+spec fn ending_of(walk: Walk) -> Text? {
+  if walk.transcript().step() is some(:end(_)) { some(walk.cursor.path()) } else { none }
+}
+
+fn set_status(edit tx: Tx, mechanic: Mechanic, id: Int, status: Status) {
+  tx.must_change("update {access.own_jobs(mechanic)} set status = {status} where id = {id}")
 }
 
 fn already_closed(job: Job) -> error.Error {

@@ -12,15 +12,34 @@ import server/http
 import ./access { Role }
 import ./accounts
 import ./advice { TowPolicy }
+import ./counts
 import ./database
 import ./editing
 import ./entries
 import ./jobs
+import ./library
 import ./refusals
 import ./vans
 
 // An answer is only saved by the handler whose claims say that the job allows it.
 claim never uses entries.add except [jobs.record_answer]
+
+// Nor is a job closed or counted anywhere else.
+claim never uses counts.add except [jobs.close_job]
+claim never uses jobs.set_status except [jobs.close_job]
+
+// These are all that write to the database, so a new writer has to be checked against the rules.
+claim never uses Db.write except [
+  accounts.add_account,
+  accounts.replace_token,
+  vans.add_van,
+  vans.set_tools,
+  library.publish,
+  jobs.open_job,
+  jobs.set_status,
+  entries.add,
+  counts.add,
+]
 
 fn add_routes(edit router: http.Router<Text>) {
   accounts.add_routes(edit router)
