@@ -138,5 +138,16 @@ pub Migrations is db.Schema {
       "document",
       "(new.id, new.kind, new.name) = (old.id, old.kind, old.name)",
     ),
+    // Counts only move by one job at a time, and a job can't be added as already finished.
+    db_rules.on_insert("job_starts_open", "job", "new.status = 'open'"),
+    db_rules.on_insert("count_starts_at_one", "branch_count", "new.jobs = 1"),
+    db_rules.on_update(
+      "count_grows_by_one",
+      "branch_count",
+      """
+        (new.guide, new.step, new.result, new.jobs) = (old.guide, old.step, old.result, old.jobs + 1)
+        """,
+    ),
+    db_rules.on_delete("count_is_kept", "branch_count", "false"),
   ]
 }

@@ -514,3 +514,23 @@ test "the database refuses to change what a job's book is loaded from, whoever a
     expect rule_against("update document set kind = 'guide'") == "document_keeps_its_name"
   })
 }
+
+test "the database only lets a count grow by one job at a time, whoever asks" {
+  with_server(() => {
+    (ann, id) = first_job()
+    _ = answer(ann, id, jump_start())
+    _ = close(ann, id, "repaired")
+    expect rule_against("update branch_count set jobs = jobs + 1") is none
+    expect rule_against("update branch_count set jobs = jobs + 2") == "count_grows_by_one"
+    expect rule_against("update branch_count set jobs = 1") == "count_grows_by_one"
+    expect rule_against("update branch_count set jobs = 3, guide = 'a'") == "count_grows_by_one"
+    expect rule_against("insert into branch_count values ('a', 'b', 'c', 2, 0, 0)")
+      == "count_starts_at_one"
+    expect rule_against("delete from branch_count") == "count_is_kept"
+    expect rule_against("""
+      insert into job (mechanic_id, van_id, guide, guide_version, revision_ids, status)
+      select mechanic_id, van_id, guide, guide_version, revision_ids, status from job
+      """)
+      == "job_starts_open"
+  })
+}
