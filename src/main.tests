@@ -11,6 +11,7 @@ import ./club {
   add_van, admin, admin_token, answer, branch_counts, close, found, hire, ignition_off, open_job,
   skip, publish_samples,
 }
+import ./random_days
 import ./samples { battery_json, no_crank_json }
 
 with scenarios
@@ -409,6 +410,13 @@ test "the club can choose when to recommend a tow" {
     expect ann.get("/jobs/{id}").json_at("estimate")
       == `{"repair_percent":50,"minutes_left":22,"recommend_tow":true}`
   })
+}
+
+// ## The whole service
+
+test "a random day at the club agrees with the model" (seed: u32) {
+  set_time_limit(5m)
+  with_server(() => random_days.play(seed))
 }
 
 // ## Who may do what

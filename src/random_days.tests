@@ -1,0 +1,181 @@
+// Plays a random day on the real server, and compares each reply with the model. Two mechanics work
+// on two guides that share their procedures, while the documents and the vans' tools change.
+import json
+import random { Rng }
+import server/scenarios { Reply, TestClient, kill, start }
+import ./branches { Branch, Count }
+import ./charts { Chart }
+import ./club { admin }
+import ./model { Tree, World }
+import ./names { Name }
+import ./random_books { Draft, one_of, random_book, tools }
+import ./books
+import ./counts
+
+const guide_names: List<Name> = ["first", "second"]
+
+type Job {
+  id: Int,
+  owner: Size,  // Each mechanic has their own van.
+  guide: Name,
+  book: books.Book,
+  tree: Frozen<Tree>,
+  turn: Int = 1,
+  done: List<Name> = [],
+  taken: List<(Branch, Count)> = [],
+}
+
+type Club {
+  rng: Rng,
+  mechanics: List<TestClient>,
+  vans: List<List<Name>>,
+  shared: Draft,  // The latest procedures and safety steps.
+  guides: Map<Name, Chart> = Map(),
+  counts: Map<Name, Map<Branch, Count>> = Map(),
+  open_jobs: List<Job> = [],
+}
+
+pub fn play(seed: u32) {
+  var rng = random.new(seed)
+  shared = random_book(edit rng)
+  mechanics = ["ann", "bo"].map(name => club.hire(name, "mechanic"))
+  for van in ["Van 1", "Van 2"] { _ = club.add_van(van, tools.map(tool => tool[..])) }
+
+  var day = Club { rng, mechanics, vans: [tools, tools], shared }
+  day.publish_all()
+  for _ in 0..60 { day.act() }
+  while day.open_jobs.pop() is some(job) { day.close(job) }
+}
+
+fn Club.act(edit self) {
+  if @open_jobs.size < 3 { return @open() }
+  at = @rng.below(@open_jobs.size)
+  match @rng.below(30) {
+    0..=2 => @publish_all()
+    3..=4 => @change_tools()
+    5 => {
+      kill()
+      start([])
+    }
+    6..=7 => @close(@open_jobs.remove(at))
+    else => @work_on(@open_jobs.remove(at))
+  }
+}
+
+fn publish(path: Str, body: Str) { expect admin().put(path, body).status() == 200 }
+
+fn Club.publish_all(edit self) {
+  @shared = random_book(edit @rng)
+  for name, step in @shared.safety { publish("/safety-steps/{name}", json.encode(step)) }
+  for name, chart in @shared.procedures { publish("/procedures/{name}", json.encode(chart)) }
+
+  // A guide that isn't published again still gets the new procedures.
+  for name in guide_names {
+    if @guides.has(name) and @rng.below(2) == 0 { continue }
+    guide = random_book(edit @rng).guide
+    publish("/guides/{name}", json.encode(guide))
+    @guides[name] = guide
+  }
+}
+
+fn Club.change_tools(edit self) {
+  van = @rng.below(2)
+  @vans[van] = tools.filter(_ => @rng.below(3) > 0)
+  publish("/vans/{van + 1}/tools", json.object().put("tools", @vans[van]).finish())
+}
+
+fn Club.open(edit self) {
+  (owner, guide) = (@rng.below(2), one_of(edit @rng, guide_names))
+  draft = Draft { ..@shared, guide: @guides.get(guide) else panic("both are published") }
+  book = draft.bound() else panic("random books are sound")
+  reply = club.open_job(@mechanics[owner], owner + 1, guide)
+  job = Job { id: reply.int_at("id"), owner, guide, tree: model.write_out(book), book }
+  @compare(job, reply)
+  @open_jobs.push(job)
+}
+
+fn Club.work_on(edit self, take job: Job) {
+  :fork(fork) = copy job.tree else return @close(job)
+  minutes = @rng.below(30)
+  count = Count { jobs: 1, timed_jobs: 1, seconds: minutes * 60 }
+  var answer = `"skip"`, is_check_over = true
+  if fork.detour is some(detour) and @rng.below(5) == 0 {
+    job.taken.push((Branch { step: fork.path, result: "(skipped)" }, count))
+    job.tree = detour
+  } else if fork.check.safety.first_where(name => not job.done.has(name)) is some(name) {
+    expect @send(job, `{"result":"yes"}`, minutes).text_at("code") == "safety_first"
+    (answer, is_check_over) = (json.object().put("safety", name).finish(), false)
+    job.done.push(name)
+  } else {
+    name = one_of(edit @rng, fork.ways.keys())
+    answer = json.object().put("result", name).finish()
+    job.taken.push((Branch { step: fork.path, result: name }, count))
+    job.tree = fork.ways.get(name) else panic("it's one of the keys")
+  }
+
+  if is_check_over { job.done.retain(name => not fork.check.undoes.has(name)) }
+  reply = @send(job, answer, minutes)
+  job.turn += 1
+  @compare(job, reply)
+  @open_jobs.push(job)
+}
+
+fn Club.send(self, job: Job, answer: Str, minutes: Int) -> Reply {
+  body = "\{\"answer\":{answer},\"minutes\":{minutes}}"
+  @mechanics[job.owner].put("/jobs/{job.id}/answers/{job.turn}", body)
+}
+
+fn Club.compare(self, job: Job, reply: Reply) {
+  counts = @counts.get(job.guide) else Map()
+  world = World { book: job.book, van: Set.of(@vans[job.owner]), counts }
+  (chance, minutes) = world.outlook(job.tree, job.done)
+
+  // The reply's figures are rounded.
+  expect (F64(reply.int_at("estimate.repair_percent")) - chance * 100.0).abs() < 0.5 + 1e-9
+  expect (F64(reply.int_at("estimate.minutes_left")) - minutes).abs() < 0.5 + 1e-9
+  expect reply.int_at("next.turn") == job.turn
+
+  (step, kind) = (reply.text_at("next.step"), reply.text_at("next.type"))
+  match job.tree {
+    :leaf(path, _) => expect step == path and kind == "end"
+    :fork(fork) => {
+      expect step == fork.path
+      if not world.has_tools(fork.check) {
+        expect kind == "missing_tools"
+      } else if fork.check.safety.first_where(name => not job.done.has(name)) is some(name) {
+        expect kind == "safety" and reply.text_at("next.name") == name
+      } else {
+        expect kind == "check" and reply.text_at("next.text") == fork.check.text
+      }
+    }
+  }
+}
+
+fn Club.close(edit self, take job: Job) {
+  outcome = one_of(edit @rng, ["repaired", "towed", "canceled"])
+  for _ in 0..=@rng.below(2) {
+    expect club.close(@mechanics[job.owner], job.id, outcome).text_at("status") == outcome
+  }
+
+  if job.tree is :leaf(step, _) {
+    job.taken.push((Branch { step, result: outcome }, Count { jobs: 1 }))
+  }
+
+  if outcome != "canceled" {
+    for (branch, added) in job.taken {
+      edit total = @counts.get_or_insert(job.guide, Map()).get_or_insert(branch, Count {})
+      total.jobs += added.jobs
+      total.timed_jobs += added.timed_jobs
+      total.seconds += added.seconds
+    }
+  }
+
+  for guide in guide_names {
+    expect saved_counts(guide) == (@counts.get(guide) else Map())
+  }
+}
+
+fn saved_counts(guide: Name) -> Map<Branch, Count> {
+  items = admin().get("/guides/{guide}/branches?limit=100").json_at("items")
+  Map.of(json.decode<List<counts.Total>>(items), total => (total.branch.value, total.count.value))
+}
