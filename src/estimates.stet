@@ -7,6 +7,7 @@ import ./branches { Branch, Count }
 import ./charts { Check, Ending, Outcome }
 import ./cursors
 import ./names { Name }
+import ./positions { Position }
 import ./walks { Walk }
 
 pub data Estimate {
@@ -15,20 +16,46 @@ pub data Estimate {
 }
 
 pub fn estimate(walk: Walk, van: Set<Name>, counts: Map<Branch, Count>) -> Estimate {
+  // If each way to a repair needs a tool that the van lacks, there's no chance of one.
+  claim if walk.cursor.position().is_hopeless(walk.cursor.book, van) { result.repair_chance == 0.0 }
+
   cursor = walk.cursor
   safety_names = cursor.book.safety.keys()
   var forecast = Forecast { book: cursor.book, van, counts, safety_slots: slots_of(safety_names) }
 
   not_done = safety_names.map(name => if walk.safety_done.has(name) { 0.0 } else { 1.0 })
   arrivals: Flows = Map.of_pairs([(cursor.at.step, Flow { chance: 1.0, not_done })])
-  var returns = forecast.pour(cursor.at.procedure, cursors.path_prefix(cursor.callers), arrivals)
+  var exits = forecast.pour(
+    cursor.at.procedure,
+    cursors.path_prefix(cursor.callers),
+    arrivals,
+    proof_only(cursor.callers),
+  )
 
   // What returns from a procedure that's under way goes on in its caller.
   for depth, caller in reverse cursor.callers {
+    invariant identical(forecast.book, cursor.book) and identical(forecast.van, van)
+    invariant if cursor.position().is_hopeless(cursor.book, van) {
+      forecast.total.repair_chance == 0.0
+        and are_returns(cursor.book, procedure_at(cursor, depth), exits)
+        and are_hopeless(
+          cursor.book,
+          van,
+          cursor.callers[..depth],
+          procedure_at(cursor, depth),
+          exits,
+        )
+    }
+
     :call(call) = cursor.book.step(caller) else panic("only a call is remembered")
     var resumed: Flows = Map()
-    pass_on(edit resumed, returns, call)
-    returns = forecast.pour(caller.procedure, cursors.path_prefix(cursor.callers[..depth]), resumed)
+    pass_on(edit resumed, exits, call)
+    exits = forecast.pour(
+      caller.procedure,
+      cursors.path_prefix(cursor.callers[..depth]),
+      resumed,
+      proof_only(cursor.callers[..depth]),
+    )
   }
 
   forecast.total
@@ -45,7 +72,35 @@ fn slots_of(names: [Name]) -> Map<Name, Size> {
 type Flow { chance: F64, not_done: List<F64> }
 type Flows = Map<Name, Flow>
 
+spec fn procedure_at(cursor: cursors.Cursor, depth: Int) -> Name? {
+  if cursor.callers.get(depth) is some(caller) { caller.procedure } else { cursor.at.procedure }
+}
+
+spec fn are_returns(book: Book, procedure: Name?, flows: Flows) -> Bool {
+  every step: Name {
+    if flows.has(step) { book.written(Place { procedure, step }) is some(:back) }
+  }
+}
+
+spec fn are_hopeless(
+  book: Book,
+  van: Set<Name>,
+  callers: [Place],
+  procedure: Name?,
+  flows: Flows,
+) -> Bool {
+  every step: Name {
+    if flows.has(step) {
+      Position { callers, at: Place { procedure, step } }.is_hopeless(book, van)
+    }
+  }
+}
+
 fn add_share(edit flows: Flows, step: Name, flow: Flow, share: F64) {
+  claim every other: Name {
+    other == step or identical(flows.get(other), (old flows).get(other))
+  }
+
   edit sum = flows.get_or_insert_by(step, () => {
     Flow { chance: 0.0, not_done: List.filled(flow.not_done.size, 0.0) }
   })
@@ -54,8 +109,14 @@ fn add_share(edit flows: Flows, step: Name, flow: Flow, share: F64) {
   for slot, chance in flow.not_done { sum.not_done[slot] += chance * share }
 }
 
-fn pass_on(edit flows: Flows, returns: Flows, call: charts.Call) {
-  for name, flow in returns {
+fn pass_on(edit flows: Flows, exits: Flows, call: charts.Call) {
+  claim every step: Name {
+    if flows.has(step) {
+      (old flows).has(step) or any name, _ in exits { call.results.get(name) == some(step) }
+    }
+  }
+
+  for name, flow in exits {
     next = call.results.get(name) else panic("a vetted call handles every result")
     add_share(edit flows, next, flow, 1.0)
   }
@@ -71,10 +132,31 @@ type Forecast {
 
 // Carries the flows through one chart, and returns those that reach its returns.
 // allow(may-not-terminate): vetted calls have no loops, and their nesting is limited.
-fn Forecast.pour(edit self, procedure: Name?, prefix: Str, take flows: Flows) -> Flows {
+fn Forecast.pour(
+  edit self,
+  procedure: Name?,
+  prefix: Str,
+  take flows: Flows,
+  callers: ProofOnly<List<Place>>,
+) -> Flows {
+  claim identical(@book, old @book) and identical(@van, old @van)
+  claim are_returns(@book, procedure, result)
+  claim if are_hopeless(@book, @van, callers, procedure, flows) {
+    identical(@total.repair_chance, old @total.repair_chance)
+      and are_hopeless(@book, @van, callers, procedure, result)
+  }
+
   chart = @book.chart(procedure)
-  var returns: Flows = Map()
+  var exits: Flows = Map()
   for id in @book.survey(procedure).order {
+    invariant identical(@book, old @book) and identical(@van, old @van)
+    invariant are_returns(@book, procedure, exits)
+    invariant if are_hopeless(@book, @van, callers, procedure, old flows) {
+      identical(@total.repair_chance, old @total.repair_chance)
+        and are_hopeless(@book, @van, callers, procedure, flows)
+        and are_hopeless(@book, @van, callers, procedure, exits)
+    }
+
     flow = flows.swap_remove(id) else continue
     path = "{prefix}{id}"
     proof books.checks_name_safety_steps(@book, Place { procedure, step: id })
@@ -82,18 +164,48 @@ fn Forecast.pour(edit self, procedure: Name?, prefix: Str, take flows: Flows) ->
       :check(check) => @pour_check(path, check, flow, edit flows)
       :call(call) => {
         arrivals: Flows = Map.of_pairs([(@book.chart(call.procedure).start, flow)])
-        pass_on(edit flows, @pour(call.procedure, "{path}/", arrivals), call)
+        pass_on(
+          edit flows,
+          @pour(
+            call.procedure,
+            "{path}/",
+            arrivals,
+            proof_only(callers + [Place { procedure, step: id }]),
+          ),
+          call,
+        )
       }
-      :back => returns[id] = flow
-      :end(ending) => @total.repair_chance += flow.chance * @repair_rate(path, ending)
+      :back => exits[id] = flow
+
+      // A guide may say to tow because the car isn't safe, so past jobs don't overrule that.
+      :end(ending) => if ending.outcome == :repaired {
+        @total.repair_chance += flow.chance * @repair_rate(path)
+      }
     }
   }
 
-  returns
+  exits
 }
 
 fn Forecast.pour_check(edit self, path: Str, check: Check, take flow: Flow, edit flows: Flows) {
   proved require @book.has_safety_for(check)
+  claim identical(@book, old @book) and identical(@van, old @van)
+  claim identical(@total.repair_chance, old @total.repair_chance)
+
+  // A check that the van has no tools for takes no time, and only passes chance to its way round.
+  claim if not @book.has_tools_for(check, @van) {
+    identical(@total, old @total) and every step: Name {
+      check.if_skipped == some(step) or identical(flows.get(step), (old flows).get(step))
+    }
+  }
+
+  claim if @book.has_tools_for(check, @van) {
+    every step: Name {
+      if flows.has(step) {
+        (old flows).has(step) or any _, next in check.results { next == step }
+      }
+    }
+  }
 
   if not @book.missing_tools(check, @van).is_empty() {
     // With no way round, this share of the chance ends in a tow.
@@ -130,10 +242,8 @@ fn usual_minutes(check: Check, counts: [Count]) -> F64 {
   F64(seconds) / 60.0 / F64(1 + counts.sum(count => count.timed_jobs))
 }
 
-// A repair doesn't always hold, so it goes by the outcomes, with the editor's word as one job. But
-// a guide may say to tow because the car isn't safe, so past jobs don't overrule that.
-fn Forecast.repair_rate(self, path: Str, ending: Ending) -> F64 {
-  if ending.outcome == :towed { return 0.0 }
+// A repair doesn't always hold, so it goes by the outcomes, with the editor's word as one job.
+fn Forecast.repair_rate(self, path: Str) -> F64 {
   repaired = @count(path, Outcome.repaired.name).jobs + 1
   F64(repaired) / F64(repaired + @count(path, Outcome.towed.name).jobs)
 }

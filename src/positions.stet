@@ -1,5 +1,6 @@
 // Where a job ought to be, going by what the editors wrote. Only claims use this.
 import ./books { Book, Place }
+import ./names { Name }
 import ./walks { Answer }
 
 // `callers` has the calls that haven't returned yet, outermost first.
@@ -57,5 +58,29 @@ pub spec fn Position.after(self, book: Book, answer: Answer) -> Position {
   }
 
   step = link else return self
-  Position { callers: @callers, at: Place { procedure: @at.procedure, step } }.at_rest(book)
+  @at_step(step).at_rest(book)
+}
+
+// Another step of the same chart, under the same calls.
+pub spec fn Position.at_step(self, step: Name) -> Position {
+  Position { callers: @callers, at: Place { procedure: @at.procedure, step } }
+}
+
+// No way from here gets to a repair, except through a check that the van has no tools for.
+pub spec fn Position.is_hopeless(self, book: Book, van: Set<Name>) -> Bool {
+  decreases @moves_left(book)
+
+  step = book.written(@at) else return true
+  match step {
+    :end(ending) => ending.outcome == :towed
+    :check(check) if book.has_tools_for(check, van) => every _, next in check.results {
+      @at_step(next).is_hopeless(book, van)
+    }
+    :check(check) => if check.if_skipped is some(next) {
+      @at_step(next).is_hopeless(book, van)
+    } else {
+      true
+    }
+    :call(_) | :back => if @moved(book) is some(next) { next.is_hopeless(book, van) } else { true }
+  }
 }
