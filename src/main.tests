@@ -7,6 +7,7 @@ import server/access_test { Customer }
 import server/db { Schema }
 import server/scenarios { TestClient, anonymous, kill, start, wait }
 import server/test_db
+import server/two_worlds
 import ./club {
   add_van, admin, admin_token, answer, branch_counts, close, found, hire, ignition_off, open_job,
   skip, publish_samples,
@@ -461,6 +462,31 @@ test "each route keeps mechanics apart" {
     :shared_input("POST /jobs", "guide"),
     :shared_table("branch_count"),
   ])
+}
+
+// Job numbers and finished jobs are the whole club's, so the secret is what happens in a job.
+test "another mechanic can't tell what I've answered, or that I've canceled" {
+  set_time_limit(5m)
+  is_canceling = each(false, true)
+  two_worlds.run(with_library, worlds => {
+    (ann, bo, van) = (hire("ann", "mechanic"), hire("bo", "mechanic"), add_van("Van 7"))
+    (id, own_id) = (open_job(ann, van).int_at("id"), open_job(bo, van).int_at("id"))
+    _ = answer(ann, id, [ignition_off])
+    _ = answer(bo, own_id, [ignition_off])
+    _ = worlds.secretly_either(
+      owner: ann,
+      outsiders: [bo, anonymous()],
+      () => ann.put("/jobs/{id}/answers/2", found("low")),
+      () => if is_canceling {
+        close(ann, id, "canceled")
+      } else {
+        ann.put("/jobs/{id}/answers/2", found("normal"))
+      },
+    )
+
+    _ = bo.put("/jobs/{id}/answers/2", found("low"))
+    _ = close(bo, id, "canceled")
+  })
 }
 
 test "another mechanic can't read, answer or close my job" {
