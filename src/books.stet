@@ -45,7 +45,7 @@ pub data Place { procedure: Name?, step: Name }
 
 pub fn Book.chart(self, procedure: Name?) -> read Chart {
   name = procedure else return @guide
-  @procedures.get(name) else panic("a vetted call names a procedure")
+  @procedures.get(name) else panic("a sound book has each procedure that it calls")
 }
 
 pub fn Book.survey(self, procedure: Name?) -> read Survey {
@@ -54,11 +54,11 @@ pub fn Book.survey(self, procedure: Name?) -> read Survey {
 }
 
 pub fn Book.step(self, place: Place) -> read Step {
-  @chart(place.procedure).steps.get(place.step) else panic("a vetted link leads to a step")
+  @chart(place.procedure).steps.get(place.step) else panic("a sound book's links lead to steps")
 }
 
 pub fn Book.safety_step(self, name: Name) -> read SafetyStep {
-  @safety.get(name) else panic("a vetted check names a safety step")
+  @safety.get(name) else panic("a sound book has each safety step that it names")
 }
 
 // Returns the tools that a check or its safety steps need, and that the van doesn't carry.

@@ -72,9 +72,9 @@ pub fn Cursor.return_to_caller(edit self) {
     and @book.written(caller) is some(:call(call))
     and call.results.get(old @at.step) == some(@at.step)
 
-  caller = @callers.pop() else panic("a vetted guide has no return")
+  caller = @callers.pop() else panic("a sound guide has no return")
   :call(call) = @book.step(caller) else panic("only a call is remembered")
-  next = call.results.get(@at.step) else panic("a vetted call handles every result")
+  next = call.results.get(@at.step) else panic("a sound call handles every result")
   @at = Place { procedure: caller.procedure, step: next }
 }
 

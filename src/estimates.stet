@@ -117,7 +117,7 @@ fn pass_on(edit flows: Flows, exits: Flows, call: charts.Call) {
   }
 
   for name, flow in exits {
-    next = call.results.get(name) else panic("a vetted call handles every result")
+    next = call.results.get(name) else panic("a sound call handles every result")
     add_share(edit flows, next, flow, 1.0)
   }
 }
@@ -131,7 +131,7 @@ type Forecast {
 }
 
 // Carries the flows through one chart, and returns those that reach its returns.
-// allow(may-not-terminate): vetted calls have no loops, and their nesting is limited.
+// allow(may-not-terminate): a sound book's calls have no loops.
 fn Forecast.pour(
   edit self,
   procedure: Name?,
@@ -160,7 +160,7 @@ fn Forecast.pour(
     flow = flows.swap_remove(id) else continue
     path = "{prefix}{id}"
     proof books.checks_name_safety_steps(@book, Place { procedure, step: id })
-    match chart.steps.get(id) else panic("a vetted link leads to a step") {
+    match chart.steps.get(id) else panic("a sound book's links lead to steps") {
       :check(check) => @pour_check(path, check, flow, edit flows)
       :call(call) => {
         arrivals: Flows = Map.of_pairs([(@book.chart(call.procedure).start, flow)])
@@ -253,5 +253,5 @@ fn Forecast.count(self, step: Str, name: Str) -> Count {
 }
 
 fn Forecast.slot(self, name: Name) -> Size {
-  @safety_slots.get(name) else panic("a vetted check names a safety step")
+  @safety_slots.get(name) else panic("a sound book has each safety step that it names")
 }

@@ -73,6 +73,15 @@ data Saved is Row { id: Int, version: Int }
 // Saves a new revision, and returns its version. Fails with a Flaw if that would break it or
 // anything that calls it, and the transaction then has to be rolled back.
 pub fn publish(edit tx: Tx, editor: Editor, name: Name, content: Content) -> Int {
+  // A guide or a procedure is vetted with its callers, and only kept if they all pass.
+  claim if succeeds and content is not :safety(_) {
+    last with_callers returned affected
+      and last latest_revisions(_, affected) returned revision_ids
+      and last load(_, revision_ids) returned loaded
+      and last vetting.vet(vetted) returned _
+      and identical(vetted, loaded)
+  }
+
   // Editors take turns, since two changes that are sound alone can make a loop together.
   _ = tx.execute_one<Bool>("select pg_advisory_xact_lock(hashtext('library')) is null")
 
