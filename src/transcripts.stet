@@ -107,8 +107,6 @@ pub proof fn one_more_answer(before: Transcript, answer: Answer) {
     before.then(answer).is_done(name)
       == (answer == :safety(name) or (before.is_done(name) and not before.undoes(answer, name)))
   }
-
-  prove identical(before.then(answer).until(before.answers.size), before)
 }
 
 // The answer at this index confirmed the safety step, and none since has undone it.
@@ -129,12 +127,5 @@ pub proof fn done_means_confirmed(transcript: Transcript, name: Name) {
     last = transcript.answers.size - 1
     before = transcript.until(last)
     done_means_confirmed(before, name)
-    prove every index in 0..last { identical(before.until(index), transcript.until(index)) }
-    prove if transcript.answers[last] == :safety(name) { transcript.stands_since(last, name) }
-    prove every index in 0..last {
-      if before.stands_since(index, name) and not before.undoes(transcript.answers[last], name) {
-        transcript.stands_since(index, name)
-      }
-    }
   }
 }

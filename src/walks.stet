@@ -66,7 +66,6 @@ pub fn replay(take book: Book, answers: [Answer]) -> Walk {
   var walk = Walk(book)
   for index, answer in answers {
     invariant identical(walk.transcript(), whole.until(index))
-    invariant every i in 0..index { whole.until(i).accepts(answers[i]) }
 
     walk.record(answer)
   }
