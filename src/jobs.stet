@@ -266,6 +266,17 @@ fn show_job(mechanic: Mechanic, edit tx: Tx, id: Int) -> JobView {
       }
   }
 
+  // It's weighed from where it is, with its own van's tools and its own guide's counts.
+  claim before estimates.estimate(weighed, tools, past) {
+    last find_job(_, _, id) returned job
+      and last replay(_, job, _) returned walk
+      and identical(weighed, walk)
+      and last vans.tools_in(_, job.van_id) returned some(van)
+      and identical(tools, van)
+      and last counts.of_guide(_, job.edition.guide) returned saved
+      and identical(past, saved)
+  }
+
   job = find_job(edit tx, mechanic, id)
   summary = format.Flat(job.summary())
   if job.status != :open { return JobView { summary } }

@@ -45,14 +45,10 @@ fn Shelf.is_sound_step(
   is_guide: Bool,
 ) -> Bool {
   match step {
-    :check(check) => (check.safety.all(name => @safety.has(name)))
-      and (check.undoes.all(name => @safety.has(name)))
+    :check(check) => check.safety.all(name => @safety.has(name))
+      and check.undoes.all(name => @safety.has(name))
       and (every _, next in check.results { leads_to(chart, survey, next, distance) })
-      and (if check.if_skipped is some(next) {
-        leads_to(chart, survey, next, distance)
-      } else {
-        true
-      })
+      and (check.if_skipped.map(next => leads_to(chart, survey, next, distance)) else true)
     :call(call) => @procedures.get(call.procedure) is some(procedure)
       and @surveys.get(call.procedure) is some(called)
       and called.length < distance

@@ -109,6 +109,11 @@ pub proof fn one_more_answer(before: Transcript, answer: Answer) {
   }
 }
 
+// So answers that were each accepted before they were saved can always be replayed.
+pub proof fn stays_valid(before: Transcript, answer: Answer) {
+  claim if before.is_valid() and before.accepts(answer) { before.then(answer).is_valid() }
+}
+
 // The answer at this index confirmed the safety step, and none since has undone it.
 pub spec fn Transcript.stands_since(self, index: Int, name: Name) -> Bool {
   0 <= index < @answers.size
