@@ -81,24 +81,59 @@ uses it. A flaw gets 422, with a `code`, and the `chart` and `step` that it's in
 | `end` | `text`, and the expected `outcome`, `repaired` or `towed`. It's only in a guide |
 
 ## What's proved, and what's tested
-**Proved,** of the functions that make these decisions:
-- A check is shown, and its result is accepted, only when all its safety steps count as done. One
-  only counts as done once the mechanic confirms it, and stops counting after a check that undoes it
-  (src/walks.stet).
-- A return goes to the step that the latest open call names for it. A job is only ever in the
-  procedure that this call asked for, or in the guide if no call is open (src/cursors.stet).
-- A job's tally has each branch that it took exactly once, and no other (src/branches.stet). Closing
-  a job adds to the counts at most once, and only after locking it and finding it open (src/jobs.stet).
+The numbers are those of the rules in NOTES.md. No proof sees what a SQL statement does, so each
+starts from the rows that a request reads, and stops at the values that it writes or replies with.
+The SQL, the JSON and the spelling of a step's path, such as `first-test/voltage`, are only tested.
 
-Saving and replaying a job's answers, which step a check's result leads to, finding the ending that a
-job got to, and the SQL that adds up the counts are only tested.
+**1. Safety steps come first.** Proved, from a job's book and saved answers (src/transcripts.stet):
+- A check is shown, and its result is saved, only if each of its safety steps was confirmed and no
+  later answer undid it.
+- Otherwise the first one that's due is shown, in the editor's words. Tools are reported missing
+  exactly when the van lacks them, and that's shown in place of either.
 
-**Checked by the database** on every write: a job keeps its revisions, a revision or an answer never
-changes, and a closed job can't be closed again or take another answer.
+The database refuses to delete a job, to change, delete or leave out an answer, or to add one to a
+closed job. That the answers are read in order, with no gap, is checked on every request.
 
-**Tested:**
-- Steps, tools and estimates agree with a plain model on random guides, and a guide that's damaged at
-  random is either refused or leaves nobody stuck.
-- Counts stay exact through retries, crashes, races and two real copies of the server.
-- Open jobs keep their guide, mechanics can't reach each other's jobs, and only editors publish.
-- The largest guide that the limits allow works. An answer on it takes about 0.3 s.
+**2. A procedure returns to its caller.** Proved (src/positions.stet): after any answers, a job is
+where the editor's links, calls and returns lead. A return goes to the step that the latest open call
+names for it, and no job gets to an ending with a call still open.
+
+**3. A finished job counts exactly once.** Proved (`close_job` in src/jobs.stet):
+- Closing a job that's locked and found open adds one tally to its own guide's counts, unless it's
+  canceled. A repeat adds nothing, and nor does any other route.
+- The tally has one job on each result and skip that it saved, with that answer's time, and on its
+  ending if it got to one. It has nothing else. Each answer is saved under the step that it was for.
+
+The database lets a job close only once, and a count only grow, by one job at a time. It doesn't
+compare the counts with the jobs. That they stay exact is tested, through retries, crashes, races and
+two real copies of the server.
+
+**4. An open job keeps its guide.** Proved: a job is always replayed on the book that's loaded for
+the edition in its row. The database refuses to change that edition, a revision, or a document's kind
+or name, or to delete a revision. Choosing the edition and loading it are only tested, including
+while an editor publishes.
+
+**5. No guide leaves anyone stuck.** A short test that a book is sound (src/surveys.stet) is checked
+on every call that publishes a chart or loads a job's book. Proved, of any book that passes it:
+- Starting a job's walk, taking an answer and finding the next instruction never panic or loop.
+- The walk accepts whatever an instruction invites, and each result or skip brings the end nearer.
+
+That a good guide passes, that a bad one gets the right flaw, and the limits are only tested, as is
+that the estimate never panics.
+
+**6. The estimate never counts on a missing tool.** Proved (src/estimates.stet):
+- A job is weighed from where it is, with its own van's tools and its own guide's counts.
+- A check that the van has no tools for adds no time, and passes its chance only to its way round.
+- If every way to a repair needs such a check, the chance is 0.
+
+The figures themselves, their rounding and the advice to tow are only tested, against a plain model on
+random guides and on random days of the whole service.
+
+**7. Jobs are private, and only editors publish.** The compiler checks which functions may write, and
+that a job's rows are only reached as a mechanic's own. The database keeps a job with its mechanic.
+Signing in and roles are only tested. So is that no route lets another mechanic change a job, or tell
+what was answered in one that isn't finished.
+
+The database's rules are checked at each commit, whoever sends it, but don't bind someone who can
+truncate or alter a table. The largest guide that the limits allow is tested too. An answer on it takes
+about 0.2 s at first, and 0.5 s at its last turn, which was measured by hand.
