@@ -35,6 +35,14 @@ test "only an admin hands out tokens, and a new token ends the last one" {
   })
 }
 
+test "the first admin isn't given a token, since that wouldn't end ADMIN_TOKEN" {
+  with_server(() => {
+    refusal = admin().post("/accounts/1/token", "")
+    expect refusal.status() == 409 and refusal.text_at("code") == "token_is_a_setting"
+    expect admin().get("/vans").status() == 200
+  })
+}
+
 test "an admin adds a van with its tools" {
   with_server(() => {
     van = `{"name":"Van 7","tools":["multimeter"]}`
