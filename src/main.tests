@@ -10,7 +10,7 @@ import server/test_db
 import server/two_worlds
 import ./club {
   add_van, admin, admin_token, answer, branch_counts, close, found, hire, ignition_off, open_job,
-  skip, publish_samples,
+  skip, publish_samples, with_token,
 }
 import ./random_days
 import ./samples { battery_json, no_crank_json }
@@ -40,6 +40,22 @@ test "the first admin isn't given a token, since that wouldn't end ADMIN_TOKEN" 
     refusal = admin().post("/accounts/1/token", "")
     expect refusal.status() == 409 and refusal.text_at("code") == "token_is_a_setting"
     expect admin().get("/vans").status() == 200
+  })
+}
+
+test "each account has just one token that works, which is the last that it was given" {
+  with_server(() => {
+    var latest = [admin(), hire("al", "admin"), hire("eve", "editor"), hire("ann", "mechanic")]
+    var ended = List<TestClient>()
+    for at in [each(0..4), each(0..4)] {
+      reply = latest[1].post("/accounts/{at + 1}/token", "")
+      if at == 0 and reply.status() == 409 { continue }
+      ended.push(latest[at])
+      latest[at] = with_token("token {ended.size}", reply.text_at("token"))
+    }
+
+    for client in latest { expect client.get("/vans").status() == 200 }
+    for client in ended { expect client.get("/vans").status() == 401 }
   })
 }
 
