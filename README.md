@@ -56,7 +56,7 @@ and an answer or an outcome is safe to send again as it is.
 | Who | Route | What it does |
 |-|-|-|
 | Admin | `POST /accounts` | Adds a `mechanic`, an `editor` or an `admin` |
-| Admin | `POST /accounts/:id/token` | Gives them a new token, and ends their last |
+| Admin | `POST /accounts/:id/token` | Gives them a new token, and ends their last. Account 1's is `ADMIN_TOKEN`, so it gets 409 |
 | Admin | `POST /vans`, `PUT /vans/:id/tools` | Adds a van, or replaces its `tools` |
 | Anyone signed in | `GET /vans`, `GET /guides` | Lists them |
 | Editor | `PUT /guides/:name`, `/procedures/:name`, `/safety-steps/:name` | Publishes a new version |

@@ -149,5 +149,14 @@ pub Migrations is db.Schema {
         """,
     ),
     db_rules.on_delete("count_is_kept", "branch_count", "false"),
+    // The first admin signs in with ADMIN_TOKEN, so a stored token would be a second one.
+    db.step(
+      "first_admin_has_no_stored_token",
+      """
+        update account set token_hash = null where id = 1;
+        alter table account add constraint first_admin_has_no_stored_token
+          check (id <> 1 or token_hash is null)
+        """,
+    ).ignorable(),
   ]
 }

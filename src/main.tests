@@ -43,6 +43,14 @@ test "the first admin isn't given a token, since that wouldn't end ADMIN_TOKEN" 
   })
 }
 
+test "a token that an earlier release gave the first admin is ended" {
+  inserts: List<Sql> = ["update account set token_hash = sha256('an earlier token')"]
+  test_db.run(main, database.Migrations.steps[..3], inserts: inserts, () => {
+    expect with_token("old", "an earlier token").get("/vans").status() == 401
+    expect admin().get("/vans").status() == 200
+  })
+}
+
 test "each account has just one token that works, which is the last that it was given" {
   with_server(() => {
     var latest = [admin(), hire("al", "admin"), hire("eve", "editor"), hire("ann", "mechanic")]
