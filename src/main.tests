@@ -532,6 +532,35 @@ test "another mechanic can't read, answer or close my job" {
   })
 }
 
+// Holds a lock for two seconds, as a slow transaction would.
+fn hold_up(lock: sql.Statement) {
+  with db.Pool = db.new_pool(), db.Db = test_db.of_scene() {
+    db.transaction(tx => {
+      _ = tx.execute_and_count(lock)
+
+      // A transaction can't sleep, but each statement's round trip takes simulated time.
+      until = Clock.now() + 2s
+      while Clock.now() < until { _ = tx.one<Int>("select 1") }
+    })
+  }
+}
+
+test "an editor whose token is replaced while they wait their turn doesn't publish" {
+  with_server(() => {
+    eve = publish_samples()
+    _ = tasks.map_index(3, i => {
+      wait(500ms * i)
+      match i {
+        0 => hold_up("select pg_advisory_xact_lock(hashtext('library'))")
+        1 => expect eve.put("/guides/no-crank", no_crank_json).status() == 401
+        else => expect admin().post("/accounts/2/token", "").status() == 201
+      }
+    })
+
+    expect admin().get("/guides").int_at("items.0.version") == 1
+  })
+}
+
 // ## The database's own rules
 
 // Returns the name of the rule that refused the statement, or none if it was committed.
