@@ -6,7 +6,9 @@ import json { Json }
 import keys
 import sql { Row }
 import server/auth
+import server/db { Tx }
 import server/http { MaybeStaff, SignedIn, Staff }
+import server/row
 import server/row_ids { Id }
 import server/tables
 import server/verbs
@@ -18,15 +20,20 @@ pub type Role = mechanic | editor | admin
 pub Role is Json
 pub Role is Row
 
-pub type Editor = verbs.HasRole<Text, 1>  // An admin may edit too.
+// What a caller signed in with. The first admin's token isn't stored, so it has no hash here.
+pub type Credential { pub readonly account_id: Int, token_hash: List<u8>? }
+
+fn Credential.account(self) -> Text { "{@account_id}" }
+
+pub type Editor = verbs.HasRole<Credential, 1>  // An admin may edit too.
 
 // Only mechanics have jobs, so that an editor who tries out a guide can't skew its estimates.
-pub check Mechanic { user: SignedIn<Text> }
+pub check Mechanic { user: SignedIn<Credential> }
 
-pub Mechanic is verbs.Caller<Text> {
+pub Mechanic is verbs.Caller<Credential> {
   checks = ["mechanic"]
 
-  fn admit(take by: SignedIn<Text>, _given: (), edit _tx: verbs.NoDatabase) -> Mechanic {
+  fn admit(take by: SignedIn<Credential>, _given: (), edit _tx: verbs.NoDatabase) -> Mechanic {
     if by.role != Int(Role.mechanic) { fail error.forbidden("only a mechanic has jobs") }
     Mechanic { user: by }
   }
@@ -38,19 +45,36 @@ pub const first_admin_id = 1
 data TokenOwner is Row { id: Int, role: Role }
 
 // The first admin's token is a setting. Every other is stored, as its hash.
-pub fn sign_in(request: http.SignInRequest, admin_token: keys.Key) -> auth.SignIn<Text> {
+pub fn sign_in(request: http.SignInRequest, admin_token: keys.Key) -> auth.SignIn<Credential> {
   proof = auth.verify_key("ADMIN_TOKEN", request.bearer(), admin_token) catch e {
     return auth.key_unavailable(e)
   }
 
   if proof is not none {
-    return auth.by_proof_lookup(proof, _ => :found("{first_admin_id}", Int(Role.admin)))
+    return auth.by_proof_lookup_with_id(
+      proof,
+      _ => :found(Credential { account_id: first_admin_id, token_hash: none }, Int(Role.admin)),
+      Credential.account,
+    )
   }
 
-  auth.by_hash(request.bearer(), hash => {
-    owner = Accounts.whole().find_by_token<TokenOwner>("token_hash", hash) else return :unknown
-    :found("{owner.id}", Int(owner.role))
-  })
+  auth.by_hash_with_id(request.bearer(), owner_of_token, Credential.account)
+}
+
+fn owner_of_token(take hash: [u8; 32]) -> auth.LookupResult<Credential> {
+  owner = Accounts.whole().find_by_token<TokenOwner>("token_hash", hash) else return :unknown
+  :found(Credential { account_id: owner.id, token_hash: copy hash[..] }, Int(owner.role))
+}
+
+data StoredToken is Row { id: Int, token_hash: List<u8>? }
+
+// Fails with 401 if the caller's token has been replaced since they signed in, and otherwise keeps
+// it from being replaced until the commit. Call it after any long wait, so as not to hold that up.
+pub fn hold_token(edit tx: Tx, caller: SignedIn<Credential>) {
+  stored = tx.find_for_update<StoredToken>(Accounts.writable(caller.owner()), caller.id.account_id)
+  if row.required(stored).token_hash != caller.id.token_hash {
+    fail error.new(401, "that token has been replaced", code: "token_replaced")
+  }
 }
 
 // ## Tables
@@ -62,7 +86,7 @@ Accounts is tables.OfMember {
   member_column = "id"
 }
 
-pub fn accounts_for_admin(admin: Staff<Text>) -> sql.Writable<Accounts, sql.Everyone> {
+pub fn accounts_for_admin(admin: Staff<Credential>) -> sql.Writable<Accounts, sql.Everyone> {
   Accounts.whole().for_staff(admin)
 }
 
@@ -74,7 +98,7 @@ pub Vans is row_ids.Table {
   fn column() -> row_ids.Column { Vans.whole().ids_in("id") }
 }
 
-pub fn vans_for_admin(_: Staff<Text>) -> sql.Writable<Vans, sql.Everyone> { Vans.rows() }
+pub fn vans_for_admin(_: Staff<Credential>) -> sql.Writable<Vans, sql.Everyone> { Vans.rows() }
 
 pub fn vans() -> sql.Rows<Vans> { Vans.rows().read_only() }
 

@@ -6,7 +6,7 @@ import server/db { Page, Tx }
 import server/http { SignedIn }
 import server/owned
 import server/verbs { Verbs }
-import ./access { Editor }
+import ./access { Credential, Editor }
 import ./charts { Chart, SafetyStep }
 import ./counts { Total }
 import ./library { Content, Kind }
@@ -14,7 +14,7 @@ import ./names { Name }
 import ./refusals
 import ./vetting { Flaw }
 
-pub fn add_routes(edit router: http.Router<Text>) {
+pub fn add_routes(edit router: http.Router<Credential>) {
   // A procedure may be called from the whole library, which is then loaded and vetted.
   router.with(http.Options { max_body: 1_000_000, cpu: 10s, memory: 1 << 30 }, group => {
     group.change("PUT /guides/:name", publish_guide)
@@ -61,7 +61,7 @@ type Paging = owned.Wanted<100>
 data Listed is Json, Row { name: Name, title: Text, version: Int }
 
 // A mechanic chooses a guide from this list, but only sees its checks in a job.
-fn list_guides(_: SignedIn<Text>, paging: Paging) -> Page<Listed> { list(:guide, paging) }
+fn list_guides(_: SignedIn<Credential>, paging: Paging) -> Page<Listed> { list(:guide, paging) }
 fn list_procedures(_: Editor, paging: Paging) -> Page<Listed> { list(:procedure, paging) }
 fn list_safety_steps(_: Editor, paging: Paging) -> Page<Listed> { list(:safety, paging) }
 

@@ -9,7 +9,7 @@ import server/http { Created }
 import server/owned
 import server/row
 import server/verbs { Verbs }
-import ./access { Mechanic }
+import ./access { Credential, Mechanic }
 import ./advice { Advice, TowPolicy }
 import ./branches
 import ./charts { Minutes, Outcome }
@@ -24,7 +24,7 @@ import ./vans
 import ./walks { Answer, Instruction, Refusal, Walk }
 
 // Each change replies with the job as it then is, which is worked out after the commit.
-pub fn add_routes(edit router: http.Router<Text>) {
+pub fn add_routes(edit router: http.Router<Credential>) {
   router.change_then("POST /jobs", open_job, show_new_job)
   router.read("GET /jobs", list_jobs)
   router.query("GET /jobs/:id", show_job)

@@ -96,7 +96,7 @@ pub fn publish(edit tx: Tx, editor: Editor, name: Name, content: Content) -> Int
   check_quotas(edit tx, content.kind())
   tx.execute("""
     insert into {access.revisions_for_editor(editor)} (document_id, version, content, author_id)
-    values ({saved.id}, {saved.version}, {stored}, {editor.caller.id}::bigint)
+    values ({saved.id}, {saved.version}, {stored}, {editor.caller.id.account_id})
     """)
 
   if content is :guide(chart) | :procedure(chart) {

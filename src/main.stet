@@ -9,7 +9,7 @@ import system
 import server/config
 import server/db { Db, Tx }
 import server/http
-import ./access { Role }
+import ./access { Credential, Role }
 import ./accounts
 import ./advice { TowPolicy }
 import ./counts
@@ -41,7 +41,10 @@ claim never uses Db.write except [
   counts.add,
 ]
 
-fn add_routes(edit router: http.Router<Text>) {
+// Nothing is saved with a token that has been replaced.
+claim before Db.write inside db.change { access.hold_token returned _ }
+
+fn add_routes(edit router: http.Router<Credential>) {
   accounts.add_routes(edit router)
   vans.add_routes(edit router)
   editing.add_routes(edit router)

@@ -561,6 +561,38 @@ test "an editor whose token is replaced while they wait their turn doesn't publi
   })
 }
 
+test "once a token's replacement is acknowledged, nothing more is saved with it" {
+  with_server(() => {
+    (ann, id) = first_job()
+    (al, route) = (hire("al", "admin"), each(0..6))
+    seen = tasks.map_index(3, i => {
+      wait(500ms * i)
+      match (i, route) {
+        (0, _) => hold_up("lock table document, van, job in exclusive mode")
+        (1, 0) => _ = open_job(ann, 1)
+        (1, 1) => _ = ann.put("/jobs/{id}/answers/1", skip)
+        (1, 2) => _ = close(ann, id, "towed")
+        (1, 3) => _ = al.post("/vans", `{"name":"Van 8","tools":[]}`)
+        (1, 4) => _ = al.put("/vans/1/tools", `{"tools":[]}`)
+        (1, _) => _ = al.put("/guides/no-crank", no_crank_json)
+        else =>
+          expect admin().post("/accounts/{if route < 3 { 3 } else { 4 }}/token", "").status() == 201
+      }
+
+      saved_work()
+    })
+
+    expect saved_work() == seen[2]
+  })
+}
+
+fn saved_work() -> List<List<Text?>> {
+  test_db.rows("""
+    select job::text from job union select entry::text from entry
+    union select van::text from van union select document::text from document order by 1
+    """)
+}
+
 // ## The database's own rules
 
 // Returns the name of the rule that refused the statement, or none if it was committed.
