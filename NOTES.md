@@ -21,6 +21,7 @@ SPEC.md is silent on these. Each has the answer that the program gives today.
 5. No guide leaves me stuck: every result leads somewhere, and every way comes to an end.
 6. The estimate never counts on a check that my van has no tools for.
 7. Nobody else records on my job, and only editors change a guide.
+8. Once a token has been replaced, nothing more is saved with it.
 
 ## Other rules
 Estimates

@@ -134,6 +134,10 @@ that a job's rows are only reached as a mechanic's own. The database keeps a job
 Signing in and roles are only tested. So is that no route lets another mechanic change a job, or tell
 what was answered in one that isn't finished.
 
+**8. A replaced token saves nothing.** Proved (src/main.stet): every write follows a call of
+`hold_token` in the same transaction. That this locks the caller's account and compares their token is
+only tested, by replacing it while a write waits.
+
 The database's rules are checked at each commit, whoever sends it, but don't bind someone who can
 truncate or alter a table. The largest guide that the limits allow is tested too. An answer on it takes
 about 0.2 s at first, and 0.5 s at its last turn, which was measured by hand.

@@ -28,7 +28,7 @@ fn Credential.account(self) -> Text { "{@account_id}" }
 pub type Editor = verbs.HasRole<Credential, 1>  // An admin may edit too.
 
 // Only mechanics have jobs, so that an editor who tries out a guide can't skew its estimates.
-pub check Mechanic { user: SignedIn<Credential> }
+pub check Mechanic { pub user: SignedIn<Credential> }
 
 pub Mechanic is verbs.Caller<Credential> {
   checks = ["mechanic"]

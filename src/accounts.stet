@@ -22,6 +22,7 @@ data NewAccount is Json { name: Name, role: Role }
 data Added is Json, Row { id: Int }
 
 fn add_account(admin: Staff<Credential>, edit tx: Tx, new: NewAccount) -> Created<Added> {
+  access.hold_token(edit tx, http.caller_of_staff(admin))
   Created(row.required(tx.execute_one<Added>("""
     insert into {access.accounts_for_admin(admin)} (name, role) values ({new.name}, {new.role})
     returning *
@@ -34,6 +35,7 @@ fn replace_token(admin: Staff<Credential>, edit tx: Tx, id: Int) -> http.Respons
     fail error.conflict("change ADMIN_TOKEN to replace that token", code: "token_is_a_setting")
   }
 
+  access.hold_token(edit tx, http.caller_of_staff(admin))
   token = auth.new_token()
   tx.must_change(
     "update {access.accounts_for_admin(admin)} set token_hash = {token.hash} where id = {id}"

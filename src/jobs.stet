@@ -95,6 +95,7 @@ fn open_job(mechanic: Mechanic, edit tx: Tx, new: NewJob) -> Changed {
     fail error.new(422, "there's no such van", code: "unknown_van")
   }
 
+  access.hold_token(edit tx, mechanic.user)
   id = row.required(tx.execute_one<Int>("""
     insert into {access.own_jobs(mechanic)} (van_id, guide, guide_version, revision_ids)
     values ({new.van_id}, {edition.guide}, {edition.guide_version}, {edition.revision_ids}::bigint[])
@@ -159,6 +160,7 @@ fn record_answer(mechanic: Mechanic, edit tx: Tx, id: Int, turn: Int, new: NewAn
   now = row.required(tx.one<Moment>("select now()"))
   seconds = entries.time_taken(new.minutes, now - (history.last()?.recorded_at else job.opened_at))
   entry = Entry { turn, step, answer: json.AsText(new.answer), seconds, recorded_at: now }
+  access.hold_token(edit tx, mechanic.user)
   entries.add(edit tx, mechanic, id, entry)
   changed(id)
 }
@@ -215,6 +217,7 @@ fn close_job(mechanic: Mechanic, edit tx: Tx, id: Int, new: NewOutcome) -> Chang
   if job.status == new.outcome.status { return changed(id) }
   if job.status != :open { fail already_closed(job) }
 
+  access.hold_token(edit tx, mechanic.user)
   set_status(edit tx, mechanic, id, new.outcome.status)
   if new.outcome.outcome is some(outcome) {
     history = entries.of_job(edit tx, mechanic, id)

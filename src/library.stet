@@ -83,7 +83,8 @@ pub fn publish(edit tx: Tx, editor: Editor, name: Name, content: Content) -> Int
   }
 
   // Editors take turns, since two changes that are sound alone can make a loop together.
-  _ = tx.execute_one<Bool>("select pg_advisory_xact_lock(hashtext('library')) is null")
+  _ = tx.one<Bool>("select pg_advisory_xact_lock(hashtext('library')) is null")
+  access.hold_token(edit tx, editor.caller)
 
   stored = json.encode(content)
   saved = row.required(tx.execute_one<Saved>("""

@@ -23,6 +23,7 @@ data NewVan is Json { name: VanName, tools: Tools }
 data Van is Json, Row { id: Id<Vans>, name: Text, tools: List<Name> }
 
 fn add_van(admin: Staff<Credential>, edit tx: Tx, new: NewVan) -> Created<Van> {
+  access.hold_token(edit tx, http.caller_of_staff(admin))
   van = tx.execute_one<Van>("""
     insert into {access.vans_for_admin(admin)} (name, tools)
     values ({new.name}, {new.tools}::text[])
@@ -38,6 +39,7 @@ fn list_vans(_: SignedIn<Credential>, paging: owned.Wanted<100>) -> Page<Van> {
 data NewTools is Json { tools: Tools }
 
 fn set_tools(admin: Staff<Credential>, edit tx: Tx, id: Int, new: NewTools) -> Van {
+  access.hold_token(edit tx, http.caller_of_staff(admin))
   error.found(tx.execute_one<Van>("""
     update {access.vans_for_admin(admin)} set tools = {new.tools}::text[] where id = {id}
     returning *
