@@ -281,6 +281,18 @@ test "an answer takes the time since the last one, unless the mechanic says how 
   })
 }
 
+test "an answer that's sent again with other minutes is refused, since they can't be saved" {
+  with_server(() => {
+    (ann, id) = first_job()
+    (mistyped, corrected) =
+      (`{"answer":{"result":"low"},"minutes":200}`, `{"answer":{"result":"low"},"minutes":2}`)
+    job = answer(ann, id, [ignition_off, mistyped])
+    refusal = ann.put("/jobs/{id}/answers/2", corrected)
+    expect refusal.status() == 409 and refusal.text_at("code") == "wrong_turn"
+    expect ann.put("/jobs/{id}/answers/2", each(mistyped, found("low"))).body == job.body
+  })
+}
+
 test "a van that lacks a tool is told so, and can take the way round" {
   with_server(() => {
     (ann, id) = first_job()
