@@ -139,6 +139,16 @@ fn record_answer(mechanic: Mechanic, edit tx: Tx, id: Int, turn: Int, new: NewAn
         }
   }
 
+  // So are the minutes that came with it.
+  claim before entries.add(_, _, _, entry) {
+    if new.minutes is some(minutes) { entry.seconds == some(minutes * 60) }
+  }
+
+  claim if succeeds and new.minutes is some(minutes) and entries.add never called {
+    last entries.of_job(_, _, id) returned history
+      and any entry in history { entry.turn == turn and entry.seconds == some(minutes * 60) }
+  }
+
   // Those that it's judged by are read under the lock.
   claim before entries.of_job(_, _, _) { lock_job(_, _, id) returned _ }
 
