@@ -42,7 +42,8 @@ Jobs
 - A mechanic may use any van, and may close a job at any step. It then counts as far as it got.
 - Jobs are numbered across the club, so a mechanic can tell how many the others have opened.
 - A canceled job isn't finished, and counts for nothing.
-- An answer can't be taken back. After a wrong one, cancel the job and open another.
+- An answer can't be taken back, and nor can its `minutes`, so sending other ones gets 409. After a
+  wrong one, cancel the job and open another.
 - Any check with a way round may be skipped. A skip is counted apart and doesn't move the odds. It
   undoes the check's `undoes` too, in case the mechanic had begun.
 - Safety steps are confirmed one at a time, in the check's order, and only when they're asked for.

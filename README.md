@@ -103,6 +103,8 @@ names for it, and no job gets to an ending with a call still open.
   canceled. A repeat adds nothing, and nor does any other route.
 - The tally has one job on each result and skip that it saved, with that answer's time, and on its
   ending if it got to one. It has nothing else. Each answer is saved under the step that it was for.
+- An answer that's acknowledged is saved with any `minutes` that came with it. Timing one that has none
+  is only tested.
 
 The database lets a job close only once, and a count only grow, by one job at a time. It doesn't
 compare the counts with the jobs. That they stay exact is tested, through retries, crashes, races and

@@ -112,6 +112,11 @@ fn show_new_job(mechanic: Mechanic, edit tx: Tx, id: Int) -> Created<JobView>? {
 
 data NewAnswer is Json { answer: Answer, minutes: Minutes? = none }
 
+fn NewAnswer.is_saved_in(self, entry: Entry) -> Bool {
+  if @minutes is some(minutes) and entry.seconds != minutes * 60 { return false }
+  entry.answer.value == @answer
+}
+
 // The turn keeps a late or repeated request from being taken as the answer to a later question.
 fn record_answer(mechanic: Mechanic, edit tx: Tx, id: Int, turn: Int, new: NewAnswer) -> Changed {
   // What's saved is this answer, as the next turn of an open job, whose saved answers allow it.
@@ -154,9 +159,7 @@ fn record_answer(mechanic: Mechanic, edit tx: Tx, id: Int, turn: Int, new: NewAn
 
   job = lock_job(edit tx, mechanic, id)
   history = entries.of_job(edit tx, mechanic, id)
-  if history.any(entry => entry.turn == turn and entry.answer.value == new.answer) {
-    return changed(id)
-  }
+  if history.any(entry => entry.turn == turn and new.is_saved_in(entry)) { return changed(id) }
 
   if job.status != :open { fail already_closed(job) }
   if turn != history.size + 1 {
