@@ -1,4 +1,5 @@
 // These tests run the real server beside an empty database, on a simulated network and clock.
+import json
 import keys { FakeKeys }
 import sim
 import sql
@@ -118,6 +119,26 @@ test "a mechanic sees the list of guides, and an editor each version of everythi
     for path in ["/guides/no-crank", "/procedures/battery", "/safety-steps/ignition-off"] {
       expect eve.put(path, eve.get(path).body).status() == 200
     }
+  })
+}
+
+// A chain of 499 checks with this text, in which every optional field is left out.
+fn long_guide(text: Str) -> Text {
+  var steps = json.object()
+  for n in 0..499 {
+    check = json.object().put("type", "check").put("text", text).put("minutes", 1)
+    steps = steps.object("s{n}", check.object("results", json.object().put("a", "s{n + 1}")))
+  }
+
+  ending = json.object().put("type", "end").put("text", "Tow").put("outcome", "towed")
+  guide = json.object().put("title", "Long").put("start", "s0")
+  guide.object("steps", steps.object("s499", ending)).finish()
+}
+
+test "a guide of nearly 1 MB can be fetched and sent back" {
+  with_server(() => {
+    expect admin().put("/guides/long", long_guide("é".repeat(965))).status() == 200
+    expect admin().put("/guides/long", admin().get("/guides/long").body).status() == 200
   })
 }
 
