@@ -142,6 +142,24 @@ test "a guide of nearly 1 MB can be fetched and sent back" {
   })
 }
 
+test "the largest chart that's accepted can be sent back, whatever the limit is" {
+  with_server(() => {
+    ending = `"end","text":"Tow","outcome":"towed"`
+    (path, last_step) = each(("/guides/long", ending), ("/procedures/long", `"return"`))
+    var accepted: Size = 1, refused: Size = 1_000
+    while refused - accepted > 1 {
+      length = (accepted + refused) / 2
+      status = admin().put(path, long_guide("€".repeat(length)).replace(ending, last_step)).status()
+      expect status is 200 | 413
+      if status == 200 { accepted = length } else { refused = length }
+    }
+
+    largest = admin().get(path)
+    expect largest.text_at("steps.s0.text").char_count() == accepted
+    expect admin().put(path, largest.body).status() == 200
+  })
+}
+
 test "a flawed guide is refused with the place of its flaw, and nothing is saved" {
   with_server(() => {
     refusal = admin().put("/guides/no-crank", no_crank_json)
