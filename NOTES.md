@@ -59,7 +59,7 @@ Publishing
 Limits
 - A name is 1 to 40 lower-case letters, digits and hyphens. A title has up to 100 characters, and a
   step's text 1,000. A step takes up to 240 minutes, and each of its lists has up to 20 items.
-- A guide or a procedure has up to 500 steps and 1 MB, and 2,000 steps with each call written out.
-  Calls nest up to 8 deep.
+- A guide or a procedure has up to 500 steps, and 2,000 with each call written out. Calls nest up to
+  8 deep. It takes up to 1 MiB, both as it's sent and as it's stored, with its empty lists written out.
 - The library has up to 2,000 guides, 2,000 procedures and 200 safety steps, whose latest versions
   come to at most 32 MB. A van has up to 500 tools.

@@ -16,7 +16,8 @@ import ./vetting { Flaw }
 
 pub fn add_routes(edit router: http.Router<Credential>) {
   // A procedure may be called from the whole library, which is then loaded and vetted.
-  router.with(http.Options { max_body: 1_000_000, cpu: 10s, memory: 1 << 30 }, group => {
+  limits = http.Options { max_body: library.max_document_bytes, cpu: 10s, memory: 1 << 30 }
+  router.with(limits, group => {
     group.change("PUT /guides/:name", publish_guide)
     group.change("PUT /procedures/:name", publish_procedure)
     group.change("PUT /safety-steps/:name", publish_safety_step)

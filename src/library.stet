@@ -21,6 +21,10 @@ pub Kind is Row
 
 const max_library_bytes = 32_000_000
 
+// This limits a request, and also what's stored, which may be longer since it has every empty list.
+// So whatever an editor fetches can be sent back.
+pub const max_document_bytes = 1 << 20
+
 pub type Content = guide(Chart) | procedure(Chart) | safety(SafetyStep)
 pub Content is Json { is_saved = true }
 
@@ -82,11 +86,15 @@ pub fn publish(edit tx: Tx, editor: Editor, name: Name, content: Content) -> Int
       and identical(vetted, loaded)
   }
 
+  stored = json.encode(content)
+  if stored.size > max_document_bytes {
+    fail error.new(413, "that's too large once its empty lists are written out", code: "too_large")
+  }
+
   // Editors take turns, since two changes that are sound alone can make a loop together.
   _ = tx.one<Bool>("select pg_advisory_xact_lock(hashtext('library')) is null")
   access.hold_token(edit tx, editor.caller)
 
-  stored = json.encode(content)
   saved = row.required(tx.execute_one<Saved>("""
     insert into {access.documents_for_editor(editor)} (kind, name, title, version, bytes)
     values ({content.kind()}, {name}, {content.title()}, 1, {stored.size})
