@@ -480,6 +480,22 @@ test "finished jobs turn the advice to a tow, even on an open job and after a ne
   })
 }
 
+// The largest guide leaves this many if its steps are renamed before each of 150 jobs.
+test "counts on steps that have since been renamed don't stop a job" {
+  set_time_limit(2m)
+  inserts: List<Sql> = [
+    """
+      insert into branch_count
+      select 'no-crank', repeat('x', 360) || n, 'low', 1, 0, 0 from generate_series(1, 300000) n
+      """,
+  ]
+  test_db.run(main, database.Migrations.steps, inserts: inserts, () => {
+    _ = publish_samples()
+    job = open_job(hire("ann", "mechanic"), add_van("Van 7"))
+    expect job.status() == 201 and job.int_at("estimate.repair_percent") == 50
+  })
+}
+
 test "a van with fewer tools gets a worse estimate for the same guide" {
   with_server(() => {
     (ann, _) = first_job()
