@@ -1,6 +1,7 @@
 // These tests run the real server beside an empty database, on a simulated network and clock.
 import json
 import keys { FakeKeys }
+import random
 import sim
 import sql
 import tasks
@@ -9,10 +10,13 @@ import server/db { Schema }
 import server/scenarios { TestClient, anonymous, kill, start, wait }
 import server/test_db
 import server/two_worlds
+import ./branches { Branch, Count }
 import ./club {
   add_van, admin, admin_token, answer, branch_counts, close, found, hire, ignition_off, open_job,
   skip, publish_samples, with_token,
 }
+import ./model
+import ./random_books { random_book }
 import ./random_days
 import ./samples { battery_json, no_crank_json }
 
@@ -493,6 +497,33 @@ test "counts on steps that have since been renamed don't stop a job" {
     _ = publish_samples()
     job = open_job(hire("ann", "mechanic"), add_van("Van 7"))
     expect job.status() == 201 and job.int_at("estimate.repair_percent") == 50
+  })
+}
+
+test "a job reads the counts of its own book's branches, and no others" (seed: u32) {
+  var rng = random.new(seed), own = Set<Branch>(), earlier = Set<Branch>()
+  book = random_book(edit rng).bound() else panic("random books are sound")
+  earlier_book = random_book(edit rng).bound() else panic("random books are sound")
+  model.add_branches(model.write_out(book), edit own)
+  model.add_branches(model.write_out(earlier_book), edit earlier)
+
+  // Each step of either book has a count for every result, in this guide and in another.
+  steps = Set.of(own.union(earlier).map(branch => branch.step)).keys()
+  count = Count { jobs: 1, timed_jobs: 1, seconds: "mine".size }
+  with_server(() => {
+    with db.Pool = db.new_pool(), db.Db = test_db.of_scene() {
+      read_counts = db.transaction(tx => {
+        tx.execute("""
+          insert into branch_count
+          select guide, step, result, 1, 1, length(guide)
+          from unnest(array['mine', 'another']) guide, unnest({steps}::text[]) step,
+            unnest(array['yes', 'no', 'renamed', 'repaired', 'towed', '(skipped)']) result
+          """)
+        counts.of_guide(edit tx, "mine")
+      })
+
+      expect read_counts == Map.of(own.keys(), branch => (branch, count))
+    }
   })
 }
 

@@ -101,3 +101,19 @@ pub fn World.outlook(self, tree: Frozen<Tree>, done: [Name]) -> (F64, F64) {
     }
   }
 }
+
+// Adds each branch whose count could bear on the outlook from here.
+pub fn add_branches(tree: Frozen<Tree>, edit found: Set<Branch>) {
+  match tree {
+    :leaf(step, _) => for name in ["repaired", "towed"] { found.add(Branch { step, result: name }) }
+    :fork(fork) => {
+      if found.has(Branch { step: fork.path, result: "yes" }) { return }
+      for name, way in fork.ways {
+        found.add(Branch { step: fork.path, result: name })
+        add_branches(way, edit found)
+      }
+
+      if fork.detour is some(detour) { add_branches(detour, edit found) }
+    }
+  }
+}
