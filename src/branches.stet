@@ -1,8 +1,11 @@
 // Which branches a finished job took, and what all such jobs add up to.
 import json { Json }
 import sql { Row }
+import ./books { Book, Place }
 import ./charts { Outcome }
+import ./cursors
 import ./entries { Entry, Seconds }
+import ./names { Name }
 
 // A way out of a step, which is named by its path. An ending's branches are the two outcomes.
 pub data Branch is Json, Row { step: Text, result: Text }
@@ -11,6 +14,32 @@ pub const skipped: Str = "(skipped)"  // No result can have this name.
 
 // `seconds` is the total for the jobs that were timed.
 pub data Count is Json, Row { jobs: Size = 0, timed_jobs: Size = 0, seconds: Size = 0 }
+
+// Returns the path of each check and ending in the book, with the results that it can have.
+pub fn results_by_step(book: Book) -> Map<Text, List<Text>> {
+  var by_step = Map<Text, List<Text>>()
+  add_results(book, none, [], edit by_step)
+  by_step
+}
+
+// allow(may-not-terminate): a sound book's calls have no loops.
+fn add_results(
+  book: Book,
+  procedure: Name?,
+  callers: [Place],
+  edit by_step: Map<Text, List<Text>>,
+) {
+  prefix = cursors.path_prefix(callers)
+  for id, step in book.chart(procedure).steps {
+    match step {
+      :check(check) => by_step[prefix + id] = check.results.map((name, _) => "{name}")
+      :end(_) => by_step[prefix + id] = Outcome.all.map(outcome => "{outcome}")
+      :call(call) =>
+        add_results(book, call.procedure, callers + [Place { procedure, step: id }], edit by_step)
+      :back => {}
+    }
+  }
+}
 
 spec fn took(entry: Entry, branch: Branch) -> Bool {
   entry.step == branch.step and match entry.answer.value {

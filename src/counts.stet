@@ -4,6 +4,7 @@ import json { Json }
 import sql { Row }
 import server/db { Page, PageRequest, Tx }
 import ./access { Mechanic }
+import ./books { Book }
 import ./branches { Branch, Count }
 import ./names { Name }
 
@@ -35,7 +36,17 @@ pub fn page(edit tx: Tx, guide: Name, wanted: PageRequest) -> Page<Total> {
   tx.page<Total>(access.counts().where("guide = {guide}"), "step, result", wanted)
 }
 
-pub fn of_guide(edit tx: Tx, guide: Name) -> Map<Branch, Count> {
-  totals = tx.all<Total>("select * from {access.counts()} where guide = {guide}")
+// Returns the guide's counts for the branches in this book. The rest only ever pile up, so reading
+// them too would have no limit.
+pub fn of_book(edit tx: Tx, guide: Name, book: Book) -> Map<Branch, Count> {
+  by_step = branches.results_by_step(book)
+  totals = tx.all<Total>("""
+    select branch_count.* from {access.counts()}
+    join unnest(
+      {by_step.keys()}::text[],
+      {by_step.map((_, results) => results.join(" "))}::text[]
+    ) as wanted (path, results) on step = path and result = any(string_to_array(results, ' '))
+    where guide = {guide}
+    """)
   Map.of(totals, total => (total.branch.value, total.count.value))
 }

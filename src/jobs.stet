@@ -289,7 +289,8 @@ fn show_job(mechanic: Mechanic, edit tx: Tx, id: Int) -> JobView {
       and identical(weighed, walk)
       and last vans.tools_in(_, job.van_id) returned some(van)
       and identical(tools, van)
-      and last counts.of_guide(_, job.edition.guide) returned saved
+      and last counts.of_book(_, job.edition.guide, book) returned saved
+      and identical(book, walk.cursor.book)
       and identical(past, saved)
   }
 
@@ -306,7 +307,8 @@ fn show_job(mechanic: Mechanic, edit tx: Tx, id: Int) -> JobView {
     instruction: format.Flat(walk.instruction(van)),
   }
 
-  estimate = estimates.estimate(walk, van, counts.of_guide(edit tx, job.edition.guide))
+  past_jobs = counts.of_book(edit tx, job.edition.guide, walk.cursor.book)
+  estimate = estimates.estimate(walk, van, past_jobs)
   JobView { summary, next, estimate: advice.advise(estimate, settings.Given<TowPolicy>.get()) }
 }
 

@@ -519,7 +519,7 @@ test "a job reads the counts of its own book's branches, and no others" (seed: u
           from unnest(array['mine', 'another']) guide, unnest({steps}::text[]) step,
             unnest(array['yes', 'no', 'renamed', 'repaired', 'towed', '(skipped)']) result
           """)
-        counts.of_guide(edit tx, "mine")
+        counts.of_book(edit tx, "mine", book)
       })
 
       expect read_counts == Map.of(own.keys(), branch => (branch, count))
