@@ -123,13 +123,16 @@ on every call that publishes a chart or loads a job's book. Proved, of any book 
 That a good guide passes, that a bad one gets the right flaw, and the limits are only tested, as is
 that the estimate never panics.
 
-**6. The estimate never counts on a missing tool.** Proved (src/estimates.stet):
-- A job is weighed from where it is, with its own van's tools and its own guide's counts.
-- A check that the van has no tools for adds no time, and passes its chance only to its way round.
-- If every way to a repair needs such a check, the chance is 0.
+**6. The estimate never counts on a missing tool.** Proved (src/estimates.stet, src/advice.stet):
+- The advice in a job's reply comes from weighing that job, with its own van's tools and the counts
+  that were read for its own guide.
+- Weighing a check that the van has no tools for adds no time, and passes chance only to its way round.
+- If every way to a repair needs such a check, the reply gives a chance of 0 and recommends a tow.
+- A tow is recommended exactly when the chance that's shown is under the club's figure.
 
-The figures themselves, their rounding and the advice to tow are only tested, against a plain model on
-random guides and on random days of the whole service.
+An estimate that was always 0 would meet those claims. The figures themselves, their rounding and
+which counts are read are only tested, against a plain model on random guides and on random days of
+the whole service.
 
 **7. Jobs are private, and only editors publish.** The compiler checks which functions may write, and
 that a job's rows are only reached as a mechanic's own. The database keeps a job with its mechanic.

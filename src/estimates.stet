@@ -19,6 +19,11 @@ pub fn estimate(walk: Walk, van: Set<Name>, counts: Map<Branch, Count>) -> Estim
   // If each way to a repair needs a tool that the van lacks, there's no chance of one.
   claim if walk.cursor.position().is_hopeless(walk.cursor.book, van) { result.repair_chance == 0.0 }
 
+  // Each check is weighed with this van and these counts.
+  claim before Forecast.pour(forecast, _, _, _, _) {
+    identical(forecast.van, van) and identical(forecast.counts, counts)
+  }
+
   cursor = walk.cursor
   safety_names = cursor.book.safety.keys()
   var forecast = Forecast { book: cursor.book, van, counts, safety_slots: slots_of(safety_names) }

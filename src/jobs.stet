@@ -105,6 +105,10 @@ fn open_job(mechanic: Mechanic, edit tx: Tx, new: NewJob) -> Changed {
 }
 
 fn show_new_job(mechanic: Mechanic, edit tx: Tx, id: Int) -> Created<JobView>? {
+  claim if succeeds {
+    last show_job(_, _, id) returned view and identical(result, some(Created(view)))
+  }
+
   Created(show_job(mechanic, edit tx, id))
 }
 
@@ -153,6 +157,8 @@ fn record_answer(mechanic: Mechanic, edit tx: Tx, id: Int, turn: Int, new: NewAn
     last entries.of_job(_, _, id) returned history
       and any entry in history { entry.turn == turn and entry.seconds == some(minutes * 60) }
   }
+
+  claim if succeeds { result.reply == id }
 
   // Those that it's judged by are read under the lock.
   claim before entries.of_job(_, _, _) { lock_job(_, _, id) returned _ }
@@ -294,6 +300,14 @@ fn show_job(mechanic: Mechanic, edit tx: Tx, id: Int) -> JobView {
       and identical(past, saved)
   }
 
+  // The advice in the reply is made from that estimate.
+  claim if succeeds and result.next is not none {
+    last estimates.estimate returned estimate
+      and last advice.advise(advised, _) returned shown
+      and identical(advised, estimate)
+      and result.estimate == some(shown)
+  }
+
   job = find_job(edit tx, mechanic, id)
   summary = format.Flat(job.summary())
   if job.status != :open { return JobView { summary } }
@@ -313,6 +327,10 @@ fn show_job(mechanic: Mechanic, edit tx: Tx, id: Int) -> JobView {
 }
 
 fn show_changed_job(mechanic: Mechanic, edit tx: Tx, id: Int) -> JobView? {
+  claim if succeeds {
+    last show_job(_, _, id) returned view and identical(result, some(view))
+  }
+
   show_job(mechanic, edit tx, id)
 }
 
