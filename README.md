@@ -143,6 +143,7 @@ what was answered in one that isn't finished.
 `hold_token` in the same transaction. That this locks the caller's account and compares their token is
 only tested, by replacing it while a write waits.
 
-The database's rules are checked at each commit, whoever sends it, but don't bind someone who can
-truncate or alter a table. The largest guide that the limits allow is tested too. An answer on it takes
-about 0.2 s at first, and 0.5 s at its last turn, which was measured by hand.
+The database's rules are checked at each commit, whoever sends it, and refuse a truncate too. They
+don't bind someone who can alter a table. The largest guide that the limits allow is tested, at its
+first turn and its last, by a script that needs `psql`. An answer on it takes 0.2 to 0.7 s, which was
+measured by hand.

@@ -561,7 +561,7 @@ fn set_up_mechanic(name: Str) -> Customer {
     _ = close(mechanic, open_job(mechanic, van).int_at("id"), outcome)
   }
 
-  _ = answer(mechanic, open, [ignition_off, skip])
+  _ = answer(mechanic, open, [ignition_off, `{"answer":"skip","minutes":1}`])
   for list in ["/jobs", "/jobs/{open}/answers"] {
     _ = mechanic.get("{list}?after={mechanic.get("{list}?limit=1").text_at("next")}")
   }
@@ -757,5 +757,20 @@ test "the database only lets a count grow by one job at a time, whoever asks" {
       select mechanic_id, van_id, guide, guide_version, revision_ids, status from job
       """)
       == "job_starts_open"
+  })
+}
+
+test "the database refuses to truncate what it keeps, whoever asks" {
+  with_server(() => {
+    (ann, id) = first_job()
+    _ = answer(ann, id, jump_start())
+    _ = close(ann, id, "repaired")
+    before = saved_work()
+    expect rule_against("truncate job cascade") is not none
+    expect rule_against("truncate entry") is not none
+    expect rule_against("truncate document cascade") is not none
+    expect rule_against("truncate revision") is not none
+    expect rule_against("truncate branch_count") is not none
+    expect saved_work() == before and branch_counts() == counts_of_jump_starts(1)
   })
 }

@@ -1,5 +1,8 @@
 #!/usr/bin/env python3
 """Runs a job on the largest guide that the limits allow, and publishes into a full library."""
+import json
+import os
+import subprocess
 import sys
 import time
 
@@ -35,6 +38,29 @@ def chart(procedures, checks, last):
         else:
             steps[step] = check(n, ids[n + 1])
     return {"title": "Large", "start": ids[0], "steps": steps}
+
+
+def longest_way():
+    """Yields the path and the answer for each turn of a job that skips nothing."""
+    calls = f"{name('step', 0)}/" * 7
+    checks = [(f"{calls}{name('step', leaf)}/", n) for leaf in range(19) for n in range(99)]
+    for prefix, n in checks + [("", n) for n in range(1, 67)]:
+        answers = [{"safety": safety} for safety in check(n, "done")["safety"]]
+        for answer in answers + [{"result": name("result", 0)}]:
+            yield prefix + name("step", n), answer
+
+
+def psql(statement, rows=None):
+    command = ["psql", "-XAtc", statement, os.environ["DATABASE_URL"]]
+    return subprocess.check_output(command, input=rows, text=True).strip()
+
+
+def store_answers(job_id, turns):
+    rows = "".join(
+        f"{job_id}\t{turn}\t{path}\t{json.dumps(answer)}\t60\tnow\n"
+        for turn, (path, answer) in enumerate(turns, 1)
+    )
+    psql("copy entry from stdin", rows)
 
 
 def timed(what, action):
@@ -76,8 +102,20 @@ with running() as service:
         job = service.answer(token, job, {"safety": job["next"]["name"]})
     job = timed("answer", lambda: service.answer(token, job, {"result": name("result", 0)}))
     assert job["estimate"]["minutes_left"] == 1946 * 21 * 240
+
+    # The longest job has 40,887 answers. Sending each would take hours, so most are stored directly.
+    longest = service.call(token, "POST", "/jobs", new_job, 201)
+    *earlier, (_, last) = longest_way()
+    store_answers(longest["id"], earlier)
+    longest = service.call(token, "GET", f"/jobs/{longest['id']}")
+    longest = timed("answer the last turn", lambda: service.answer(token, longest, last))
+    assert (longest["next"]["type"], longest["next"]["turn"]) == ("end", 40_888), longest["next"]
+
     outcome = f"/jobs/{job['id']}/outcome"
     timed("close", lambda: service.call(token, "PUT", outcome, {"outcome": "towed"}))
+    outcome = f"/jobs/{longest['id']}/outcome"
+    timed("close the longest", lambda: service.call(token, "PUT", outcome, {"outcome": "repaired"}))
+    assert psql("select count(*), sum(jobs) from branch_count") == "1948|1949"
 
     # Every guide calls leaf-0, so publishing that again has to vet the whole library.
     for n in range(100):
