@@ -8,10 +8,21 @@ SPEC.md is silent on these. Each has the answer that the program gives today.
   often in a car that won't crank than in one that has stalled, so each place that calls a procedure
   has its own counts. The price is that a new guide learns nothing from the others.
 - **Does a safety step stay done?** Until a check that lists it under `undoes`, as cranking the engine
-  undoes "ignition off". The service can't tell if an editor forgets to list one.
+  undoes "ignition off". The service can't tell if an editor forgets to list one. Time doesn't undo
+  it, so a job that's picked up three days later goes straight to its check. It could expire instead.
 - **May a guide loop?** No, so every job ends. "Try again" is written as a second check.
 - **Does an open job get a corrected safety step?** No. It keeps its original guide, with the
   procedures and the safety steps as they were.
+- **Does the outcome of a job that's closed before an ending count?** No, only its answers do. After 20
+  jobs were towed at a check without answering it, the chance there is still 50%. Counting them would
+  show that mechanics give up, but advice to tow would then feed on itself.
+- **Can a mechanic use a borrowed tool?** Hardly. Answers are accepted, but the check and its safety
+  steps aren't shown until an admin adds the tool to the van. A job could have tools of its own.
+- **May an admin act as a mechanic?** In effect, since they can issue a token for any account. That's
+  the exception to rule 7. Nothing lists or disables accounts, so to shut someone out, an admin has to
+  know their id and replace their token.
+- **Should callers have quotas?** They have none, so jobs and versions can pile up without limit. If
+  an editor sends 60 publishes at once that each vet a full library, mechanics wait up to 5 s.
 
 ## Rules that must always hold
 1. I'm never sent to a check before its safety steps are done.
@@ -41,6 +52,8 @@ Estimates
 Jobs
 - A mechanic may use any van, and may close a job at any step. It then counts as far as it got.
 - Jobs are numbered across the club, so a mechanic can tell how many the others have opened.
+- A branch is a check's result, a skip or an ending's outcome. A call's results have no counts of
+  their own.
 - A canceled job isn't finished, and counts for nothing.
 - An answer can't be taken back, and nor can its `minutes`, so sending other ones gets 409. After a
   wrong one, cancel the job and open another.
