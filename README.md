@@ -128,7 +128,8 @@ that the estimate never panics.
   that were read for its own guide.
 - Weighing a check that the van has no tools for adds no time, and passes chance only to its way round.
 - If every way to a repair needs such a check, the reply gives a chance of 0 and recommends a tow.
-- A tow is recommended exactly when the chance that's shown is under the club's figure.
+- A tow is recommended exactly when the chance that's shown is under the threshold. That this is
+  `TOW_BELOW_PERCENT` is only tested.
 
 An estimate that was always 0 would meet those claims. The figures themselves, their rounding and
 which counts are read are only tested, against a plain model on random guides and on random days of

@@ -23,7 +23,7 @@ pub Role is Row
 // What a caller signed in with. The first admin's token isn't stored, so it has no hash here.
 pub type Credential { pub readonly account_id: Int, token_hash: List<u8>? }
 
-fn Credential.account(self) -> Text { "{@account_id}" }
+fn Credential.account_key(self) -> Text { "{@account_id}" }
 
 pub type Editor = verbs.HasRole<Credential, 1>  // An admin may edit too.
 
@@ -54,11 +54,11 @@ pub fn sign_in(request: http.SignInRequest, admin_token: keys.Key) -> auth.SignI
     return auth.by_proof_lookup_with_id(
       proof,
       _ => :found(Credential { account_id: first_admin_id, token_hash: none }, Int(Role.admin)),
-      Credential.account,
+      Credential.account_key,
     )
   }
 
-  auth.by_hash_with_id(request.bearer(), owner_of_token, Credential.account)
+  auth.by_hash_with_id(request.bearer(), owner_of_token, Credential.account_key)
 }
 
 fn owner_of_token(take hash: [u8; 32]) -> auth.LookupResult<Credential> {

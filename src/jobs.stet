@@ -158,10 +158,11 @@ fn record_answer(mechanic: Mechanic, edit tx: Tx, id: Int, turn: Int, new: NewAn
       and any entry in history { entry.turn == turn and entry.seconds == some(minutes * 60) }
   }
 
-  claim if succeeds { result.reply == id }
-
-  // Those that it's judged by are read under the lock.
+  // The answers that it's judged by are read under the lock.
   claim before entries.of_job(_, _, _) { lock_job(_, _, id) returned _ }
+
+  // The reply is about the same job.
+  claim if succeeds { result.reply == id }
 
   job = lock_job(edit tx, mechanic, id)
   history = entries.of_job(edit tx, mechanic, id)
