@@ -1,28 +1,11 @@
 # Notes
 
 ## Open questions
-SPEC.md is silent on these. Each has the answer that the program gives today.
+The ticket on time limits leaves these open. Each has the answer that the program gives today.
 
-- **When does success "look unlikely"?** Under 30%, unless the club sets another figure.
-- **Does a shared procedure have the same odds wherever it's called?** No. A battery is flat more
-  often in a car that won't crank than in one that has stalled, so each place that calls a procedure
-  has its own counts. The price is that a new guide learns nothing from the others.
-- **Does a safety step stay done?** Until a check that lists it under `undoes`, as cranking the engine
-  undoes "ignition off". The service can't tell if an editor forgets to list one. Time doesn't undo
-  it, so a job that's picked up three days later goes straight to its check. It could expire instead.
-- **May a guide loop?** No, so every job ends. "Try again" is written as a second check.
-- **Does an open job get a corrected safety step?** No. It keeps its original guide, with the
-  procedures and the safety steps as they were.
-- **Does the outcome of a job that's closed before an ending count?** No, only its answers do. After 20
-  jobs were towed at a check without answering it, the chance there is still 50%. Counting them would
-  show that mechanics give up, but advice to tow would then feed on itself.
-- **Can a mechanic use a borrowed tool?** Hardly. Answers are accepted, but the check and its safety
-  steps aren't shown until an admin adds the tool to the van. A job could have tools of its own.
-- **May an admin act as a mechanic?** In effect, since they can issue a token for any account. That's
-  the exception to rule 7. Nothing lists or disables accounts, so to shut someone out, an admin has to
-  know their id and replace their token.
-- **Should callers have quotas?** They have none, so jobs and versions can pile up without limit. If
-  an editor sends 60 publishes at once that each vet a full library, mechanics wait up to 5 s.
+- **Is `null` a way to say "no limit"?** No. It gets 400, like any other value that isn't 1 to 240. To
+  open a job without its guide's limit, open it and then delete the limit.
+- **What does a bad limit get on a closed job?** 409 `job_closed`, since a closed job "always" gets that.
 
 ## Rules that must always hold
 1. I'm never sent to a check before its safety steps are done.
@@ -33,6 +16,11 @@ SPEC.md is silent on these. Each has the answer that the program gives today.
 6. The estimate never counts on a check that my van has no tools for.
 7. Nobody else records on my job, and only editors change a guide.
 8. Once a token has been replaced, nothing more is saved with it.
+9. The chance in time never counts on work that, at the usual times, doesn't fit in the time that I
+   have left, safety steps included.
+10. More time never lowers that chance. It's never above the chance of a repair, and equals it when
+    every way fits.
+11. Nobody else changes my job's limit, not even by publishing a guide.
 
 ## Other rules
 Estimates
@@ -48,21 +36,49 @@ Estimates
   round, or counts that branch as a tow if there's none.
 - The minutes left run until the guide ends either way, and leave out the tow.
 - An open job's estimate uses the latest counts, and the van's tools as they are now.
+- Each place that calls a procedure has its own counts, so a new guide learns nothing from the others.
+
+Time limits
+- A limit is 1 to 240 whole minutes from the job's opening. A job that's opened without one takes its
+  guide's, once. A procedure can't have one.
+- A limit is only advice. It never changes the next step or refuses an answer, and a job that's towed
+  for lack of time counts like any other.
+- The minutes used are the clock's since the opening, or the total of the answers' times if that's
+  more, rounded down. An answer that has no timing adds nothing to that total.
+- The time left is the limit less the minutes used, and never under 0. A way that takes exactly that
+  long fits, so a job that's at an ending keeps its chance, however late it is.
+- The chance in time has the same ways, odds and endings as the chance of a repair. No check is skipped
+  to save time, and one that the van lacks tools for takes none.
+- On a way, each check takes its usual time to the nearest minute, with halves rounded up. The current
+  check is charged in full.
+- So is each of a check's safety steps, unless it would be done on every way from the current step to
+  that check, whether they fit or not. Each place that calls a procedure is judged by itself.
 
 Jobs
 - A mechanic may use any van, and may close a job at any step. It then counts as far as it got.
 - Jobs are numbered across the club, so a mechanic can tell how many the others have opened.
 - A branch is a check's result, a skip or an ending's outcome. A call's results have no counts of
   their own.
+- The outcome of a job that's closed before an ending doesn't count. Only its answers do.
 - A canceled job isn't finished, and counts for nothing.
 - An answer can't be taken back, and nor can its `minutes`, so sending other ones gets 409. After a
   wrong one, cancel the job and open another.
 - Any check with a way round may be skipped. A skip is counted apart and doesn't move the odds. It
   undoes the check's `undoes` too, in case the mechanic had begun.
 - Safety steps are confirmed one at a time, in the check's order, and only when they're asked for.
-- An answer isn't refused for a missing tool, since the mechanic may have borrowed one.
+- An answer isn't refused for a missing tool, since the mechanic may have borrowed one. But the check
+  and its safety steps aren't shown until an admin adds the tool to the van.
+- A safety step stays done until a check that lists it under `undoes`. Time doesn't undo it.
+- An open job doesn't get a corrected procedure or safety step.
+- Counts are never rebuilt from jobs, so correcting one takes a migration.
+
+Accounts
+- An admin can issue a token for any mechanic, and so act as them. That's the exception to rules 7
+  and 11.
+- Nothing lists or disables accounts. To shut someone out, an admin replaces their token.
 
 Publishing
+- A guide can't loop. "Try again" is written as a second check.
 - A new version of a procedure or a safety step applies to every new job at once. It's refused if it
   would break a caller. To give a procedure a new result, add that to its callers first.
 - Counts go by the names of the guide, the calls, the step and the result, so they carry over to a
@@ -76,3 +92,4 @@ Limits
   8 deep. It takes up to 1 MiB, both as it's sent and as it's stored, with its empty lists written out.
 - The library has up to 2,000 guides, 2,000 procedures and 200 safety steps, whose latest versions
   come to at most 32 MB. A van has up to 500 tools.
+- Callers have no quotas, so jobs and versions can pile up, and many publishes at once delay mechanics.
