@@ -8,6 +8,9 @@ import ./names { Name }
 pub const max_minutes = 240
 pub type Minutes = Int where 0 <= it <= max_minutes
 
+pub const max_time_limit = 240
+pub type TimeLimit = Int where 1 <= it <= max_time_limit  // In minutes, from a job's opening.
+
 type Title = Text where 1 <= it.char_count() <= 100
 type Wording = Text where 1 <= it.char_count() <= 1_000
 type Names = List<Name> where it.size <= 20
@@ -16,8 +19,8 @@ type Names = List<Name> where it.size <= 20
 type Results = Map<Name, Name> where 1 <= it.size <= 20
 type Steps = Map<Name, Step> where it.size <= 500
 
-pub data Chart { title: Title, start: Name, steps: Steps }
-pub Chart is Json
+pub data Chart { title: Title, start: Name, steps: Steps, time_limit: TimeLimit? = none }
+pub Chart is Json { null_is_none = false }
 
 // The name of a step that goes `back` is the procedure's result.
 pub type Step = check(Check) | call(Call) | back | end(Ending)

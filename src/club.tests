@@ -26,6 +26,9 @@ pub fn publish_samples() -> TestClient {
   eve
 }
 
+// Adds a `time_limit` to a JSON object.
+pub fn with_limit(object: Str, limit: Str) -> Text { "\{\"time_limit\":{limit},{object[1..]}" }
+
 pub fn add_van(name: Str, tools: [Str] = ["multimeter", "jump-pack", "spanners"]) -> Int {
   admin().post("/vans", json.object().put("name", name).put("tools", tools).finish()).int_at("id")
 }

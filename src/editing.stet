@@ -41,6 +41,10 @@ fn publish_guide(editor: Editor, edit tx: Tx, name: Name, chart: Chart) -> Publi
 }
 
 fn publish_procedure(editor: Editor, edit tx: Tx, name: Name, chart: Chart) -> Published {
+  if chart.time_limit is not none {
+    fail error.with_field(error.bad_request("is only for a guide"), "time_limit")
+  }
+
   publish(edit tx, editor, name, :procedure(chart))
 }
 

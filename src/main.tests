@@ -13,7 +13,7 @@ import server/two_worlds
 import ./branches { Branch, Count }
 import ./club {
   add_van, admin, admin_token, answer, branch_counts, close, found, hire, ignition_off, open_job,
-  skip, publish_samples, with_token,
+  skip, publish_samples, with_limit, with_token,
 }
 import ./model
 import ./random_books { random_book }
@@ -540,6 +540,34 @@ test "the club can choose when to recommend a tow" {
     (ann, id) = first_job()
     expect ann.get("/jobs/{id}").json_at("estimate")
       == `{"repair_percent":50,"minutes_left":22,"recommend_tow":true}`
+  })
+}
+
+// ## Time limits
+
+const bad_limits: List<Text> = ["0", "241", "1.5", "-1", "null", `"20"`]
+
+test "a guide may have a time limit of 1 to 240 minutes, and a procedure may not" {
+  with_server(() => {
+    eve = publish_samples()
+    expect not eve.get("/guides/no-crank").contains("time_limit")
+    for limit in [1, 240] {
+      expect eve.put("/guides/no-crank", with_limit(no_crank_json, "{limit}")).status() == 200
+      expect eve.put("/guides/no-crank", eve.get("/guides/no-crank").body).status() == 200
+      expect eve.get("/guides/no-crank").int_at("time_limit") == limit
+    }
+
+    for limit in bad_limits {
+      expect eve.put("/guides/no-crank", with_limit(no_crank_json, limit)).status() == 400
+    }
+
+    for limit in bad_limits + ["45"] {
+      expect eve.put("/procedures/battery", with_limit(battery_json, limit)).status() == 400
+    }
+
+    // A step's optional field may still be null.
+    with_null = battery_json.replace(`"minutes": 2,`, `"minutes": 2, "if_skipped": null,`)
+    expect eve.put("/procedures/battery", with_null).status() == 200
   })
 }
 
