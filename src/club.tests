@@ -37,6 +37,12 @@ pub fn open_job(mechanic: TestClient, van_id: Int, guide: Str = "no-crank") -> R
   mechanic.post("/jobs", json.object().put("guide", guide).put("van_id", van_id).finish())
 }
 
+// Opens a job in van 1.
+pub fn open_with_limit(mechanic: TestClient, limit: Str, guide: Str = "no-crank") -> Reply {
+  body = json.object().put("guide", guide).put("van_id", 1).finish()
+  mechanic.post("/jobs", with_limit(body, limit))
+}
+
 pub const ignition_off: Str = `{"answer":{"safety":"ignition-off"}}`
 pub const skip: Str = `{"answer":"skip"}`
 

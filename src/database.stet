@@ -158,5 +158,9 @@ pub Migrations is db.Schema {
           check (id <> 1 or token_hash is null)
         """,
     ).ignorable(),
+    db.step(
+      "add_job_time_limit",
+      "alter table job add column time_limit bigint check (time_limit between 1 and 240)",
+    ),
   ]
 }

@@ -12,7 +12,7 @@ import server/verbs { Verbs }
 import ./access { Credential, Mechanic }
 import ./advice { Advice, TowPolicy }
 import ./branches
-import ./charts { Minutes, Outcome }
+import ./charts { Minutes, Outcome, TimeLimit }
 import ./counts
 import ./entries { Entry }
 import ./estimates
@@ -52,9 +52,17 @@ data Summary is Json, Row {
   van_id: Int,
   status: Status,
   opened_at: Moment,
+  time_limit: TimeLimit?,
 }
 
-data Job is Row { id: Int, edition: Edition, van_id: Int, status: Status, opened_at: Moment }
+data Job is Row {
+  id: Int,
+  edition: Edition,
+  van_id: Int,
+  status: Status,
+  opened_at: Moment,
+  time_limit: TimeLimit?,
+}
 
 fn find_job(edit tx: Tx, mechanic: Mechanic, id: Int) -> Job {
   error.found(tx.find<Job>(access.own_jobs(mechanic), id))
@@ -86,7 +94,8 @@ fn replay(edit tx: Tx, job: Job, history: [Entry]) -> Walk {
 
 // ## Opening a job
 
-data NewJob is Json { guide: Name, van_id: Int }
+data NewJob { guide: Name, van_id: Int, time_limit: TimeLimit? = none }
+NewJob is Json { null_is_none = false }
 
 fn open_job(mechanic: Mechanic, edit tx: Tx, new: NewJob) -> Changed {
   edition = library.latest_edition(edit tx, new.guide)
@@ -95,10 +104,14 @@ fn open_job(mechanic: Mechanic, edit tx: Tx, new: NewJob) -> Changed {
     fail error.new(422, "there's no such van", code: "unknown_van")
   }
 
+  // The guide's limit is copied, so it has no say in the job's from now on.
+  time_limit = new.time_limit else library.time_limit_of(edit tx, edition)
   access.hold_token(edit tx, mechanic.user)
   id = row.required(tx.execute_one<Int>("""
-    insert into {access.own_jobs(mechanic)} (van_id, guide, guide_version, revision_ids)
-    values ({new.van_id}, {edition.guide}, {edition.guide_version}, {edition.revision_ids}::bigint[])
+    insert into {access.own_jobs(mechanic)} (van_id, guide, guide_version, revision_ids, time_limit)
+    values (
+      {new.van_id}, {edition.guide}, {edition.guide_version}, {edition.revision_ids}::bigint[],
+      {time_limit})
     returning id
     """))
   changed(id)
@@ -343,5 +356,6 @@ fn Job.summary(self) -> Summary {
     van_id: @van_id,
     status: @status,
     opened_at: @opened_at,
+    time_limit: @time_limit,
   }
 }

@@ -6,7 +6,7 @@ import server/db { Tx }
 import server/row
 import ./access { Editor }
 import ./books { Book }
-import ./charts { Chart, SafetyStep }
+import ./charts { Chart, SafetyStep, TimeLimit }
 import ./names { Name }
 import ./vetting { Library }
 
@@ -64,6 +64,13 @@ pub fn latest_edition(edit tx: Tx, guide: Name) -> Edition? {
     select version from {access.revisions()} where document_id = {id} and id = any({revision_ids})
     """))
   Edition { guide, guide_version, revision_ids }
+}
+
+// It goes by the edition's version, since an editor may have published another by now.
+pub fn time_limit_of(edit tx: Tx, edition: Edition) -> TimeLimit? {
+  some(:guide(guide)) = find(edit tx, :guide, edition.guide, edition.guide_version)
+    else panic("an edition has its guide")
+  guide.time_limit
 }
 
 pub fn book_of(edit tx: Tx, edition: Edition) -> Book {

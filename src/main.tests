@@ -13,7 +13,7 @@ import server/two_worlds
 import ./branches { Branch, Count }
 import ./club {
   add_van, admin, admin_token, answer, branch_counts, close, found, hire, ignition_off, open_job,
-  skip, publish_samples, with_limit, with_token,
+  open_with_limit, skip, publish_samples, with_limit, with_token,
 }
 import ./model
 import ./random_books { random_book }
@@ -568,6 +568,59 @@ test "a guide may have a time limit of 1 to 240 minutes, and a procedure may not
     // A step's optional field may still be null.
     with_null = battery_json.replace(`"minutes": 2,`, `"minutes": 2, "if_skipped": null,`)
     expect eve.put("/procedures/battery", with_null).status() == 200
+  })
+}
+
+test "a job takes its guide's limit as it opens, unless it's given one, and keeps it" {
+  with_server(() => {
+    (ann, unlimited) = first_job()
+    _ = admin().put("/guides/no-crank", with_limit(no_crank_json, "45"))
+    job = open_job(ann, 1)
+    expect job.int_at("time_limit") == 45
+
+    _ = admin().put("/guides/no-crank", with_limit(no_crank_json, "90"))
+    expect ann.get("/jobs/{job.int_at("id")}").int_at("time_limit") == 45
+    expect not ann.get("/jobs/{unlimited}").contains("time_limit")
+    expect open_job(ann, 1).int_at("time_limit") == 90
+    for limit in [1, 10, 240] {
+      expect open_with_limit(ann, "{limit}").int_at("time_limit") == limit
+    }
+
+    for limit in bad_limits { expect open_with_limit(ann, limit).status() == 400 }
+    expect ann.get("/jobs").int_at("items.size") == 6
+  })
+}
+
+test "a job that's opened while an editor publishes gets the limit of its own version" {
+  with_server(() => {
+    (eve, ann, van) = (publish_samples(), hire("ann", "mechanic"), add_van("Van 7"))
+    _ = eve.put("/guides/no-crank", with_limit(no_crank_json, "20"))
+    replies = simulate(only: [], () => tasks.map_index(2, i => {
+      wait(100us * Sim.below(200))
+      if i == 0 { return open_job(ann, van) }
+      eve.put("/guides/no-crank", with_limit(no_crank_json, "30"))
+    }))
+
+    expect replies[0].int_at("time_limit") == 10 * replies[0].int_at("guide_version")
+  })
+}
+
+test "a job from before there were limits has none, and replies as it did" {
+  inserts: List<Sql> = [
+    """
+      insert into account (name, role, token_hash) values ('ann', 'mechanic', sha256('a token'));
+      insert into van (name, tools) values ('Van 7', array[]::text[]);
+      insert into document values (1, 'guide', 'old', 'Old', 1, 0);
+      insert into revision values (1, 1, 1, '\{"guide":\{"title":"Old","start":"a","steps":
+        \{"a":\{"type":"end","text":"Done","outcome":"repaired"}}}}', 1);
+      insert into job values (1, 2, 1, 'old', 1, array[1], 'open', now())
+      """,
+  ]
+  test_db.run(main, database.Migrations.steps[..24], inserts: inserts, () => {
+    job = with_token("ann", "a token").get("/jobs/1")
+    expect not job.contains("time_limit")
+    expect job.json_at("estimate")
+      == `{"repair_percent":100,"minutes_left":0,"recommend_tow":false}`
   })
 }
 
