@@ -61,6 +61,14 @@ pub fn answer(mechanic: TestClient, job_id: Int, answers: [Text]) -> Reply {
   job
 }
 
+pub fn set_limit(mechanic: TestClient, job_id: Int, minutes: Str) -> Reply {
+  mechanic.put("/jobs/{job_id}/time-limit", "\{\"minutes\":{minutes}}")
+}
+
+pub fn remove_limit(mechanic: TestClient, job_id: Int) -> Reply {
+  mechanic.delete("/jobs/{job_id}/time-limit")
+}
+
 pub fn close(mechanic: TestClient, job_id: Int, outcome: Str) -> Reply {
   mechanic.put("/jobs/{job_id}/outcome", json.object().put("outcome", outcome).finish())
 }

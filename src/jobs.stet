@@ -33,6 +33,8 @@ pub fn add_routes(edit router: http.Router<Credential>) {
   // These are safe to repeat as they are, so they need no idempotency key.
   router.change_then("PUT /jobs/:id/answers/:turn", record_answer, show_changed_job, key: :ignored)
   router.change_then("PUT /jobs/:id/outcome", close_job, show_changed_job, key: :ignored)
+  router.change_then("PUT /jobs/:id/time-limit", set_limit, show_changed_job, key: :ignored)
+  router.change_then("DELETE /jobs/:id/time-limit", remove_limit, show_changed_job, key: :ignored)
 }
 
 // The id of the job to reply with. There's no audit note to go with it.
@@ -201,6 +203,35 @@ fn record_answer(mechanic: Mechanic, edit tx: Tx, id: Int, turn: Int, new: NewAn
 fn list_answers(mechanic: Mechanic, edit tx: Tx, id: Int, paging: Paging) -> Page<Entry> {
   job = find_job(edit tx, mechanic, id)
   entries.page(edit tx, mechanic, job.id, paging.page())
+}
+
+// ## Changing the time limit
+
+data NewLimit is Json { minutes: TimeLimit }
+
+// The body is read last, so that a closed job gets 409 whatever is sent.
+fn set_limit(mechanic: Mechanic, edit tx: Tx, id: Int, new: http.Later<NewLimit>) -> Changed {
+  lock_open_job(edit tx, mechanic, id)
+  save_limit(edit tx, mechanic, id, new.read().minutes)
+  changed(id)
+}
+
+fn remove_limit(mechanic: Mechanic, edit tx: Tx, id: Int) -> Changed {
+  lock_open_job(edit tx, mechanic, id)
+  save_limit(edit tx, mechanic, id, none)
+  changed(id)
+}
+
+fn lock_open_job(edit tx: Tx, mechanic: Mechanic, id: Int) {
+  claim if succeeds { last lock_job(_, _, id) returned job and job.status == :open }
+
+  job = lock_job(edit tx, mechanic, id)
+  if job.status != :open { fail already_closed(job) }
+}
+
+fn save_limit(edit tx: Tx, mechanic: Mechanic, id: Int, limit: TimeLimit?) {
+  access.hold_token(edit tx, mechanic.user)
+  tx.must_change("update {access.own_jobs(mechanic)} set time_limit = {limit} where id = {id}")
 }
 
 // ## Closing a job

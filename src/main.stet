@@ -28,6 +28,13 @@ claim never uses entries.add except [jobs.record_answer]
 claim never uses counts.add except [jobs.close_job]
 claim never uses jobs.set_status except [jobs.close_job]
 
+// A job's time limit only changes at the two routes for that, while it's locked and open.
+claim never uses jobs.save_limit except [jobs.set_limit, jobs.remove_limit]
+
+claim before jobs.save_limit(_, _, id, _) inside db.change {
+  jobs.lock_open_job(_, _, id) returned _
+}
+
 // These are all that write to the database, so a new writer has to be checked against the rules.
 claim never uses Db.write except [
   accounts.add_account,
@@ -37,6 +44,7 @@ claim never uses Db.write except [
   library.publish,
   jobs.open_job,
   jobs.set_status,
+  jobs.save_limit,
   entries.add,
   counts.add,
 ]

@@ -13,7 +13,7 @@ import server/two_worlds
 import ./branches { Branch, Count }
 import ./club {
   add_van, admin, admin_token, answer, branch_counts, close, found, hire, ignition_off, open_job,
-  open_with_limit, skip, publish_samples, with_limit, with_token,
+  open_with_limit, skip, publish_samples, remove_limit, set_limit, with_limit, with_token,
 }
 import ./model
 import ./random_books { random_book }
@@ -624,6 +624,77 @@ test "a job from before there were limits has none, and replies as it did" {
   })
 }
 
+test "a mechanic sets or removes a job's limit, whatever its guide says, and may repeat either" {
+  with_server(() => {
+    (ann, other) = first_job()
+    _ = admin().put("/guides/no-crank", with_limit(no_crank_json, "45"))
+    id = open_job(ann, 1).int_at("id")
+    for limit in [1, 240, 20, 20] {
+      expect set_limit(ann, id, "{limit}").int_at("time_limit") == limit
+    }
+
+    for limit in bad_limits { expect set_limit(ann, id, limit).status() == 400 }
+    expect ann.get("/jobs").int_at("items.0.time_limit") == 20
+    expect not ann.get("/jobs/{other}").contains("time_limit")
+
+    for _ in 0..2 {
+      job = remove_limit(ann, id)
+      expect job.status() == 200 and not job.contains("time_limit")
+    }
+  })
+}
+
+test "nobody else changes my job's limit" {
+  with_server(() => {
+    (ann, id) = first_job()
+    before = set_limit(ann, id, "20")
+    for (other, status) in [
+      (hire("bo", "mechanic"), 404),
+      (hire("ed", "editor"), 403),
+      (admin(), 403),
+      (anonymous(), 401),
+    ] {
+      expect set_limit(other, id, "30").status() == status
+      expect remove_limit(other, id).status() == status
+    }
+
+    expect admin().put("/guides/no-crank", with_limit(no_crank_json, "45")).status() == 200
+    expect ann.get("/jobs/{id}").body == before.body
+  })
+}
+
+test "a closed job shows its limit, and refuses even a repeat of it" {
+  with_server(() => {
+    (ann, id) = first_job()
+    retrying = ann.with_header("idempotency-key", "k")
+    expect set_limit(retrying, id, "20").status() == 200
+    expect close(ann, id, each("towed", "repaired", "canceled")).int_at("time_limit") == 20
+    for refusal in ["20", "30", "0"].map(limit => set_limit(retrying, id, limit))
+        + [remove_limit(ann, id)] {
+      expect refusal.status() == 409 and refusal.text_at("code") == "job_closed"
+    }
+
+    expect ann.get("/jobs/{id}").int_at("time_limit") == 20
+    expect ann.get("/jobs").int_at("items.0.time_limit") == 20
+  })
+}
+
+test "a limit that races with the outcome is either kept or refused" {
+  with_server(() => {
+    (ann, id) = first_job()
+    _ = set_limit(ann, id, "20")
+    replies = simulate(only: [], () => tasks.map_index(2, i => {
+      wait(100us * Sim.below(200))
+      if i == 0 { set_limit(ann, id, "30") } else { close(ann, id, "towed") }
+    }))
+
+    is_kept = replies[0].status() == 200
+    expect is_kept or replies[0].text_at("code") == "job_closed"
+    expect replies[1].int_at("time_limit") == if is_kept { 30 } else { 20 }
+    expect ann.get("/jobs/{id}").body == replies[1].body
+  })
+}
+
 // ## The whole service
 
 test "a random day at the club agrees with the model" (seed: u32) {
@@ -643,6 +714,8 @@ fn set_up_mechanic(name: Str) -> Customer {
   }
 
   _ = answer(mechanic, open, [ignition_off, `{"answer":"skip","minutes":1}`])
+  _ = remove_limit(mechanic, open)
+  _ = set_limit(mechanic, open, "20")
   for list in ["/jobs", "/jobs/{open}/answers"] {
     _ = mechanic.get("{list}?after={mechanic.get("{list}?limit=1").text_at("next")}")
   }
@@ -743,7 +816,8 @@ test "an editor whose token is replaced while they wait their turn doesn't publi
 test "once a token's replacement is acknowledged, nothing more is saved with it" {
   with_server(() => {
     (ann, id) = first_job()
-    (al, route) = (hire("al", "admin"), each(0..6))
+    _ = set_limit(ann, id, "20")
+    (al, route) = (hire("al", "admin"), each(0..8))
     seen = tasks.map_index(3, i => {
       wait(500ms * i)
       match (i, route) {
@@ -751,11 +825,13 @@ test "once a token's replacement is acknowledged, nothing more is saved with it"
         (1, 0) => _ = open_job(ann, 1)
         (1, 1) => _ = ann.put("/jobs/{id}/answers/1", skip)
         (1, 2) => _ = close(ann, id, "towed")
-        (1, 3) => _ = al.post("/vans", `{"name":"Van 8","tools":[]}`)
-        (1, 4) => _ = al.put("/vans/1/tools", `{"tools":[]}`)
+        (1, 3) => _ = set_limit(ann, id, "30")
+        (1, 4) => _ = remove_limit(ann, id)
+        (1, 5) => _ = al.post("/vans", `{"name":"Van 8","tools":[]}`)
+        (1, 6) => _ = al.put("/vans/1/tools", `{"tools":[]}`)
         (1, _) => _ = al.put("/guides/no-crank", no_crank_json)
         else =>
-          expect admin().post("/accounts/{if route < 3 { 3 } else { 4 }}/token", "").status() == 201
+          expect admin().post("/accounts/{if route < 5 { 3 } else { 4 }}/token", "").status() == 201
       }
 
       saved_work()
