@@ -22,6 +22,10 @@ type Steps = Map<Name, Step> where it.size <= 500
 pub data Chart { title: Title, start: Name, steps: Steps, time_limit: TimeLimit? = none }
 pub Chart is Json { null_is_none = false }
 
+// A procedure as an editor sends it, since only a guide has a time limit.
+pub data Procedure { title: Title, start: Name, steps: Steps }
+pub Procedure is Json
+
 // The name of a step that goes `back` is the procedure's result.
 pub type Step = check(Check) | call(Call) | back | end(Ending)
 

@@ -7,7 +7,7 @@ import server/http { SignedIn }
 import server/owned
 import server/verbs { Verbs }
 import ./access { Credential, Editor }
-import ./charts { Chart, SafetyStep }
+import ./charts { Chart, Procedure, SafetyStep }
 import ./counts { Total }
 import ./library { Content, Kind }
 import ./names { Name }
@@ -40,11 +40,8 @@ fn publish_guide(editor: Editor, edit tx: Tx, name: Name, chart: Chart) -> Publi
   publish(edit tx, editor, name, :guide(chart))
 }
 
-fn publish_procedure(editor: Editor, edit tx: Tx, name: Name, chart: Chart) -> Published {
-  if chart.time_limit is not none {
-    fail error.with_field(error.bad_request("is only for a guide"), "time_limit")
-  }
-
+fn publish_procedure(editor: Editor, edit tx: Tx, name: Name, sent: Procedure) -> Published {
+  chart = Chart { title: sent.title, start: sent.start, steps: sent.steps, time_limit: none }
   publish(edit tx, editor, name, :procedure(chart))
 }
 
