@@ -4,6 +4,7 @@
 // chance is poured in at its cursor, is split at each check, and is added up where ways meet again.
 import ./books { Book, Place }
 import ./branches { Branch, Count }
+import ./chances { Chance }
 import ./charts { Check, Ending, Outcome }
 import ./cursors
 import ./names { Name }
@@ -11,13 +12,15 @@ import ./positions { Position }
 import ./walks { Walk }
 
 pub data Estimate {
-  repair_chance: F64 = 0.0,
+  repair: Chance = Chance.zero(),
   minutes_left: F64 = 0.0,  // Until the guide ends either way, or the van's tools run out.
 }
 
 pub fn estimate(walk: Walk, van: Set<Name>, counts: Map<Branch, Count>) -> Estimate {
   // If each way to a repair needs a tool that the van lacks, there's no chance of one.
-  claim if walk.cursor.position().is_hopeless(walk.cursor.book, van) { result.repair_chance == 0.0 }
+  claim if walk.cursor.position().is_hopeless(walk.cursor.book, van) {
+    result.repair.overall == 0.0
+  }
 
   // Each check is weighed with this van and these counts.
   claim before Forecast.pour(forecast, _, _, _, _) {
@@ -28,8 +31,10 @@ pub fn estimate(walk: Walk, van: Set<Name>, counts: Map<Branch, Count>) -> Estim
   safety_names = cursor.book.safety.keys()
   var forecast = Forecast { book: cursor.book, van, counts, safety_slots: slots_of(safety_names) }
 
-  not_done = safety_names.map(name => if walk.safety_done.has(name) { 0.0 } else { 1.0 })
-  arrivals: Flows = Map.of_pairs([(cursor.at.step, Flow { chance: 1.0, not_done })])
+  may_be_due = safety_names.map(name => not walk.safety_done.has(name))
+  not_done = may_be_due.map(is_due => if is_due { 1.0 } else { 0.0 })
+  start = Flow { chance: Chance.one(), not_done, may_be_due }
+  arrivals: Flows = Map.of_pairs([(cursor.at.step, start)])
   var exits = forecast.pour(
     cursor.at.procedure,
     cursors.path_prefix(cursor.callers),
@@ -41,7 +46,7 @@ pub fn estimate(walk: Walk, van: Set<Name>, counts: Map<Branch, Count>) -> Estim
   for depth, caller in reverse cursor.callers {
     invariant identical(forecast.book, cursor.book) and identical(forecast.van, van)
     invariant if cursor.position().is_hopeless(cursor.book, van) {
-      forecast.total.repair_chance == 0.0
+      forecast.total.repair.overall == 0.0
         and are_returns(cursor.book, procedure_at(cursor, depth), exits)
         and are_hopeless(
           cursor.book,
@@ -74,7 +79,14 @@ fn slots_of(names: [Name]) -> Map<Name, Size> {
 
 // The chance of getting to a step, and for each safety step, of getting there with that not done.
 // Expected times add up, so it doesn't matter which safety steps tend to be done together.
-type Flow { chance: F64, not_done: List<F64> }
+type Flow {
+  chance: Chance,
+  not_done: List<F64>,
+  // Whether any way gets there with it not done. `not_done` can't tell, since the chance of a long
+  // way can be too small for a float.
+  may_be_due: List<Bool>,
+}
+
 type Flows = Map<Name, Flow>
 
 spec fn procedure_at(cursor: cursors.Cursor, depth: Int) -> Name? {
@@ -107,11 +119,16 @@ fn add_share(edit flows: Flows, step: Name, flow: Flow, share: F64) {
   }
 
   edit sum = flows.get_or_insert_by(step, () => {
-    Flow { chance: 0.0, not_done: List.filled(flow.not_done.size, 0.0) }
+    Flow {
+      chance: Chance.zero(),
+      not_done: List.filled(flow.not_done.size, 0.0),
+      may_be_due: List.filled(flow.may_be_due.size, false),
+    }
   })
 
-  sum.chance += flow.chance * share
+  sum.chance.add(flow.chance, share)
   for slot, chance in flow.not_done { sum.not_done[slot] += chance * share }
+  for slot, is_due in flow.may_be_due { sum.may_be_due[slot] = sum.may_be_due[slot] or is_due }
 }
 
 fn pass_on(edit flows: Flows, exits: Flows, call: charts.Call) {
@@ -131,7 +148,7 @@ type Forecast {
   book: read Book,
   van: read Set<Name>,
   counts: read Map<Branch, Count>,
-  safety_slots: Map<Name, Size>,  // Where each safety step is in a Flow's `not_done`.
+  safety_slots: Map<Name, Size>,  // Where each safety step is in a Flow's lists.
   total: Estimate = Estimate {},
 }
 
@@ -147,7 +164,7 @@ fn Forecast.pour(
   claim identical(@book, old @book) and identical(@van, old @van)
   claim are_returns(@book, procedure, result)
   claim if are_hopeless(@book, @van, callers, procedure, flows) {
-    identical(@total.repair_chance, old @total.repair_chance)
+    identical(@total.repair, old @total.repair)
       and are_hopeless(@book, @van, callers, procedure, result)
   }
 
@@ -157,7 +174,7 @@ fn Forecast.pour(
     invariant identical(@book, old @book) and identical(@van, old @van)
     invariant are_returns(@book, procedure, exits)
     invariant if are_hopeless(@book, @van, callers, procedure, old flows) {
-      identical(@total.repair_chance, old @total.repair_chance)
+      identical(@total.repair, old @total.repair)
         and are_hopeless(@book, @van, callers, procedure, flows)
         and are_hopeless(@book, @van, callers, procedure, exits)
     }
@@ -184,7 +201,7 @@ fn Forecast.pour(
 
       // A guide may say to tow because the car isn't safe, so past jobs don't overrule that.
       :end(ending) => if ending.outcome == :repaired {
-        @total.repair_chance += flow.chance * @repair_rate(path)
+        @total.repair.add(flow.chance, @repair_rate(path))
       }
     }
   }
@@ -195,7 +212,7 @@ fn Forecast.pour(
 fn Forecast.pour_check(edit self, path: Str, check: Check, take flow: Flow, edit flows: Flows) {
   proved require @book.has_safety_for(check)
   claim identical(@book, old @book) and identical(@van, old @van)
-  claim identical(@total.repair_chance, old @total.repair_chance)
+  claim identical(@total.repair, old @total.repair)
 
   // A check that the van has no tools for takes no time, and only passes chance to its way round.
   claim if not @book.has_tools_for(check, @van) {
@@ -220,14 +237,21 @@ fn Forecast.pour_check(edit self, path: Str, check: Check, take flow: Flow, edit
     return
   }
 
+  // Against a time limit, every way is charged for a safety step that any of them may need.
+  var safety_minutes: Size = 0
   for name in check.safety {
-    slot = @slot(name)
-    @total.minutes_left += flow.not_done[slot] * F64(@book.safety_step(name).minutes)
+    (slot, minutes) = (@slot(name), @book.safety_step(name).minutes)
+    @total.minutes_left += flow.not_done[slot] * F64(minutes)
+    if flow.may_be_due[slot] { safety_minutes += minutes }
     flow.not_done[slot] = 0.0
+    flow.may_be_due[slot] = false
   }
 
   counts = check.results.map((name, _) => @count(path, name))
-  @total.minutes_left += flow.chance * usual_minutes(check, counts)
+  usual = usual_minutes(check, counts)
+  @total.minutes_left += flow.chance.overall * usual
+  whole_minutes = usual.round().to_int() else panic("a check's time is limited")
+  flow.chance.delay(safety_minutes + whole_minutes)
   @undo_safety(check, edit flow)
 
   // Each result gets one job more than it has had, so one that's never been seen isn't ruled out.
@@ -238,7 +262,11 @@ fn Forecast.pour_check(edit self, path: Str, check: Check, take flow: Flow, edit
 }
 
 fn Forecast.undo_safety(self, check: Check, edit flow: Flow) {
-  for name in check.undoes { flow.not_done[@slot(name)] = flow.chance }
+  for name in check.undoes {
+    slot = @slot(name)
+    flow.not_done[slot] = flow.chance.overall
+    flow.may_be_due[slot] = true
+  }
 }
 
 // The editor's guess counts as one job.

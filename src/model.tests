@@ -102,6 +102,72 @@ pub fn World.outlook(self, tree: Frozen<Tree>, done: [Name]) -> (F64, F64) {
   }
 }
 
+// One way from here to an ending, or to a check that the van can't get past.
+data Way { chance: F64 = 1.0, visits: List<Visit> = [] }
+
+// A check that's carried out, with the safety steps that were done on getting to it.
+data Visit { path: Text, usual_minutes: Int, safety: List<Name>, done: List<Name> }
+
+// A way's `chance` is that of taking it and ending in a repair.
+fn World.add_ways(self, tree: Frozen<Tree>, done: [Name], so_far: Way, edit ways: List<Way>) {
+  :fork(fork) =
+    tree else return ways.push(Way { ..so_far, chance: so_far.chance * @outlook(tree, done).0 })
+
+  check = fork.check
+  if not @has_tools(check) {
+    detour = fork.detour else return ways.push(Way { ..so_far, chance: 0.0 })
+    return @add_ways(detour, done.filter(name => not check.undoes.has(name)), so_far, edit ways)
+  }
+
+  past = fork.ways.map((name, _) => @past(fork.path, name))
+  seconds = check.minutes * 60 + past.sum(count => count.seconds)
+  timings = 1 + past.sum(count => count.timed_jobs)
+  visit = Visit {
+    path: fork.path,
+    usual_minutes: (seconds + 30 * timings) / (60 * timings),
+    safety: Set.of(check.safety).keys(),
+    done,
+  }
+
+  now_done = (check.safety + done).filter(name => not check.undoes.has(name))
+  for name, next in fork.ways {
+    odds = F64(@past(fork.path, name).jobs + 1) / F64(past.sum(count => count.jobs + 1))
+    longer = Way { chance: so_far.chance * odds, visits: so_far.visits + [visit] }
+    @add_ways(next, now_done, longer, edit ways)
+  }
+}
+
+// `charged` is a way's time against a limit. `needed` is what a mechanic who took it would spend.
+pub data TimedWay { chance: F64, charged: Int, needed: Int }
+
+pub fn World.timed_ways(self, tree: Frozen<Tree>, done: [Name]) -> List<TimedWay> {
+  var ways = List<Way>(), unsure = Set<(Text, Name)>()
+  @add_ways(tree, done, Way {}, edit ways)
+  for visit in ways.flat_map(way => way.visits) {
+    for name in visit.safety {
+      if not visit.done.has(name) { unsure.add((visit.path, name)) }
+    }
+  }
+
+  ways.map(way => {
+    var timed = TimedWay { chance: way.chance, charged: 0, needed: 0 }
+    for visit in way.visits {
+      timed.charged += visit.usual_minutes
+      timed.needed += visit.usual_minutes
+      for name in visit.safety {
+        if unsure.has((visit.path, name)) { timed.charged += @safety_step(name).minutes }
+        if not visit.done.has(name) { timed.needed += @safety_step(name).minutes }
+      }
+    }
+
+    timed
+  })
+}
+
+pub fn chance_in_time(ways: [TimedWay], minutes: Int) -> F64 {
+  ways.sum(way => if way.charged <= minutes { way.chance } else { 0.0 })
+}
+
 // Adds each branch whose count could bear on the outlook from here.
 pub fn add_branches(tree: Frozen<Tree>, edit found: Set<Branch>) {
   match tree {

@@ -1,9 +1,10 @@
 // Plays random jobs on random guides, and compares each turn with the model.
 import random { Rng }
 import ./branches { Branch, Count }
+import ./chances { Chance }
 import ./charts { Call, Chart, Check, Ending, SafetyStep, Step }
 import ./estimates
-import ./model { Tree, World }
+import ./model { TimedWay, Tree, World }
 import ./names { Name }
 import ./random_books { Draft, one_of, random_book, tools }
 import ./vetting { Flaw, Library }
@@ -36,6 +37,19 @@ fn vet(book: Draft) {
   vetting.vet(Library { guides, procedures: book.procedures, safety: book.safety })
 }
 
+fn compare_in_time(repair: Chance, ways: [TimedWay]) {
+  for left, chance in repair.within {
+    expect (chance - model.chance_in_time(ways, left)).abs() < 1e-9
+
+    // It never counts on a way that the mechanic couldn't finish.
+    expect chance < ways.sum(way => if way.needed <= left { way.chance } else { 0.0 }) + 1e-9
+
+    // These are exact, since the least difference could show as another percentage.
+    expect chance <= (repair.within.get(left + 1) else repair.overall)
+    if ways.all(way => way.chance == 0.0 or way.charged <= left) { expect chance == repair.overall }
+  }
+}
+
 fn play(edit rng: Rng, draft: Draft) {
   book = draft.bound() else panic("a vetted book is sound")
   var tree = model.write_out(book), done = List<Name>(), walk = Walk(book)
@@ -45,8 +59,9 @@ fn play(edit rng: Rng, draft: Draft) {
   loop {
     (chance, minutes) = world.outlook(tree, done)
     estimate = estimates.estimate(walk, world.van, world.counts)
-    expect (estimate.repair_chance - chance).abs() < 1e-9
+    expect (estimate.repair.overall - chance).abs() < 1e-9
     expect (estimate.minutes_left - minutes).abs() < 1e-9
+    compare_in_time(estimate.repair, world.timed_ways(tree, done))
 
     told = walk.instruction(world.van)
     fork = match copy tree {
