@@ -10,7 +10,7 @@ import server/owned
 import server/row
 import server/verbs { Verbs }
 import ./access { Credential, Mechanic }
-import ./advice { Advice, TowPolicy }
+import ./advice { Advice, Budget, TowPolicy }
 import ./branches
 import ./charts { Minutes, Outcome, TimeLimit }
 import ./counts
@@ -74,6 +74,9 @@ fn find_job(edit tx: Tx, mechanic: Mechanic, id: Int) -> Job {
 fn lock_job(edit tx: Tx, mechanic: Mechanic, id: Int) -> Job {
   error.found(tx.find_for_update<Job>(access.own_jobs(mechanic), id))
 }
+
+// Every copy of the server goes by this one clock.
+fn database_time(edit tx: Tx) -> Moment { row.required(tx.one<Moment>("select now()")) }
 
 fn replay(edit tx: Tx, job: Job, history: [Entry]) -> Walk {
   // The book is that of the job's own edition, and the answers are all of these, in order.
@@ -192,7 +195,7 @@ fn record_answer(mechanic: Mechanic, edit tx: Tx, id: Int, turn: Int, new: NewAn
   step = walk.cursor.path()
   walk.record(new.answer) catch Refusal(refusal) { fail refusals.of_answer(refusal) }
 
-  now = row.required(tx.one<Moment>("select now()"))
+  now = database_time(edit tx)
   seconds = entries.time_taken(new.minutes, now - (history.last()?.recorded_at else job.opened_at))
   entry = Entry { turn, step, answer: json.AsText(new.answer), seconds, recorded_at: now }
   access.hold_token(edit tx, mechanic.user)
@@ -348,7 +351,7 @@ fn show_job(mechanic: Mechanic, edit tx: Tx, id: Int) -> JobView {
   // The advice in the reply is made from that estimate.
   claim if succeeds and result.next is not none {
     last estimates.estimate returned estimate
-      and last advice.advise(advised, _) returned shown
+      and last advice.advise(advised, _, _) returned shown
       and identical(advised, estimate)
       and result.estimate == some(shown)
   }
@@ -368,7 +371,14 @@ fn show_job(mechanic: Mechanic, edit tx: Tx, id: Int) -> JobView {
 
   past_jobs = counts.of_book(edit tx, job.edition.guide, walk.cursor.book)
   estimate = estimates.estimate(walk, van, past_jobs)
-  JobView { summary, next, estimate: advice.advise(estimate, settings.Given<TowPolicy>.get()) }
+  budget = budget_of(edit tx, job, history)
+  shown = advice.advise(estimate, settings.Given<TowPolicy>.get(), budget)
+  JobView { summary, next, estimate: shown }
+}
+
+fn budget_of(edit tx: Tx, job: Job, history: [Entry]) -> Budget? {
+  limit = try job.time_limit
+  Budget { limit, used: entries.minutes_used(history, database_time(edit tx) - job.opened_at) }
 }
 
 fn show_changed_job(mechanic: Mechanic, edit tx: Tx, id: Int) -> JobView? {

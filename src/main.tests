@@ -7,10 +7,12 @@ import sql
 import tasks
 import server/access_test { Customer }
 import server/db { Schema }
-import server/scenarios { TestClient, anonymous, kill, start, wait }
+import server/scenarios { Reply, TestClient, anonymous, kill, start, wait }
 import server/test_db
 import server/two_worlds
+import ./advice
 import ./branches { Branch, Count }
+import ./charts
 import ./club {
   add_van, admin, admin_token, answer, branch_counts, close, found, hire, ignition_off, open_job,
   open_with_limit, skip, publish_samples, remove_limit, set_limit, with_limit, with_token,
@@ -692,6 +694,151 @@ test "a limit that races with the outcome is either kept or refused" {
     expect is_kept or replies[0].text_at("code") == "job_closed"
     expect replies[1].int_at("time_limit") == if is_kept { 30 } else { 20 }
     expect ann.get("/jobs/{id}").body == replies[1].body
+  })
+}
+
+// ## The chance in time
+
+// Returns `minutes_used`, `in_time_percent`, `recommend_tow` and `limit_needed`.
+fn in_time(job: Reply) -> (Size?, Int?, Bool, charts.TimeLimit?) {
+  shown = json.decode_strict<advice.Advice>(job.json_at("estimate"))
+  (shown.minutes_used, shown.in_time_percent, shown.recommend_tow, shown.limit_needed)
+}
+
+test "the advice goes by the repairs that fit in the limit" {
+  with_server(() => {
+    (ann, _) = first_job()
+    job = open_with_limit(ann, "17")
+    expect job.json_at("estimate")
+      == `{"repair_percent":50,"minutes_left":22,"minutes_used":0,"in_time_percent":0,`
+        + `"recommend_tow":true,"limit_needed":20}`
+
+    id = job.int_at("id")
+    for limit in ["18", "19"] {
+      expect in_time(set_limit(ann, id, limit)) == (0, 13, true, 20)
+    }
+
+    for limit in ["20", "29"] {
+      expect in_time(set_limit(ann, id, limit)) == (0, 38, false, none)
+    }
+
+    expect set_limit(ann, id, "30").json_at("estimate")
+      == `{"repair_percent":50,"minutes_left":22,"minutes_used":0,"in_time_percent":50,`
+        + `"recommend_tow":false}`
+  })
+}
+
+test "answers use up the limit, which never changes the next step or refuses one" {
+  with_server(() => {
+    (ann, _) = first_job()
+    id = open_with_limit(ann, "19").int_at("id")
+    job = answer(ann, id, [
+      `{"answer":{"safety":"ignition-off"},"minutes":1}`,
+      `{"answer":{"result":"normal"},"minutes":4}`,
+    ])
+    expect job.text_at("next.type") == "check" and job.text_at("next.step") == "starter"
+    expect in_time(job) == (5, 0, true, 20)
+    expect in_time(set_limit(ann, id, "20")) == (5, 50, false, none)
+    expect in_time(answer(ann, id, [`{"answer":{"result":"starts"},"minutes":30}`]))
+      == (35, 100, false, none)
+    expect in_time(set_limit(ann, id, "1")) == (35, 100, false, none)
+  })
+}
+
+test "a job that's towed for lack of time counts as far as it got" {
+  with_server(() => {
+    (ann, _) = first_job()
+    id = open_with_limit(ann, "5").int_at("id")
+    expect in_time(answer(ann, id, [ignition_off, found("normal")])) == (0, 0, true, 15)
+    expect not close(ann, id, "towed").contains("estimate")
+    expect branch_counts() == ["first-test/voltage normal 1"]
+  })
+}
+
+test "the chance in time goes by the van's tools" {
+  with_server(() => {
+    (ann, id) = first_job()
+    _ = admin().put("/vans/1/tools", `{"tools":["jump-pack","spanners"]}`)
+    job = set_limit(ann, id, "15")
+    expect job.int_at("estimate.repair_percent") == 50 and in_time(job) == (0, 13, true, 18)
+
+    _ = admin().put("/vans/1/tools", `{"tools":["jump-pack","multimeter"]}`)
+    hopeless = set_limit(ann, id, "240")
+    expect hopeless.int_at("estimate.repair_percent") == 13
+    expect in_time(hopeless) == (0, 13, true, none)
+  })
+}
+
+const long_repair: Str = `
+  {"title": "A long repair", "start": "look", "steps": {
+    "look": {"type": "check", "text": "Look", "minutes": 5, "results": {"a": "tow", "b": "mend"}},
+    "mend": {"type": "check", "text": "Mend", "minutes": 60, "results": {"done": "fixed"}},
+    "fixed": {"type": "end", "text": "Fixed", "outcome": "repaired"},
+    "tow": {"type": "end", "text": "Tow", "outcome": "towed"}}}
+  `
+
+test "a guide's limit turns the advice to a tow, until the mechanic removes it" {
+  with_server(() => {
+    (ann, _) = first_job()
+    _ = admin().put("/guides/long", with_limit(long_repair, "45"))
+    expect admin().get("/guides/long").int_at("time_limit") == 45
+    job = open_job(ann, 1, "long")
+    expect job.int_at("time_limit") == 45 and in_time(job) == (0, 0, true, 65)
+    expect job.int_at("estimate.repair_percent") == 50 and job.int_at("estimate.minutes_left") == 35
+
+    _ = admin().put("/guides/long", with_limit(long_repair, "90"))
+    expect ann.get("/jobs/{job.int_at("id")}").body == job.body
+    expect in_time(open_job(ann, 1, "long")) == (0, 50, false, none)
+    expect open_with_limit(ann, "10", "long").int_at("time_limit") == 10
+
+    for _ in 0..2 {
+      unlimited = remove_limit(ann, job.int_at("id"))
+      expect unlimited.status() == 200 and not unlimited.contains("time_limit")
+      expect unlimited.json_at("estimate")
+        == `{"repair_percent":50,"minutes_left":35,"recommend_tow":false}`
+    }
+  })
+}
+
+const one_check: Str = `
+  {"title": "One check", "start": "mend", "steps": {
+    "mend": {"type": "check", "text": "Mend", "minutes": 5, "results": {"done": "fixed"}},
+    "fixed": {"type": "end", "text": "Fixed", "outcome": "repaired"}}}
+  `
+
+test "a check is charged its usual time, against what the clock has left" {
+  with_server(() => {
+    (ann, _) = first_job()
+    _ = admin().put("/guides/short", one_check)
+    past = open_job(ann, 1, "short").int_at("id")
+    _ = answer(ann, past, [`{"answer":{"result":"done"},"minutes":6}`])
+    _ = close(ann, past, "repaired")
+    expect in_time(open_with_limit(ann, "5", "short")) == (0, 0, true, 6)
+    expect in_time(open_with_limit(ann, "6", "short")) == (0, 100, false, none)
+
+    id = open_with_limit(ann, "10", "short").int_at("id")
+    wait(270s)
+    expect in_time(ann.get("/jobs/{id}")) == (4, 100, false, none)
+    wait(1m)
+    expect in_time(ann.get("/jobs/{id}")) == (5, 0, true, 11)
+  })
+}
+
+test "the time used is the clock's or the answers', whichever is more, and is rounded once" {
+  with_server(() => {
+    (ann, id) = first_job()
+    _ = set_limit(ann, id, "240")
+    for body in [ignition_off, found("low")] {
+      wait(40s)
+      _ = answer(ann, id, [body])
+    }
+
+    job = answer(ann, id, [`{"answer":{"result":"starts"},"minutes":7}`])
+    expect job.int_at("estimate.minutes_used") == 8
+
+    // This gap is too long to be a timing, but the clock still has it.
+    wait(5h)
+    expect in_time(answer(ann, id, [ignition_off])) == (301, 0, true, none)
   })
 }
 
