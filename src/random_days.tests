@@ -1,12 +1,14 @@
 // Plays a random day on the real server, and compares each reply with the model. Two mechanics work
-// on two guides that share their procedures, while the documents and the vans' tools change.
+// on two guides that share their procedures, while the documents, the vans' tools and the jobs'
+// time limits change.
 import json
 import random { Rng }
 import server/scenarios { Reply, TestClient, kill, start }
+import ./advice { Advice }
 import ./branches { Branch, Count }
-import ./charts { Chart }
+import ./charts { Chart, TimeLimit }
 import ./club { admin }
-import ./model { Tree, World }
+import ./model { TimedWay, Tree, World }
 import ./names { Name }
 import ./random_books { Draft, one_of, random_book, tools }
 import ./books
@@ -20,6 +22,9 @@ type Job {
   guide: Name,
   book: books.Book,
   tree: Frozen<Tree>,
+  limit: TimeLimit?,
+  opened_after: Moment,
+  minutes: Int = 0,  // The total of its answers.
   turn: Int = 1,
   done: List<Name> = [],
   taken: List<(Branch, Count)> = [],
@@ -58,6 +63,7 @@ fn Club.act(edit self) {
       start([])
     }
     6..=7 => @close(@open_jobs.remove(at))
+    8..=10 => @change_limit(@open_jobs.remove(at))
     else => @work_on(@open_jobs.remove(at))
   }
 }
@@ -72,7 +78,7 @@ fn Club.publish_all(edit self) {
   // A guide that isn't published again still gets the new procedures.
   for name in guide_names {
     if @guides.has(name) and @rng.below(2) == 0 { continue }
-    guide = random_book(edit @rng).guide
+    guide = Chart { ..random_book(edit @rng).guide, time_limit: random_limit(edit @rng) }
     publish("/guides/{name}", json.encode(guide))
     @guides[name] = guide
   }
@@ -84,12 +90,29 @@ fn Club.change_tools(edit self) {
   publish("/vans/{van + 1}/tools", json.object().put("tools", @vans[van]).finish())
 }
 
+fn random_limit(edit rng: Rng) -> TimeLimit? {
+  if rng.below(2) == 0 { none } else { 1 + rng.below(90) }
+}
+
+fn Club.change_limit(edit self, take job: Job) {
+  job.limit = random_limit(edit @rng)
+  mechanic = @mechanics[job.owner]
+  @compare(job, match job.limit {
+    some(limit) => club.set_limit(mechanic, job.id, "{limit}")
+    none => club.remove_limit(mechanic, job.id)
+  })
+
+  @open_jobs.push(job)
+}
+
 fn Club.open(edit self) {
   (owner, guide) = (@rng.below(2), one_of(edit @rng, guide_names))
   draft = Draft { ..@shared, guide: @guides.get(guide) else panic("both are published") }
   book = draft.bound() else panic("random books are sound")
+  opened_after = Clock.now()
   reply = club.open_job(@mechanics[owner], owner + 1, guide)
-  job = Job { id: reply.int_at("id"), owner, guide, tree: model.write_out(book), book }
+  (tree, limit) = (model.write_out(book), draft.guide.time_limit)
+  job = Job { id: reply.int_at("id"), owner, guide, tree, book, limit, opened_after }
   @compare(job, reply)
   @open_jobs.push(job)
 }
@@ -116,6 +139,7 @@ fn Club.work_on(edit self, take job: Job) {
   if is_check_over { job.done.retain(name => not fork.check.undoes.has(name)) }
   reply = @send(job, answer, minutes)
   job.turn += 1
+  job.minutes += minutes
   @compare(job, reply)
   @open_jobs.push(job)
 }
@@ -134,6 +158,7 @@ fn Club.compare(self, job: Job, reply: Reply) {
   expect (F64(reply.int_at("estimate.repair_percent")) - chance * 100.0).abs() < 0.5 + 1e-9
   expect (F64(reply.int_at("estimate.minutes_left")) - minutes).abs() < 0.5 + 1e-9
   expect reply.int_at("next.turn") == job.turn
+  compare_in_time(job, reply, world.timed_ways(job.tree, job.done))
 
   (step, kind) = (reply.text_at("next.step"), reply.text_at("next.type"))
   match job.tree {
@@ -148,6 +173,33 @@ fn Club.compare(self, job: Job, reply: Reply) {
         expect kind == "check" and reply.text_at("next.text") == fork.check.text
       }
     }
+  }
+}
+
+fn compare_in_time(job: Job, reply: Reply, ways: [TimedWay]) {
+  limit = job.limit else {
+    for field in ["time_limit", "minutes_used", "in_time_percent", "limit_needed"] {
+      expect not reply.contains(field)
+    }
+
+    return
+  }
+
+  expect reply.int_at("time_limit") == limit
+  used = reply.int_at("estimate.minutes_used")
+  expect job.minutes <= used <= max(job.minutes, (Clock.now() - job.opened_after).seconds() / 60)
+
+  percents = List.filled_by(241, other => model.chance_in_time(ways, max(other - used, 0)) * 100.0)
+  in_time = reply.int_at("estimate.in_time_percent")
+  expect (F64(in_time) - percents[limit]).abs() < 0.5 + 1e-9
+
+  shown = json.decode_strict<Advice>(reply.json_at("estimate"))
+  expect shown.recommend_tow == (in_time < 30)
+  if shown.limit_needed is some(needed) {
+    expect shown.recommend_tow and percents[needed - 1] < 29.5 + 1e-9
+    expect percents[needed] > 29.5 - 1e-9
+  } else if shown.recommend_tow {
+    expect percents[240] < 29.5 + 1e-9
   }
 }
 

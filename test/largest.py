@@ -103,13 +103,24 @@ with running() as service:
     job = timed("answer", lambda: service.answer(token, job, {"result": name("result", 0)}))
     assert job["estimate"]["minutes_left"] == 1946 * 21 * 240
 
+    # Nothing fits in the limit, but every way is weighed against it just the same.
+    limit = f"/jobs/{job['id']}/time-limit"
+    job = timed("set a limit", lambda: service.call(token, "PUT", limit, {"minutes": 240}))
+    job = timed("answer with a limit", lambda: service.answer(token, job, {"safety": job["next"]["name"]}))
+    assert (job["estimate"]["in_time_percent"], job["estimate"]["recommend_tow"]) == (0, True)
+    assert "limit_needed" not in job["estimate"]
+    job = timed("remove the limit", lambda: service.call(token, "DELETE", limit))
+    assert not job["estimate"]["recommend_tow"]
+
     # The longest job has 40,887 answers. Sending each would take hours, so most are stored directly.
-    longest = service.call(token, "POST", "/jobs", new_job, 201)
+    longest = service.call(token, "POST", "/jobs", {**new_job, "time_limit": 240}, 201)
     *earlier, (_, last) = longest_way()
     store_answers(longest["id"], earlier)
     longest = service.call(token, "GET", f"/jobs/{longest['id']}")
     longest = timed("answer the last turn", lambda: service.answer(token, longest, last))
     assert (longest["next"]["type"], longest["next"]["turn"]) == ("end", 40_888), longest["next"]
+    assert longest["estimate"]["minutes_used"] >= 40_886
+    assert longest["estimate"]["in_time_percent"] == 100
 
     outcome = f"/jobs/{job['id']}/outcome"
     timed("close", lambda: service.call(token, "PUT", outcome, {"outcome": "towed"}))
