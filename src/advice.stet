@@ -28,6 +28,17 @@ pub fn advise(estimate: Estimate, policy: TowPolicy, budget: Budget? = none) -> 
   claim result.recommend_tow
     == ((result.in_time_percent else result.repair_percent) < policy.below_percent)
 
+  // The chance in time is that of the ways that fit in what's left, and is only shown with a limit.
+  claim result.repair_percent == percent(estimate.repair.overall)
+  claim result.minutes_used == budget?.used
+  claim if budget is some(time) {
+    result.in_time_percent == some(percent(estimate.repair.within[max(time.limit - time.used, 0)]))
+  } else {
+    result.in_time_percent is none and result.limit_needed is none
+  }
+
+  claim if result.in_time_percent is some(in_time) { in_time <= result.repair_percent }
+
   repair_percent = percent(estimate.repair.overall)
   minutes_left = estimate.minutes_left.round().to_int() else panic("a guide's length is limited")
   some(time) = budget else return Advice {
@@ -37,6 +48,10 @@ pub fn advise(estimate: Estimate, policy: TowPolicy, budget: Budget? = none) -> 
   }
 
   in_time_percent = percent_in_time(estimate.repair, time)
+  proof percent_keeps_order(
+    estimate.repair.within[max(time.limit - time.used, 0)],
+    estimate.repair.overall,
+  )
   recommend_tow = in_time_percent < policy.below_percent
   Advice {
     repair_percent,
@@ -54,6 +69,14 @@ pub fn advise(estimate: Estimate, policy: TowPolicy, budget: Budget? = none) -> 
 
 // Returns the smallest limit at which no tow would be recommended.
 fn limit_needed(repair: Chance, policy: TowPolicy, used: Size) -> TimeLimit? {
+  claim if result is some(limit) {
+    percent_in_time(repair, Budget { limit, used }) >= policy.below_percent
+  }
+
+  claim every limit in 1..(result else max_time_limit + 1) {
+    percent_in_time(repair, Budget { limit, used }) < policy.below_percent
+  }
+
   for limit in 1..=max_time_limit {
     if percent_in_time(repair, Budget { limit, used }) >= policy.below_percent { return limit }
   }
@@ -67,4 +90,64 @@ fn percent_in_time(repair: Chance, budget: Budget) -> Int {
 
 fn percent(chance: F64) -> Int {
   (chance * 100.0).round().to_int(0, 100) else panic("a chance is from 0 to 1")
+}
+
+proof fn percent_keeps_order(low: F64, high: F64) {
+  require 0.0 <= low <= high
+  claim if percent(low) returns lower and percent(high) returns higher { lower <= higher }
+
+  prove low * 100.0 <= high * 100.0
+
+  if high * 100.0 <= 1000.0 { prove (low * 100.0).round() <= (high * 100.0).round() }
+}
+
+// A higher limit, or less time used, never shows a lower chance or brings on a tow.
+pub proof fn more_time_never_hurts(
+  estimate: Estimate,
+  policy: TowPolicy,
+  less: Budget,
+  more: Budget,
+) {
+  require less.limit - less.used <= more.limit - more.used
+  claim if advise(estimate, policy, less) returns hurried
+      and advise(estimate, policy, more) returns relaxed {
+    hurried.in_time_percent is some(lower)
+      and relaxed.in_time_percent is some(higher)
+      and lower <= higher
+      and (hurried.recommend_tow or not relaxed.recommend_tow)
+  }
+
+  percent_keeps_order(
+    estimate.repair.within[max(less.limit - less.used, 0)],
+    estimate.repair.within[max(more.limit - more.used, 0)],
+  )
+}
+
+// Another limit lifts the advice to tow exactly if it's at least the one that's said to be needed.
+pub proof fn needed_limit_is_right(
+  estimate: Estimate,
+  policy: TowPolicy,
+  now: Budget,
+  limit: TimeLimit,
+) {
+  claim if advise(estimate, policy, now) returns shown
+      and advise(estimate, policy, Budget { ..now, limit }) returns changed {
+    if shown.recommend_tow {
+      changed.recommend_tow == (limit < (shown.limit_needed else max_time_limit + 1))
+    } else {
+      shown.limit_needed is none
+    }
+  }
+
+  prove every needed in 1..=limit {
+    if percent_in_time(estimate.repair, Budget { ..now, limit: needed }) returns lower
+        and percent_in_time(estimate.repair, Budget { ..now, limit }) returns higher {
+      lower <= higher
+    }
+  } by {
+    percent_keeps_order(
+      estimate.repair.within[max(needed - now.used, 0)],
+      estimate.repair.within[max(limit - now.used, 0)],
+    )
+  }
 }

@@ -221,6 +221,9 @@ fn Forecast.pour_check(edit self, path: Str, check: Check, take flow: Flow, edit
     }
   }
 
+  // Nor is it charged against a time limit. Any other check is, once.
+  claim Chance.delay.calls.size == if @book.has_tools_for(check, @van) { 1 } else { 0 }
+
   claim if @book.has_tools_for(check, @van) {
     every step: Name {
       if flows.has(step) {

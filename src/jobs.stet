@@ -356,6 +356,21 @@ fn show_job(mechanic: Mechanic, edit tx: Tx, id: Int) -> JobView {
       and result.estimate == some(shown)
   }
 
+  // It goes by the limit that the reply shows, and by the time that this job has used.
+  claim if succeeds {
+    last find_job(_, _, id) returned job and result.summary.value.time_limit == job.time_limit
+  }
+
+  claim before advice.advise(_, _, budget) {
+    last find_job(_, _, id) returned job
+      and budget?.limit == job.time_limit
+      and if budget is some(time) {
+        last entries.of_job(_, _, id) returned history
+          and last database_time returned now
+          and time.used == entries.minutes_used(history, now - job.opened_at)
+      }
+  }
+
   job = find_job(edit tx, mechanic, id)
   summary = format.Flat(job.summary())
   if job.status != :open { return JobView { summary } }
