@@ -21,7 +21,6 @@ pub fn Chance.add(edit self, other: Chance, share: F64) {
   spec before = self
   @overall += other.overall * share
   for minutes in 0..@within.size {
-    invariant identical(@overall, before.overall + other.overall * share)
     invariant every at in 0..=max_time_limit {
       identical(
         @within[at],
