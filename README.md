@@ -3,7 +3,8 @@
 An HTTP service on Postgres for a motoring club. Editors publish branching guides that call shared
 procedures. A mechanic opens a job and answers one step at a time. Each reply has the next step, the
 expected minutes left, the chance of a roadside repair and whether to call a tow, worked out from
-finished jobs and the tools in that van. NOTES.md has the open questions and the finer rules.
+finished jobs, the tools in that van and any time limit. NOTES.md has the open questions and the
+finer rules.
 
 ## Running it
 Postgres 14 or later has to be installed.
@@ -48,10 +49,22 @@ Each reply is the job. After her second answer, it ends with:
 | `missing_tools` | Hasn't the `tools` for it | `"skip"` if `can_skip`, and otherwise records the outcome |
 | `end` | Has got to the end of the guide | Nothing, and records the outcome |
 
+## A time limit
+A job may have a `time_limit` of 1 to 240 minutes, counted from its opening. It takes its guide's,
+unless `POST /jobs` has one, and its mechanic can change it while it's open. Had Ann's been 19, and
+her two answers taken 5 minutes, the estimate would have been:
+
+    {"repair_percent": 50, "minutes_left": 15, "minutes_used": 5, "in_time_percent": 0,
+     "recommend_tow": true, "limit_needed": 20}
+
+`in_time_percent` is the chance of a repair by a way that fits in the time left, and the advice to tow
+then goes by that. `limit_needed` is the smallest limit that would lift that advice, if there is one.
+`repair_percent` and `minutes_left` ignore the limit, and so does the next step.
+
 ## Routes
 Send a token as `Authorization: Bearer`. An admin may also do what an editor does. A list takes
 `?limit=`, and `?after=` with the `next` of its last page. A `POST` may have an `Idempotency-Key`,
-and an answer or an outcome is safe to send again as it is.
+and an answer, a time limit or an outcome is safe to send again as it is.
 
 | Who | Route | What it does |
 |-|-|-|
@@ -65,13 +78,15 @@ and an answer or an outcome is safe to send again as it is.
 | Editor | `GET /guides/:name/branches` | Shows how many jobs took each branch, and their time |
 | Mechanic | `POST /jobs`, `GET /jobs`, `GET /jobs/:id` | Opens, lists (`?status=`) and shows their jobs |
 | Mechanic | `PUT /jobs/:id/answers/:turn`, `GET /jobs/:id/answers` | Records an answer, or lists them |
+| Mechanic | `PUT /jobs/:id/time-limit`, and `DELETE` there | Sets an open job's limit to `minutes`, or leaves it with none |
 | Mechanic | `PUT /jobs/:id/outcome` | Closes a job as `repaired`, `towed` or `canceled` |
 | Anyone | `GET /healthz` | Says that it's up |
 
 ## Writing a guide
 A guide or a procedure has a `title`, its `steps` by name, and the one to `start` at, as in
-examples/. A safety step has a `text`, its `minutes` and any `tools`. Publish what's used before what
-uses it. A flaw gets 422, with a `code`, and the `chart` and `step` that it's in.
+examples/. A guide may also have a `time_limit`. A safety step has a `text`, its `minutes` and any
+`tools`. Publish what's used before what uses it. A flaw gets 422, with a `code`, and the `chart` and
+`step` that it's in.
 
 | A step's `type` | Its fields |
 |-|-|
@@ -128,8 +143,8 @@ that the estimate never panics.
   that were read for its own guide.
 - Weighing a check that the van has no tools for adds no time, and passes chance only to its way round.
 - If every way to a repair needs such a check, the reply gives a chance of 0 and recommends a tow.
-- A tow is recommended exactly when the chance that's shown is under the threshold. That this is
-  `TOW_BELOW_PERCENT` is only tested.
+- A tow is recommended exactly when the chance that's shown is under the threshold. With a limit,
+  that's the chance in time. That the threshold is `TOW_BELOW_PERCENT` is only tested.
 
 An estimate that was always 0 would meet those claims. The figures themselves, their rounding and
 which counts are read are only tested, against a plain model on random guides and on random days of
@@ -144,7 +159,27 @@ what was answered in one that isn't finished.
 `hold_token` in the same transaction. That this locks the caller's account and compares their token is
 only tested, by replacing it while a write waits.
 
+**9. The chance in time only counts on work that fits.** Proved (src/jobs.stet, src/advice.stet): the
+chance that's shown is the estimate's for the job's own limit less the `minutes_used` that are shown.
+The rule itself is only tested: what each check and safety step is charged, which ways then fit, and
+the minutes used. On random guides, the chance for every number of minutes is compared with a plain
+model that lists each way, and with what a mechanic who took each way would spend.
+
+**10. More time never lowers that chance.** Proved (src/chances.stet, src/advice.stet), for the same
+answers, van and counts, and through all rounding:
+- More time left never shows a lower chance in time, or brings on a tow.
+- The chance in time is never above the chance of a repair.
+- Another limit lifts the advice to tow exactly if it's at least `limit_needed`. If that's left out,
+  none does.
+
+That the two chances are equal when every way fits is only tested, to the last bit.
+
+**11. Nobody else changes my limit.** Proved (src/main.stet): the function that changes a limit is only
+called by its two routes, once the job has been locked and found open. As in rule 7, it only reaches
+the mechanic's own jobs. The database refuses any change to a closed job. That a guide's limit is
+copied once, from the job's own version, and that publishing leaves it alone, are only tested.
+
 The database's rules are checked at each commit, whoever sends it, and refuse a truncate too. They
 don't bind someone who can alter a table. The largest guide that the limits allow is tested, at its
-first turn and its last, by a script that needs `psql`. An answer on it takes 0.2 to 0.7 s, which was
-measured by hand.
+first turn and its last, by a script that needs `psql`. An answer on it takes 0.2 to 0.7 s, with a
+limit of 240 or with none, which was measured by hand.
