@@ -1,16 +1,18 @@
 # Notes
 
 ## Open questions
-The ticket on time limits leaves these open. Each has the answer that the program gives today.
+The ticket on taking back an answer leaves these open. Each has the answer that the program gives today.
 
-- **Is `null` a way to say "no limit"?** No. It gets 400, like any other value that isn't 1 to 240. To
-  open a job without its guide's limit, open it and then delete the limit.
-- **What does a bad limit get on a closed job?** 409 `job_closed`, since a closed job "always" gets that.
+- **Does going back restore a safety step that a check undid?** No, since rule 1 outranks the ticket.
+  Taking back "the engine starts" doesn't switch the ignition off. The job returns to that check, and
+  asks for its safety step again.
+- **Does going back from a check that I haven't answered undo its `undoes`?** Yes, if its own safety
+  steps were done. It may have been shown and begun, as with a skip. That can cost an extra confirmation.
 
 ## Rules that must always hold
 1. I'm never sent to a check before its safety steps are done.
 2. A shared procedure always brings me back to the place that called it.
-3. A finished job counts exactly once on each branch that it took, and on no other.
+3. A finished job counts exactly once on each branch that it took and didn't take back, and on no other.
 4. My open job keeps the guide that it began with, whatever the editors publish.
 5. No guide leaves me stuck: every result leads somewhere, and every way comes to an end.
 6. The estimate never counts on a check that my van has no tools for.
@@ -21,6 +23,8 @@ The ticket on time limits leaves these open. Each has the answer that the progra
 10. More time never lowers that chance. It's never above the chance of a repair, and equals it when
     every way fits.
 11. Nobody else changes my job's limit, not even by publishing a guide.
+12. An answer that I took back never moves anyone's odds or usual times.
+13. One tap on Back takes back one answer at most, however often or late my phone sends it.
 
 ## Other rules
 Estimates
@@ -41,10 +45,11 @@ Estimates
 Time limits
 - A limit is 1 to 240 whole minutes from the job's opening. A job that's opened without one takes its
   guide's, once. A procedure can't have one.
+- `null` isn't a way to say "no limit", and gets 400. On a closed job, even a bad limit gets 409.
 - A limit is only advice. It never changes the next step or refuses an answer, and a job that's towed
   for lack of time counts like any other.
 - The minutes used are the clock's since the opening, or the total of the answers' times if that's
-  more, rounded down. An answer that has no timing adds nothing to that total.
+  more, rounded down. An answer that has no timing, or was taken back, adds nothing to that total.
 - The time left is the limit less the minutes used, and never under 0. A way that takes exactly that
   long fits, so a job that's at an ending keeps its chance, however late it is.
 - The chance in time has the same ways, odds and endings as the chance of a repair. No check is skipped
@@ -61,16 +66,27 @@ Jobs
   their own.
 - The outcome of a job that's closed before an ending doesn't count. Only its answers do.
 - A canceled job isn't finished, and counts for nothing.
-- An answer can't be taken back, and nor can its `minutes`, so sending other ones gets 409. After a
-  wrong one, cancel the job and open another.
+- A turn can't be changed, so sending it another answer or other `minutes` gets 409. To correct one,
+  go back and answer again.
 - Any check with a way round may be skipped. A skip is counted apart and doesn't move the odds. It
   undoes the check's `undoes` too, in case the mechanic had begun.
 - Safety steps are confirmed one at a time, in the check's order, and only when they're asked for.
 - An answer isn't refused for a missing tool, since the mechanic may have borrowed one. But the check
   and its safety steps aren't shown until an admin adds the tool to the van.
-- A safety step stays done until a check that lists it under `undoes`. Time doesn't undo it.
+- A safety step stays done until a check that lists it under `undoes`, or until its confirmation is
+  taken back. Time doesn't undo it.
 - An open job doesn't get a corrected procedure or safety step.
 - Counts are never rebuilt from jobs, so correcting one takes a migration.
+
+Going back
+- A `back` takes back the latest result, skip or confirmation that stands, even at an ending, and returns
+  to its step. It uses up a turn, has no timing and is never itself taken back.
+- A confirmation still stands after a check has undone its safety step. So going back over it takes a
+  tap, though that safety step may be the one that's already shown.
+- The answer after a `back` is timed from that `back`. But once a check's result or skip has been taken
+  back, a later one there has a timing only if it has `minutes`. Each place that calls a procedure is
+  judged by itself.
+- An ending only counts if the job is there when it's closed.
 
 Accounts
 - An admin can issue a token for any mechanic, and so act as them. That's the exception to rules 7
@@ -92,4 +108,5 @@ Limits
   8 deep. It takes up to 1 MiB, both as it's sent and as it's stored, with its empty lists written out.
 - The library has up to 2,000 guides, 2,000 procedures and 200 safety steps, whose latest versions
   come to at most 32 MB. A van has up to 500 tools.
-- Callers have no quotas, so jobs and versions can pile up, and many publishes at once delay mechanics.
+- Callers have no quotas, so jobs, turns and versions can pile up, and many publishes at once delay
+  mechanics.
