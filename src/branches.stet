@@ -45,7 +45,7 @@ spec fn took(entry: Entry, branch: Branch) -> Bool {
   entry.step == branch.step and match entry.answer.value {
     :result(name) => branch.result == name
     :skip => branch.result == skipped
-    :safety(_) => false
+    :safety(_) | :back => false
   }
 }
 
@@ -82,7 +82,7 @@ pub fn tally(history: [Entry], ending: Text?, outcome: Outcome) -> Map<Branch, C
     name: Text = match entry.answer.value {
       :result(found) => found
       :skip => skipped
-      :safety(_) => continue
+      :safety(_) | :back => continue
     }
 
     taken[Branch { step: entry.step, result: name }] = one_job(entry.seconds)

@@ -45,6 +45,7 @@ pub fn open_with_limit(mechanic: TestClient, limit: Str, guide: Str = "no-crank"
 
 pub const ignition_off: Str = `{"answer":{"safety":"ignition-off"}}`
 pub const skip: Str = `{"answer":"skip"}`
+pub const back: Str = `{"answer":"back"}`
 
 pub fn found(name: Str) -> Text {
   json.object().object("answer", json.object().put("result", name)).finish()

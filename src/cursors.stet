@@ -13,6 +13,15 @@ pub type Cursor {
   // It's always at a step that's there.
   claim @book.written(@at) is not none
 
+// A place that a cursor has been at, and can go back to.
+pub data Bookmark { at: Place, callers: List<Place> }
+
+pub spec fn Bookmark.position(self) -> Position { Position { callers: @callers, at: @at } }
+
+pub spec fn Bookmark.is_in(self, book: Book) -> Bool {
+  is_called(book, @callers, @at.procedure) and book.written(@at) is some(:check(_))
+}
+
 spec fn is_called(book: Book, callers: [Place], procedure: Name?) -> Bool {
   caller = callers.last() else return procedure is none
   book.written(caller) is some(:call(call))
@@ -76,6 +85,18 @@ pub fn Cursor.return_to_caller(edit self) {
   :call(call) = @book.step(caller) else panic("only a call is remembered")
   next = call.results.get(@at.step) else panic("a sound call handles every result")
   @at = Place { procedure: caller.procedure, step: next }
+}
+
+pub fn Cursor.bookmark(self) -> Bookmark { Bookmark { at: @at, callers: @callers } }
+
+// Goes back to an earlier check, and reopens the calls that led to it.
+pub fn Cursor.go_back_to(edit self, take bookmark: Bookmark) {
+  proved require bookmark.is_in(@book)
+  claim never panics
+  claim identical(@book, old @book) and @position() == (old bookmark).position()
+
+  @at = take bookmark.at
+  @callers = take bookmark.callers
 }
 
 // Names the step by the calls that led to it, as in "first-test/voltage".

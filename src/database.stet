@@ -162,5 +162,7 @@ pub Migrations is db.Schema {
       "add_job_time_limit",
       "alter table job add column time_limit bigint check (time_limit between 1 and 240)",
     ),
+    // This changes nothing, but stops a rollback to a build that can't read the answer "back".
+    db.step("answer_may_be_back", "select 1 as answer_may_be_back"),
   ]
 }

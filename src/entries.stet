@@ -8,7 +8,8 @@ import ./walks { Answer }
 
 pub type Seconds = Int where 0 <= it <= max_minutes * 60
 
-// A job's turns are numbered from 1. `step` is the path of the check that it was at.
+// A job's turns are numbered from 1. `step` is the path of the check that it was at, or that a
+// `back` returned to.
 pub data Entry is Json, Row {
   turn: Int,
   step: Text,

@@ -133,6 +133,7 @@ fn show_new_job(mechanic: Mechanic, edit tx: Tx, id: Int) -> Created<JobView>? {
 // ## Answering
 
 data NewAnswer is Json { answer: Answer, minutes: Minutes? = none }
+  where answer != :back or minutes is none, "going back takes no minutes"
 
 fn NewAnswer.is_saved_in(self, entry: Entry) -> Bool {
   if @minutes is some(minutes) and entry.seconds != minutes * 60 { return false }
@@ -152,7 +153,7 @@ fn record_answer(mechanic: Mechanic, edit tx: Tx, id: Int, turn: Int, new: NewAn
       and turn == history.size + 1
       and last replay(_, job, history) returned walk
       and walk.transcript().accepts(new.answer)
-      and entry.step == walk.cursor.path()
+      and (new.answer == :back or entry.step == walk.cursor.path())
   }
 
   // An answer that's acknowledged is saved once, now or before.
@@ -192,11 +193,13 @@ fn record_answer(mechanic: Mechanic, edit tx: Tx, id: Int, turn: Int, new: NewAn
   }
 
   var walk = replay(edit tx, job, history)
-  step = walk.cursor.path()
+  asked_at = walk.cursor.path()
   walk.record(new.answer) catch Refusal(refusal) { fail refusals.of_answer(refusal) }
+  step = if new.answer == :back { walk.cursor.path() } else { asked_at }
 
   now = database_time(edit tx)
-  seconds = entries.time_taken(new.minutes, now - (history.last()?.recorded_at else job.opened_at))
+  gap = now - (history.last()?.recorded_at else job.opened_at)
+  seconds = if new.answer == :back { none } else { entries.time_taken(new.minutes, gap) }
   entry = Entry { turn, step, answer: json.AsText(new.answer), seconds, recorded_at: now }
   access.hold_token(edit tx, mechanic.user)
   entries.add(edit tx, mechanic, id, entry)

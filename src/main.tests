@@ -14,8 +14,8 @@ import ./advice
 import ./branches { Branch, Count }
 import ./charts
 import ./club {
-  add_van, admin, admin_token, answer, branch_counts, close, found, hire, ignition_off, open_job,
-  open_with_limit, skip, publish_samples, remove_limit, set_limit, with_limit, with_token,
+  add_van, admin, admin_token, answer, back, branch_counts, close, found, hire, ignition_off,
+  open_job, open_with_limit, skip, publish_samples, remove_limit, set_limit, with_limit, with_token,
 }
 import ./model
 import ./random_books { random_book }
@@ -842,6 +842,141 @@ test "the time used is the clock's or the answers', whichever is more, and is ro
   })
 }
 
+// ## Going back
+
+const lamps: Str = `
+  {"title": "The lamps are dim", "start": "test", "steps": {
+    "test": {"type": "call", "procedure": "battery", "results": {"good": "tow", "flat": "charge"}},
+    "charge": {"type": "check", "text": "Charge", "minutes": 10, "if_skipped": "tow",
+      "results": {"dead": "tow", "holds": "fixed"}},
+    "fixed": {"type": "end", "text": "Fixed", "outcome": "repaired"},
+    "tow": {"type": "end", "text": "Tow", "outcome": "towed"}}}
+  `
+
+// Has Ann open a job on "lamps" in van 1, which has a multimeter.
+fn lamps_job() -> (TestClient, Int) {
+  expect publish_samples().put("/guides/lamps", lamps).status() == 200
+  ann = hire("ann", "mechanic")
+  (ann, open_job(ann, add_van("Van 7", ["multimeter"]), "lamps").int_at("id"))
+}
+
+fn with_minutes(body: Str, minutes: Int) -> Text { "\{\"minutes\":{minutes},{body[1..]}" }
+
+// As in "3: check charge".
+fn next_step(job: Reply) -> Text {
+  "{job.int_at("next.turn")}: {job.text_at("next.type")} {job.text_at("next.step")}"
+}
+
+fn outlook(job: Reply) -> (Int, Int) {
+  (job.int_at("estimate.repair_percent"), job.int_at("estimate.minutes_left"))
+}
+
+test "going back from an ending returns to the last check, with the estimate from there" {
+  with_server(() => {
+    (ann, id) = lamps_job()
+    expect next_step(answer(ann, id, [ignition_off, found("normal")])) == "3: end tow"
+    returned = answer(ann, id, [back])
+    expect next_step(returned) == "4: check test/voltage" and outlook(returned) == (25, 8)
+    corrected = answer(ann, id, [found("low")])
+    expect next_step(corrected) == "5: check charge" and outlook(corrected) == (50, 10)
+
+    history = ann.get("/jobs/{id}/answers")
+    expect history.int_at("items.size") == 4 and history.text_at("items.2.answer") == "back"
+    expect history.text_at("items.2.step") == "test/voltage"
+    expect not history.json_at("items.2").contains("seconds")
+  })
+}
+
+test "each back takes back one more answer, until none stands" {
+  with_server(() => {
+    (ann, id) = lamps_job()
+    _ = answer(ann, id, [ignition_off, found("low"), skip])
+    expect next_step(answer(ann, id, [back])) == "5: check charge"
+    expect next_step(answer(ann, id, [back])) == "6: check test/voltage"
+    job = answer(ann, id, [back])
+    expect next_step(job) == "7: safety test/voltage" and outlook(job) == (25, 9)
+    expect job.text_at("next.name") == "ignition-off"
+
+    for (at_start, turn) in [(id, 7), (open_job(ann, 1, "lamps").int_at("id"), 1)] {
+      refusal = ann.put("/jobs/{at_start}/answers/{turn}", back)
+      expect refusal.status() == 409 and refusal.text_at("code") == "nothing_to_take_back"
+      expect ann.get("/jobs/{at_start}").int_at("next.turn") == turn
+    }
+  })
+}
+
+test "a back that's sent again, late or ten times at once takes back one answer" {
+  with_server(() => {
+    (ann, id) = lamps_job()
+    job = answer(ann, id, [ignition_off, found("normal"), back, found("low")])
+    for (turn, body) in [(3, back), (2, found("normal")[..])] {
+      repeat = ann.put("/jobs/{id}/answers/{turn}", body)
+      expect repeat.status() == 200 and repeat.body == job.body
+    }
+
+    for turn in [4, 6] {
+      refusal = ann.put("/jobs/{id}/answers/{turn}", back)
+      expect refusal.status() == 409 and refusal.text_at("code") == "wrong_turn"
+    }
+
+    for reply in tasks.map_index(10, _ => ann.put("/jobs/{id}/answers/5", back)) {
+      expect reply.status() == 200 and next_step(reply) == "6: check test/voltage"
+    }
+  })
+}
+
+test "a back that's retried takes back one answer, whatever fails" {
+  set_time_limit(5m)
+  with_server(() => {
+    (ann, id) = lamps_job()
+    _ = answer(ann, id, [ignition_off, found("low"), skip])
+    _ = simulate(() => tasks.map_index(2, _ => ann.put("/jobs/{id}/answers/4", back)))
+    expect next_step(ann.put("/jobs/{id}/answers/4", back)) == "5: check charge"
+  })
+}
+
+test "a back has no minutes, and nobody else can send it" {
+  with_server(() => {
+    (ann, id) = lamps_job()
+    (before, path) = (answer(ann, id, [ignition_off]), "/jobs/{id}/answers/2")
+    for minutes in [0, 1] {
+      expect ann.put(path, with_minutes(back, minutes)).status() == 400
+    }
+
+    expect hire("bo", "mechanic").put(path, back).status() == 404
+    expect hire("ed", "editor").put(path, back).status() == 403
+    expect ann.get("/jobs/{id}").body == before.body
+  })
+}
+
+test "going back to a check that started the engine asks for the ignition to be off again" {
+  with_server(() => {
+    (ann, id) = first_job()
+    job = answer(ann, id, [ignition_off, found("low"), found("starts"), back])
+    expect next_step(job) == "5: safety jump" and not job.contains("Connect the jump pack")
+    expect ann.put("/jobs/{id}/answers/5", found("silent")).text_at("code") == "safety_first"
+    expect next_step(answer(ann, id, [ignition_off])) == "6: check jump"
+  })
+}
+
+test "a job that was open before there was a way back can go back" {
+  inserts: List<Sql> = [
+    """
+      insert into account (name, role, token_hash) values ('ann', 'mechanic', sha256('a token'));
+      insert into van (name, tools) values ('Van 7', array[]::text[]);
+      insert into document values (1, 'guide', 'old', 'Old', 1, 0);
+      insert into revision values (1, 1, 1, '\{"guide":\{"title":"Old","start":"a","steps":\{
+        "a":\{"type":"check","text":"Look","minutes":5,"results":\{"ok":"b"}},
+        "b":\{"type":"end","text":"Done","outcome":"repaired"}}}}', 1);
+      insert into job values (1, 2, 1, 'old', 1, array[1], 'open', now());
+      insert into entry values (1, 1, 'a', '\{"result":"ok"}', 60, now())
+      """,
+  ]
+  test_db.run(main, database.Migrations.steps[..25], inserts: inserts, () => {
+    expect next_step(answer(with_token("ann", "a token"), 1, [back])) == "3: check a"
+  })
+}
+
 // ## The whole service
 
 test "a random day at the club agrees with the model" (seed: u32) {
@@ -860,7 +995,7 @@ fn set_up_mechanic(name: Str) -> Customer {
     _ = close(mechanic, open_job(mechanic, van).int_at("id"), outcome)
   }
 
-  _ = answer(mechanic, open, [ignition_off, `{"answer":"skip","minutes":1}`])
+  _ = answer(mechanic, open, [ignition_off, `{"answer":"skip","minutes":1}`, back])
   _ = remove_limit(mechanic, open)
   _ = set_limit(mechanic, open, "20")
   for list in ["/jobs", "/jobs/{open}/answers"] {

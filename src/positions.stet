@@ -54,7 +54,7 @@ pub spec fn Position.after(self, book: Book, answer: Answer) -> Position {
   link = match answer {
     :result(name) => check.results.get(name)
     :skip => check.if_skipped
-    :safety(_) => none
+    :safety(_) | :back => none
   }
 
   step = link else return self

@@ -18,10 +18,25 @@ pub spec fn Transcript.then(self, answer: Answer) -> Transcript {
   Transcript { book: @book, answers: @answers + [answer] }
 }
 
+// The indexes of the answers that stand. A `back` removes the latest, and never stands itself.
+pub spec fn standing(answers: [Answer]) -> List<Int> {
+  decreases answers.size
+  claim every index in result { 0 <= index < answers.size and answers[index] != :back }
+
+  last = answers.last() else return []
+  before = standing(answers[..answers.size - 1])
+  if last == :back { before[..max(before.size - 1, 0)] } else { before + [answers.size - 1] }
+}
+
+// A `back` returns to where the job was before the answer that it takes back.
 pub spec fn Transcript.position(self) -> Position {
   decreases @answers.size
 
   last = @answers.last() else return positions.start_of(@book).at_rest(@book)
+  if last == :back and standing(@answers[..@answers.size - 1]).last() is some(index) {
+    return @until(index).position()
+  }
+
   @until(@answers.size - 1).position().after(@book, last)
 }
 
@@ -31,7 +46,11 @@ pub spec fn Transcript.step(self) -> Step? { @book.written(@position().at) }
 
 // Whether giving this answer now would undo the safety step.
 pub spec fn Transcript.undoes(self, answer: Answer, name: Name) -> Bool {
-  answer is not :safety(_) and @step() is some(:check(check)) and check.undoes.has(name)
+  match answer {
+    :safety(_) => false
+    :result(_) | :skip => @step() is some(:check(check)) and check.undoes.has(name)
+    :back => standing(@answers).last() is some(index) and @answers[index] == :safety(name)
+  }
 }
 
 // The mechanic has confirmed it, and no later answer has undone it.
@@ -58,10 +77,12 @@ pub spec fn Transcript.is_due(self, check: Check, name: Name) -> Bool {
 
 // A check's result is accepted exactly when its safety steps are done.
 pub spec fn Transcript.accepts(self, answer: Answer) -> Bool {
-  @step() is some(:check(check)) and match answer {
-    :safety(name) => @is_due(check, name)
-    :result(name) => check.results.has(name) and @is_safe_for(check)
-    :skip => check.if_skipped is not none
+  match (answer, @step()) {
+    (:safety(name), some(:check(check))) => @is_due(check, name)
+    (:result(name), some(:check(check))) => check.results.has(name) and @is_safe_for(check)
+    (:skip, some(:check(check))) => check.if_skipped is not none
+    (:back, _) => not standing(@answers).is_empty()
+    else => false
   }
 }
 
@@ -102,7 +123,12 @@ pub spec fn Transcript.is_right_instruction(
 // ## Lemmas
 
 pub proof fn one_more_answer(before: Transcript, answer: Answer) {
-  claim before.then(answer).position() == before.position().after(before.book, answer)
+  claim if answer == :back and standing(before.answers).last() is some(index) {
+    before.then(answer).position() == before.until(index).position()
+  } else {
+    before.then(answer).position() == before.position().after(before.book, answer)
+  }
+
   claim every name: Name {
     before.then(answer).is_done(name)
       == (answer == :safety(name) or (before.is_done(name) and not before.undoes(answer, name)))

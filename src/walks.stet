@@ -2,13 +2,14 @@
 import json { Json }
 import ./books { Book }
 import ./charts { Check, Outcome }
-import ./cursors { Cursor }
+import ./cursors { Bookmark, Cursor }
 import ./names { Name }
 import ./transcripts { Transcript }
 
 pub type Walk {
   pub readonly cursor: Cursor,
   pub readonly safety_done: Set<Name>,
+  trail: List<Footprint>,  // One for each answer that stands.
   answers: ProofOnly<List<Answer>>,
 }
   // Its state is just what its answers say.
@@ -17,19 +18,23 @@ pub type Walk {
   // The cursor rests at a check or an ending, since calls and returns need nothing of the mechanic.
   claim @cursor.book.written(@cursor.at) is some(:check(_) | :end(_))
 
+// What it takes to go back over an answer.
+type Footprint = confirmed(Name) | left(Bookmark)
+
 pub spec fn Walk.transcript(self) -> Transcript {
   Transcript { book: @cursor.book, answers: @answers }
 }
 
-pub type Answer = safety(Name) | result(Name) | skip
+pub type Answer = safety(Name) | result(Name) | skip | back
 pub Answer is Json { is_saved = true }
 
-pub table Refusal  | explanation: Literal {
-  safety_first     | "the check has a safety step that isn't done"
-  not_asked_for    | "that isn't the safety step that was asked for"
-  unknown_result   | "the check has no such result"
-  no_way_round     | "the guide has no way round this check"
-  nothing_to_check | "the guide has ended, so record the outcome"
+pub table Refusal      | explanation: Literal {
+  safety_first         | "the check has a safety step that isn't done"
+  not_asked_for        | "that isn't the safety step that was asked for"
+  unknown_result       | "the check has no such result"
+  no_way_round         | "the guide has no way round this check"
+  nothing_to_check     | "the guide has ended, so record the outcome"
+  nothing_to_take_back | "the job has no answer to take back"
 }
 
 pub type Instruction =
@@ -53,7 +58,7 @@ pub fn Walk.new(take book: Book) -> Walk {
 
   var cursor = Cursor(book)
   follow_calls(edit cursor)
-  Walk { cursor, safety_done: Set(), answers: proof_only([]) }
+  Walk { cursor, safety_done: Set(), trail: [], answers: proof_only([]) }
 }
 
 // Rebuilds a job's state from its answers. Fails with a Refusal if one couldn't have been given.
@@ -151,8 +156,8 @@ pub fn Walk.record(edit self, answer: Answer) {
     identical(@transcript(), (old self).transcript().then(answer))
   }
 
-  // Each result or skip brings the end nearer, so a job can't go on for ever.
-  claim if succeeds and answer is not :safety(_) {
+  // Each result or skip brings the end nearer, so only going back can keep a job from ending.
+  claim if succeeds and answer is :result(_) | :skip {
     @cursor.moves_left() < (old @cursor).moves_left()
   }
 
@@ -163,32 +168,46 @@ pub fn Walk.record(edit self, answer: Answer) {
 
   // Once a check is left behind, nothing that it undoes counts as done.
   claim if succeeds
-      and answer is not :safety(_)
+      and answer is :result(_) | :skip
       and (old self).transcript().step() is some(:check(check)) {
     every name in check.undoes { not @safety_done.has(name) }
   }
 
   proof transcripts.one_more_answer(@transcript(), answer)
+  if answer == :back { return @take_back() }
   :check(check) = @cursor.book.step(@cursor.at) else fail Refusal.nothing_to_check
-  next = match answer {
-    :safety(name) => {
-      if @safety_due(check) != name { fail Refusal.not_asked_for }
-      @safety_done.add(name)
-      @answers = proof_only(@answers + [answer])
-      return
-    }
-    :result(name) => {
-      if @safety_due(check) is not none { fail Refusal.safety_first }
-      check.results.get(name) else fail Refusal.unknown_result
-    }
-    :skip => check.if_skipped else fail Refusal.no_way_round
+  if answer is :safety(name) {
+    if @safety_due(check) != name { fail Refusal.not_asked_for }
+    @safety_done.add(name)
+    @trail.push(:confirmed(name))
+    @answers = proof_only(@answers + [answer])
+    return
+  }
+
+  next = if answer is :result(name) {
+    if @safety_due(check) is not none { fail Refusal.safety_first }
+    check.results.get(name) else fail Refusal.unknown_result
+  } else {
+    check.if_skipped else fail Refusal.no_way_round
   }
 
   // A skip undoes them too, since the mechanic may have given up halfway.
   @safety_done.retain(name => not check.undoes.has(name))
+  @trail.push(:left(@cursor.bookmark()))
   @cursor.leave_check(next)
   follow_calls(edit @cursor)
   @answers = proof_only(@answers + [answer])
+}
+
+// What a check undid stays undone, since taking back its answer doesn't put the car back as it was.
+fn Walk.take_back(edit self) {
+  footprint = @trail.pop() else fail Refusal.nothing_to_take_back
+  match take footprint {
+    :confirmed(name) => _ = @safety_done.swap_remove(name)
+    :left(bookmark) => @cursor.go_back_to(bookmark)
+  }
+
+  @answers = proof_only(@answers + [:back])
 }
 
 fn follow_calls(edit cursor: Cursor) {

@@ -44,3 +44,39 @@ test "a van needs the tools for a check's safety steps too" {
   expect walk.instruction(full_van())
     == :missing_tools(MissingTools { tools: ["gloves"], can_skip: true })
 }
+
+// ## Going back
+
+test "going back returns to the latest answer that stands, under the call that led to it" {
+  to_the_end: List<Answer> = [
+    ignition_off,
+    :result("low"),
+    :result("starts"),
+    :skip,
+    :result("bright"),
+  ]
+  var walk = after(to_the_end)
+  for path in ["second-test/headlights", "second-test/voltage", "jump", "first-test/voltage"] {
+    walk.record(:back)
+    expect walk.cursor.path() == path
+  }
+
+  walk.record(:skip)
+  walk.record(:result("bright"))
+  expect walk.cursor.path() == "starter"
+}
+
+test "a confirmation that's taken back is asked for again" {
+  expect next_after([ignition_off, :back]) is :safety(_)
+  expect after([ignition_off, :back, :result("low")]) fails Refusal.safety_first
+}
+
+test "a back is never itself taken back" {
+  expect after([:back]) fails Refusal.nothing_to_take_back
+  expect after([:skip, :back, :back]) fails Refusal.nothing_to_take_back
+}
+
+test "a safety step that a check undid isn't restored by taking back its answer" {
+  expect next_after([ignition_off, :result("low"), :result("starts"), :back]) is :safety(_)
+  expect next_after([ignition_off, :skip, :result("dim"), :back, :back]) is :safety(_)
+}
