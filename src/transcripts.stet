@@ -44,18 +44,22 @@ pub spec fn Transcript.step(self) -> Step? { @book.written(@position().at) }
 
 // ## Safety steps
 
-// Whether giving this answer now would undo the safety step.
+// Whether giving this answer now would undo the safety step. A `back` undoes the confirmation that
+// it takes back, and what the check here undoes, if that could have been shown.
 pub spec fn Transcript.undoes(self, answer: Answer, name: Name) -> Bool {
+  decreases 3 * @answers.size + 2
+
   match answer {
     :safety(_) => false
     :result(_) | :skip => @step() is some(:check(check)) and check.undoes.has(name)
-    :back => standing(@answers).last() is some(index) and @answers[index] == :safety(name)
+    :back => (standing(@answers).last() is some(index) and @answers[index] == :safety(name))
+      or (@step() is some(:check(check)) and @is_safe_for(check) and check.undoes.has(name))
   }
 }
 
 // The mechanic has confirmed it, and no later answer has undone it.
 pub spec fn Transcript.is_done(self, name: Name) -> Bool {
-  decreases @answers.size
+  decreases 3 * @answers.size
 
   last = @answers.last() else return false
   before = @until(@answers.size - 1)
@@ -63,6 +67,8 @@ pub spec fn Transcript.is_done(self, name: Name) -> Bool {
 }
 
 pub spec fn Transcript.is_safe_for(self, check: Check) -> Bool {
+  decreases 3 * @answers.size + 1
+
   every name in check.safety { @is_done(name) }
 }
 

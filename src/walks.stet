@@ -202,6 +202,12 @@ pub fn Walk.record(edit self, answer: Answer) {
 // What a check undid stays undone, since taking back its answer doesn't put the car back as it was.
 fn Walk.take_back(edit self) {
   footprint = @trail.pop() else fail Refusal.nothing_to_take_back
+
+  // If the check here could have been shown, the mechanic may have begun it.
+  if @cursor.book.step(@cursor.at) is :check(check) and @safety_due(check) is none {
+    @safety_done.retain(name => not check.undoes.has(name))
+  }
+
   match take footprint {
     :confirmed(name) => _ = @safety_done.swap_remove(name)
     :left(bookmark) => @cursor.go_back_to(bookmark)

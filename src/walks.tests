@@ -80,3 +80,22 @@ test "a safety step that a check undid isn't restored by taking back its answer"
   expect next_after([ignition_off, :result("low"), :result("starts"), :back]) is :safety(_)
   expect next_after([ignition_off, :skip, :result("dim"), :back, :back]) is :safety(_)
 }
+
+test "going back from a check that was shown undoes what it undoes, in case it was begun" {
+  expect next_after([ignition_off, :skip, :back]) is :safety(_)
+  expect next_after([ignition_off, :result("normal"), :back]) is :safety(_)
+}
+
+test "going back from a check that's still held back undoes nothing else" {
+  var guide = samples.no_crank()
+  edit step = guide.steps.get("jump") else panic("the sample has it")
+  :check(jump) = edit step else panic("it's a check")
+  jump.safety = ["ignition-off", "chocks", "gloves"]
+  safety = Map.of(jump.safety, name => (name, samples.ignition_off()))
+  book = Book.of(guide, samples.book().procedures, safety) else panic("it's still sound")
+
+  var walk = replay(book, [ignition_off, :result("low"), :safety("chocks"), :back])
+  expect walk.instruction(full_van()) is :safety(DoSafetyStep { name: "chocks", .. })
+  walk.record(:back)
+  expect walk.instruction(full_van()) is :check(_) and walk.cursor.path() == "first-test/voltage"
+}
