@@ -74,9 +74,9 @@ pub fn close(mechanic: TestClient, job_id: Int, outcome: Str) -> Reply {
   mechanic.put("/jobs/{job_id}/outcome", json.object().put("outcome", outcome).finish())
 }
 
-// Each branch of "no-crank" that has been taken, as in "jump starts 2".
-pub fn branch_counts() -> List<Text> {
-  page = admin().get("/guides/no-crank/branches")
+// Each branch of the guide that has been taken, as in "jump starts 2".
+pub fn branch_counts(guide: Str = "no-crank") -> List<Text> {
+  page = admin().get("/guides/{guide}/branches")
   List.filled_by(Size(page.int_at("items.size")), i => {
     "{page.text_at("items.{i}.step")} {page.text_at("items.{i}.result")} {page.int_at("items.{i}.jobs")}"
   })

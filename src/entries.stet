@@ -27,9 +27,19 @@ pub fn time_taken(reported: Minutes?, since_last_answer: Duration) -> Seconds? {
 expect time_taken(3, 9h) == 180 and time_taken(none, 90s) == 90 and time_taken(none, 4h) == 14_400
 expect time_taken(none, 4h + 1s) is none and time_taken(none, 0s - 5s) is none
 
+// Returns the results, skips and confirmations that haven't been taken back, in order.
+pub fn standing(history: [Entry]) -> List<Entry> {
+  var kept = List<Entry>()
+  for entry in history {
+    if entry.answer.value == :back { _ = kept.pop() } else { kept.push(entry) }
+  }
+
+  kept
+}
+
 // A job's whole minutes so far. Its answers may have reported more time than the clock shows.
 pub fn minutes_used(history: [Entry], since_opening: Duration) -> Size {
-  max(since_opening.seconds(), history.sum(entry => Int(entry.seconds else 0))) / 60
+  max(since_opening.seconds(), standing(history).sum(entry => Int(entry.seconds else 0))) / 60
 }
 
 pub fn of_job(edit tx: Tx, mechanic: Mechanic, job_id: Int) -> List<Entry> {

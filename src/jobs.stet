@@ -268,15 +268,16 @@ fn close_job(mechanic: Mechanic, edit tx: Tx, id: Int, new: NewOutcome) -> Chang
 
   claim before set_status(_, _, job_id, status) { job_id == id and status.name == new.outcome.name }
 
-  // What's added is this job's tally, as far as its saved answers got, and goes to its own guide.
+  // What's added is the tally of this job's answers that stand, and goes to its own guide.
   claim before counts.add(_, _, guide, tally) {
     last lock_job(_, _, id) returned job
       and job.status == :open
       and guide == job.edition.guide
       and last entries.of_job(_, _, id) returned history
       and last replay(_, job, history) returned walk
-      and branches.is_tally_of(tally, history, ending_of(walk), new.outcome.name)
-      and last branches.tally(history, _, _) returned made
+      and last entries.standing(history) returned standing
+      and branches.is_tally_of(tally, standing, ending_of(walk), new.outcome.name)
+      and last branches.tally(standing, _, _) returned made
       and identical(made, tally)
   }
 
@@ -293,7 +294,8 @@ fn close_job(mechanic: Mechanic, edit tx: Tx, id: Int, new: NewOutcome) -> Chang
     history = entries.of_job(edit tx, mechanic, id)
     walk = replay(edit tx, job, history)
     ending = if walk.is_at_end() { some(walk.cursor.path()) } else { none }
-    counts.add(edit tx, mechanic, job.edition.guide, branches.tally(history, ending, outcome))
+    tally = branches.tally(entries.standing(history), ending, outcome)
+    counts.add(edit tx, mechanic, job.edition.guide, tally)
   }
 
   changed(id)

@@ -935,6 +935,53 @@ test "a back that's retried takes back one answer, whatever fails" {
   })
 }
 
+test "an answer that was taken back isn't counted, and nor is an ending that was left" {
+  with_server(() => {
+    (ann, id) = lamps_job()
+    _ = answer(ann, id, [ignition_off, found("low"), found("dead"), back])
+    job = close(ann, id, "towed")
+    expect branch_counts("lamps") == ["test/voltage low 1"]
+
+    refusal = ann.put("/jobs/{id}/answers/5", back)
+    expect refusal.status() == 409 and refusal.text_at("code") == "job_closed"
+    expect ann.put("/jobs/{id}/answers/4", back).body == job.body
+  })
+}
+
+test "a back that races with the outcome either takes its answer out of the counts or is refused" {
+  with_server(() => {
+    (ann, id) = lamps_job()
+    _ = answer(ann, id, [ignition_off, found("normal")])
+    replies = simulate(only: [], () => tasks.map_index(2, i => {
+      wait(100us * Sim.below(200))
+      if i == 0 { ann.put("/jobs/{id}/answers/3", back) } else { close(ann, id, "towed") }
+    }))
+
+    expect replies[1].status() == 200
+    if replies[0].status() == 200 {
+      expect branch_counts("lamps").is_empty()
+    } else {
+      expect replies[0].text_at("code") == "job_closed"
+      expect branch_counts("lamps") == ["test/voltage normal 1", "tow towed 1"]
+    }
+  })
+}
+
+test "the time of an answer that was taken back isn't used, but the clock runs on" {
+  with_server(() => {
+    (ann, _) = lamps_job()
+    id = open_with_limit(ann, "20", "lamps").int_at("id")
+    job = answer(ann, id, [with_minutes(ignition_off, 1), with_minutes(found("low"), 40)])
+    expect in_time(job) == (41, 0, true, 51)
+    expect in_time(answer(ann, id, [back])) == (1, 25, true, none)
+    expect in_time(answer(ann, id, [with_minutes(found("low"), 4)])) == (5, 50, false, none)
+
+    wait(12m)
+    late = answer(ann, id, [back])
+    expect late.int_at("estimate.minutes_used") == 12 and late.int_at("time_limit") == 20
+  })
+}
+
 test "a back has no minutes, and nobody else can send it" {
   with_server(() => {
     (ann, id) = lamps_job()
