@@ -27,6 +27,17 @@ pub fn time_taken(reported: Minutes?, since_last_answer: Duration) -> Seconds? {
 expect time_taken(3, 9h) == 180 and time_taken(none, 90s) == 90 and time_taken(none, 4h) == 14_400
 expect time_taken(none, 4h + 1s) is none and time_taken(none, 0s - 5s) is none
 
+// Whether the clock can time this answer at this step. A guide can't loop, so an earlier result or
+// skip there has been taken back, and the clock would only time the second tap.
+pub fn is_clocked(answer: Answer, step: Str, history: [Entry]) -> Bool {
+  match answer {
+    :safety(_) => true
+    :result(_) | :skip =>
+      not history.any(entry => entry.answer.value is :result(_) | :skip and entry.step == step)
+    :back => false
+  }
+}
+
 // Returns the results, skips and confirmations that haven't been taken back, in order.
 pub fn standing(history: [Entry]) -> List<Entry> {
   var kept = List<Entry>()

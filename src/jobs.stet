@@ -199,7 +199,8 @@ fn record_answer(mechanic: Mechanic, edit tx: Tx, id: Int, turn: Int, new: NewAn
 
   now = database_time(edit tx)
   gap = now - (history.last()?.recorded_at else job.opened_at)
-  seconds = if new.answer == :back { none } else { entries.time_taken(new.minutes, gap) }
+  is_timed = new.minutes is not none or entries.is_clocked(new.answer, step, history)
+  seconds = if is_timed { entries.time_taken(new.minutes, gap) } else { none }
   entry = Entry { turn, step, answer: json.AsText(new.answer), seconds, recorded_at: now }
   access.hold_token(edit tx, mechanic.user)
   entries.add(edit tx, mechanic, id, entry)

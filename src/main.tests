@@ -948,6 +948,47 @@ test "an answer that was taken back isn't counted, and nor is an ending that was
   })
 }
 
+test "a corrected job counts its second answer, without the time of either" {
+  with_server(() => {
+    (ann, id) = lamps_job()
+    _ = answer(ann, id, [ignition_off, with_minutes(found("normal"), 7), back, found("low")])
+    _ = answer(ann, id, [with_minutes(found("holds"), 12)])
+    _ = close(ann, id, "repaired")
+    expect admin().get("/guides/lamps/branches").json_at("items")
+      == `[{"step":"charge","result":"holds","jobs":1,"timed_jobs":1,"seconds":720},`
+        + `{"step":"fixed","result":"repaired","jobs":1,"timed_jobs":0,"seconds":0},`
+        + `{"step":"test/voltage","result":"low","jobs":1,"timed_jobs":0,"seconds":0}]`
+    expect outlook(open_job(ann, 1, "lamps")) == (44, 11)
+  })
+}
+
+test "the clock times every answer but a back, and a check's second result or skip" {
+  with_server(() => {
+    (ann, id) = first_job()
+    turns: List<(Text, Int?)> = [
+      (ignition_off, 60),
+      (back, none),
+      (ignition_off, 60),
+      (found("normal"), 60),  // Only a confirmation has been taken back here.
+      (back, none),
+      (skip, none),
+      (back, none),
+      (ignition_off, 60),
+      (found("low"), none),
+      (found("starts"), 60),
+      (skip, 60),  // This is the same check, under another call.
+      (back, none),
+      (with_minutes(skip, 3), 180),
+    ]
+    for at, (body, seconds) in turns {
+      wait(1m)
+      _ = answer(ann, id, [body])
+      saved = ann.get("/jobs/{id}/answers").json_at("items.{at}")
+      expect json.parse(saved).at("seconds").opt_int() == seconds
+    }
+  })
+}
+
 test "a back that races with the outcome either takes its answer out of the counts or is refused" {
   with_server(() => {
     (ann, id) = lamps_job()
