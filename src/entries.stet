@@ -1,4 +1,5 @@
 // The answers that a mechanic has given on a job. Replaying them on its book gives the job's state.
+import format
 import json { Json }
 import sql { Row }
 import server/db { Page, PageRequest, Tx }
@@ -66,8 +67,19 @@ pub fn of_job(edit tx: Tx, mechanic: Mechanic, job_id: Int) -> List<Entry> {
   history
 }
 
-pub fn page(edit tx: Tx, mechanic: Mechanic, job_id: Int, wanted: PageRequest) -> Page<Entry> {
-  tx.page<Entry>(access.own_entries(mechanic, job_id), "turn", wanted)
+// `taken_back` is true, or else left out.
+pub data Listed is Json { entry: format.Flat<Entry>, taken_back: Bool? }
+
+// The `back` that took an answer back may be on any later page, so this reads the whole job too.
+pub fn page(edit tx: Tx, mechanic: Mechanic, job_id: Int, wanted: PageRequest) -> Page<Listed> {
+  saved = tx.page<Entry>(access.own_entries(mechanic, job_id), "turn", wanted)
+  standing_turns = Set.of(standing(of_job(edit tx, mechanic, job_id)).map(entry => entry.turn))
+  items = saved.items.map(entry => {
+    is_taken_back = entry.answer.value != :back and not standing_turns.has(entry.turn)
+    Listed { entry: format.Flat(entry), taken_back: if is_taken_back { true } else { none } }
+  })
+
+  Page { items, next: saved.next }
 }
 
 pub fn add(edit tx: Tx, mechanic: Mechanic, job_id: Int, entry: Entry) {

@@ -207,7 +207,7 @@ fn record_answer(mechanic: Mechanic, edit tx: Tx, id: Int, turn: Int, new: NewAn
   changed(id)
 }
 
-fn list_answers(mechanic: Mechanic, edit tx: Tx, id: Int, paging: Paging) -> Page<Entry> {
+fn list_answers(mechanic: Mechanic, edit tx: Tx, id: Int, paging: Paging) -> Page<entries.Listed> {
   job = find_job(edit tx, mechanic, id)
   entries.page(edit tx, mechanic, job.id, paging.page())
 }

@@ -884,6 +884,28 @@ test "going back from an ending returns to the last check, with the estimate fro
     expect history.int_at("items.size") == 4 and history.text_at("items.2.answer") == "back"
     expect history.text_at("items.2.step") == "test/voltage"
     expect not history.json_at("items.2").contains("seconds")
+    expect history.json_at("items.1.taken_back") == "true"
+    for at in [0, 2, 3] {
+      expect not history.json_at("items.{at}").contains("taken_back")
+    }
+  })
+}
+
+test "an answer is listed as taken back, even if that was on a later page or the job is closed" {
+  with_server(() => {
+    (ann, id) = lamps_job()
+    _ = answer(ann, id, [ignition_off, found("low"), skip, back, found("dead"), back, back, skip])
+    if each(false, true) { _ = close(ann, id, "towed") }
+
+    var after = "", taken_back = List<Int>()
+    for turn in 1..=8 {
+      page = ann.get("/jobs/{id}/answers?limit=1&after={after}")
+      expect page.int_at("items.0.turn") == turn
+      if page.contains("taken_back") { taken_back.push(turn) }
+      if turn < 8 { after = page.text_at("next") }
+    }
+
+    expect taken_back == [2, 3, 5]
   })
 }
 
