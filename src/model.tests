@@ -45,6 +45,17 @@ fn tree_from(
   }
 }
 
+// Returns the safety steps that are still done after going back from here. `confirmed` is the one
+// whose confirmation is taken back, if any. A check that could be shown may have been begun.
+pub fn done_after_back(tree: Frozen<Tree>, done: [Name], confirmed: Name?) -> List<Name> {
+  var still_done = done.filter(name => name != confirmed)
+  if tree is :fork(fork) and fork.check.safety.all(name => done.has(name)) {
+    still_done.retain(name => not fork.check.undoes.has(name))
+  }
+
+  still_done
+}
+
 pub data World { book: Book, van: Set<Name>, counts: Map<Branch, Count> }
 
 fn World.safety_step(self, name: Name) -> read charts.SafetyStep {

@@ -1,6 +1,6 @@
 // Plays a random day on the real server, and compares each reply with the model. Two mechanics work
 // on two guides that share their procedures, while the documents, the vans' tools and the jobs'
-// time limits change.
+// time limits change. They sometimes go back.
 import json
 import random { Rng }
 import server/scenarios { Reply, TestClient, kill, start }
@@ -24,11 +24,14 @@ type Job {
   tree: Frozen<Tree>,
   limit: TimeLimit?,
   opened_after: Moment,
-  minutes: Int = 0,  // The total of its answers.
   turn: Int = 1,
   done: List<Name> = [],
-  taken: List<(Branch, Count)> = [],
+  standing: List<Given> = [],
+  taken_back: List<Given> = [],
 }
+
+// A confirmation names its safety step, and a result or a skip its branch.
+data Given { turn: Int, at: Frozen<Tree>, minutes: Int?, confirmed: Name?, branch: Branch? }
 
 type Club {
   rng: Rng,
@@ -48,14 +51,14 @@ pub fn play(seed: u32) {
 
   var day = Club { rng, mechanics, vans: [tools, tools], shared }
   day.publish_all()
-  for _ in 0..60 { day.act() }
+  for _ in 0..72 { day.act() }
   while day.open_jobs.pop() is some(job) { day.close(job) }
 }
 
 fn Club.act(edit self) {
   if @open_jobs.size < 3 { return @open() }
   at = @rng.below(@open_jobs.size)
-  match @rng.below(30) {
+  match @rng.below(36) {
     0..=2 => @publish_all()
     3..=4 => @change_tools()
     5 => {
@@ -64,6 +67,7 @@ fn Club.act(edit self) {
     }
     6..=7 => @close(@open_jobs.remove(at))
     8..=10 => @change_limit(@open_jobs.remove(at))
+    11..=16 => @go_back(@open_jobs.remove(at))
     else => @work_on(@open_jobs.remove(at))
   }
 }
@@ -120,32 +124,55 @@ fn Club.open(edit self) {
 fn Club.work_on(edit self, take job: Job) {
   :fork(fork) = copy job.tree else return @close(job)
   minutes = @rng.below(30)
-  count = Count { jobs: 1, timed_jobs: 1, seconds: minutes * 60 }
-  var answer = `"skip"`, is_check_over = true
+  var given = Given { turn: job.turn, at: job.tree, minutes, confirmed: none, branch: none }
+  var answer = `"skip"`
   if fork.detour is some(detour) and @rng.below(5) == 0 {
-    job.taken.push((Branch { step: fork.path, result: "(skipped)" }, count))
+    given.branch = Branch { step: fork.path, result: "(skipped)" }
     job.tree = detour
   } else if fork.check.safety.first_where(name => not job.done.has(name)) is some(name) {
     expect @send(job, `{"result":"yes"}`, minutes).text_at("code") == "safety_first"
-    (answer, is_check_over) = (json.object().put("safety", name).finish(), false)
+    answer = json.object().put("safety", name).finish()
+    given.confirmed = name
     job.done.push(name)
   } else {
     name = one_of(edit @rng, fork.ways.keys())
     answer = json.object().put("result", name).finish()
-    job.taken.push((Branch { step: fork.path, result: name }, count))
+    given.branch = Branch { step: fork.path, result: name }
     job.tree = fork.ways.get(name) else panic("it's one of the keys")
   }
 
-  if is_check_over { job.done.retain(name => not fork.check.undoes.has(name)) }
-  reply = @send(job, answer, minutes)
+  if given.branch is not none {
+    job.done.retain(name => not fork.check.undoes.has(name))
+
+    // A second tap that has no minutes has no timing.
+    is_second_tap = job.taken_back.any(earlier => earlier.branch?.step == fork.path)
+    if is_second_tap and @rng.below(2) == 0 { given.minutes = none }
+  }
+
+  reply = @send(job, answer, given.minutes)
   job.turn += 1
-  job.minutes += minutes
+  job.standing.push(given)
   @compare(job, reply)
   @open_jobs.push(job)
 }
 
-fn Club.send(self, job: Job, answer: Str, minutes: Int) -> Reply {
-  body = "\{\"answer\":{answer},\"minutes\":{minutes}}"
+fn Club.go_back(edit self, take job: Job) {
+  replies = List.filled_by(1 + @rng.below(2), _ => @send(job, `"back"`, none))
+  if job.standing.pop() is some(given) {
+    job.done = model.done_after_back(job.tree, job.done, given.confirmed)
+    job.tree = given.at
+    job.turn += 1
+    job.taken_back.push(given)
+    for reply in replies { @compare(job, reply) }
+  } else {
+    for reply in replies { expect reply.text_at("code") == "nothing_to_take_back" }
+  }
+
+  @open_jobs.push(job)
+}
+
+fn Club.send(self, job: Job, answer: Str, minutes: Int?) -> Reply {
+  body = "\{\"answer\":{answer},\"minutes\":{json.encode(minutes)}}"
   @mechanics[job.owner].put("/jobs/{job.id}/answers/{job.turn}", body)
 }
 
@@ -187,7 +214,8 @@ fn compare_in_time(job: Job, reply: Reply, ways: [TimedWay]) {
 
   expect reply.int_at("time_limit") == limit
   used = reply.int_at("estimate.minutes_used")
-  expect job.minutes <= used <= max(job.minutes, (Clock.now() - job.opened_after).seconds() / 60)
+  answered = job.standing.sum(given => given.minutes else 0)
+  expect answered <= used <= max(answered, (Clock.now() - job.opened_after).seconds() / 60)
 
   percents = List.filled_by(241, other => model.chance_in_time(ways, max(other - used, 0)) * 100.0)
   in_time = reply.int_at("estimate.in_time_percent")
@@ -209,16 +237,23 @@ fn Club.close(edit self, take job: Job) {
     expect club.close(@mechanics[job.owner], job.id, outcome).text_at("status") == outcome
   }
 
-  if job.tree is :leaf(step, _) {
-    job.taken.push((Branch { step, result: outcome }, Count { jobs: 1 }))
+  listed = @mechanics[job.owner].get("/jobs/{job.id}/answers?limit=100")
+  expect listed.int_at("items.size") == job.turn - 1
+  for turn in 1..job.turn {
+    expect listed.json_at("items.{turn - 1}").contains("taken_back")
+      == job.taken_back.any(given => given.turn == turn)
   }
 
+  var taken = job.standing.filter_map(given => given.branch.map(branch => (branch, given.minutes)))
+  if job.tree is :leaf(step, _) { taken.push((Branch { step, result: outcome }, none)) }
   if outcome != "canceled" {
-    for (branch, added) in job.taken {
+    for (branch, minutes) in taken {
       edit total = @counts.get_or_insert(job.guide, Map()).get_or_insert(branch, Count {})
-      total.jobs += added.jobs
-      total.timed_jobs += added.timed_jobs
-      total.seconds += added.seconds
+      total.jobs += 1
+      if minutes is some(timing) {
+        total.timed_jobs += 1
+        total.seconds += timing * 60
+      }
     }
   }
 

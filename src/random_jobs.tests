@@ -56,7 +56,16 @@ fn play(edit rng: Rng, draft: Draft) {
   var world = World { book, van: Set.of(tools.filter(_ => rng.below(5) > 0)), counts: Map() }
   add_random_counts(edit rng, tree, edit world.counts)
 
+  // Where each answer that stands was given, and any safety step that it confirmed.
+  var standing = List<(Frozen<Tree>, Name?)>()
   loop {
+    if standing.is_empty() { expect walk.record(:back) fails :nothing_to_take_back }
+    while rng.below(4) == 0 and standing.pop() is some((earlier, confirmed)) {
+      walk.record(:back)
+      done = model.done_after_back(tree, done, confirmed)
+      tree = earlier
+    }
+
     (chance, minutes) = world.outlook(tree, done)
     estimate = estimates.estimate(walk, world.van, world.counts)
     expect (estimate.repair.overall - chance).abs() < 1e-9
@@ -85,15 +94,18 @@ fn play(edit rng: Rng, draft: Draft) {
     // The mechanic sometimes skips a check, and otherwise borrows any tool that's missing.
     if fork.detour is some(detour) and rng.below(5) == 0 {
       walk.record(:skip)
+      standing.push((tree, none))
       tree = detour
     } else if due is some(name) {
       expect walk.record(:result("yes")) fails :safety_first
       walk.record(:safety(name))
+      standing.push((tree, name))
       done.push(name)
       continue
     } else {
       name = one_of(edit rng, fork.ways.keys())
       walk.record(:result(name))
+      standing.push((tree, none))
       tree = fork.ways.get(name) else panic("it's one of the keys")
     }
 
