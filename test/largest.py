@@ -55,12 +55,12 @@ def psql(statement, rows=None):
     return subprocess.check_output(command, input=rows, text=True).strip()
 
 
-def store_answers(job_id, turns):
+def store_answers(job_id, turns, first_turn=1):
     rows = "".join(
-        f"{job_id}\t{turn}\t{path}\t{json.dumps(answer)}\t60\tnow\n"
-        for turn, (path, answer) in enumerate(turns, 1)
+        f"{job_id}\t{turn}\t{path}\t{json.dumps(answer)}\t{'' if answer == 'back' else 60}\tnow\n"
+        for turn, (path, answer) in enumerate(turns, first_turn)
     )
-    psql("copy entry from stdin", rows)
+    psql("copy entry from stdin null ''", rows)
 
 
 def timed(what, action):
@@ -112,7 +112,7 @@ with running() as service:
     job = timed("remove the limit", lambda: service.call(token, "DELETE", limit))
     assert not job["estimate"]["recommend_tow"]
 
-    # The longest job has 40,887 answers. Sending each would take hours, so most are stored directly.
+    # The longest way has 40,887 answers. Sending each would take hours, so most are stored directly.
     longest = service.call(token, "POST", "/jobs", {**new_job, "time_limit": 240}, 201)
     *earlier, (_, last) = longest_way()
     store_answers(longest["id"], earlier)
@@ -121,6 +121,19 @@ with running() as service:
     assert (longest["next"]["type"], longest["next"]["turn"]) == ("end", 40_888), longest["next"]
     assert longest["estimate"]["minutes_used"] >= 40_886
     assert longest["estimate"]["in_time_percent"] == 100
+
+    # It then takes them all back, and gives them again.
+    longest = timed("go back from the end", lambda: service.answer(token, longest, "back"))
+    assert (longest["next"]["name"], longest["next"]["turn"]) == (earlier[-20][1]["safety"], 40_889)
+    backs = [(path, "back") for path, _ in reversed(earlier)]
+    store_answers(longest["id"], backs + earlier, 40_889)
+    longest = service.call(token, "GET", f"/jobs/{longest['id']}")
+    longest = timed("answer the last turn again", lambda: service.answer(token, longest, last))
+    assert (longest["next"]["type"], longest["next"]["turn"]) == ("end", 3 * 40_887 + 1)
+    assert longest["estimate"]["minutes_used"] == 40_886
+    answers = f"/jobs/{longest['id']}/answers?limit=100"
+    listed = timed("list its answers", lambda: service.call(token, "GET", answers))["items"]
+    assert [entry["taken_back"] for entry in listed] == [True] * 100
 
     outcome = f"/jobs/{job['id']}/outcome"
     timed("close", lambda: service.call(token, "PUT", outcome, {"outcome": "towed"}))
