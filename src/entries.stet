@@ -5,6 +5,7 @@ import sql { Row }
 import server/db { Page, PageRequest, Tx }
 import ./access { Mechanic }
 import ./charts { Minutes, max_minutes }
+import ./transcripts
 import ./walks { Answer }
 
 pub type Seconds = Int where 0 <= it <= max_minutes * 60
@@ -41,12 +42,20 @@ pub fn is_clocked(answer: Answer, step: Str, history: [Entry]) -> Bool {
 
 // Returns the results, skips and confirmations that haven't been taken back, in order.
 pub fn standing(history: [Entry]) -> List<Entry> {
+  claim result == standing_in(history)
+
   var kept = List<Entry>()
-  for entry in history {
+  for index, entry in history {
+    invariant kept == standing_in(history[..index])
+
     if entry.answer.value == :back { _ = kept.pop() } else { kept.push(entry) }
   }
 
   kept
+}
+
+pub spec fn standing_in(history: [Entry]) -> List<Entry> {
+  transcripts.standing(history.map(entry => entry.answer.value)).map(index => history[index])
 }
 
 // A job's whole minutes so far. Its answers may have reported more time than the clock shows.

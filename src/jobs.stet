@@ -153,7 +153,11 @@ fn record_answer(mechanic: Mechanic, edit tx: Tx, id: Int, turn: Int, new: NewAn
       and turn == history.size + 1
       and last replay(_, job, history) returned walk
       and walk.transcript().accepts(new.answer)
-      and (new.answer == :back or entry.step == walk.cursor.path())
+      and if new.answer == :back {
+        walk.transcript().then(:back).position().is_named(entry.step)
+      } else {
+        entry.step == walk.cursor.path()
+      }
   }
 
   // An answer that's acknowledged is saved once, now or before.
@@ -175,6 +179,20 @@ fn record_answer(mechanic: Mechanic, edit tx: Tx, id: Int, turn: Int, new: NewAn
   claim if succeeds and new.minutes is some(minutes) and entries.add never called {
     last entries.of_job(_, _, id) returned history
       and any entry in history { entry.turn == turn and entry.seconds == some(minutes * 60) }
+  }
+
+  // A `back` has no timing. Nor has a second result or skip at a check, unless it came with
+  // minutes.
+  claim before entries.add(_, _, _, entry) {
+    last entries.of_job(_, _, id) returned history and match new.answer {
+      :back => entry.seconds is none
+      :safety(_) => true
+      :result(_) | :skip => every earlier in history {
+        if earlier.step == entry.step and earlier.answer.value is :result(_) | :skip {
+          (entry.seconds is none) == (new.minutes is none)
+        }
+      }
+    }
   }
 
   // The answers that it's judged by are read under the lock.
@@ -277,6 +295,7 @@ fn close_job(mechanic: Mechanic, edit tx: Tx, id: Int, new: NewOutcome) -> Chang
       and last entries.of_job(_, _, id) returned history
       and last replay(_, job, history) returned walk
       and last entries.standing(history) returned standing
+      and standing == entries.standing_in(history)
       and branches.is_tally_of(tally, standing, ending_of(walk), new.outcome.name)
       and last branches.tally(standing, _, _) returned made
       and identical(made, tally)

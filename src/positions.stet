@@ -1,5 +1,6 @@
 // Where a job ought to be, going by what the editors wrote. Only claims use this.
 import ./books { Book, Place }
+import ./cursors
 import ./names { Name }
 import ./walks { Answer }
 
@@ -59,6 +60,10 @@ pub spec fn Position.after(self, book: Book, answer: Answer) -> Position {
 
   step = link else return self
   @at_step(step).at_rest(book)
+}
+
+pub spec fn Position.is_named(self, path: Str) -> Bool {
+  path == cursors.path_prefix(@callers) + @at.step
 }
 
 // Another step of the same chart, under the same calls.

@@ -22,6 +22,9 @@ pub spec fn Transcript.then(self, answer: Answer) -> Transcript {
 pub spec fn standing(answers: [Answer]) -> List<Int> {
   decreases answers.size
   claim every index in result { 0 <= index < answers.size and answers[index] != :back }
+  claim every at, index in result {
+    every earlier in result[..at] { earlier < index }
+  }
 
   last = answers.last() else return []
   before = standing(answers[..answers.size - 1])
@@ -138,6 +141,48 @@ pub proof fn one_more_answer(before: Transcript, answer: Answer) {
   claim every name: Name {
     before.then(answer).is_done(name)
       == (answer == :safety(name) or (before.is_done(name) and not before.undoes(answer, name)))
+  }
+}
+
+// A job is where the answers that stand have led, one after another, as if no other had been given.
+pub proof fn follows_from_standing(transcript: Transcript) {
+  decreases transcript.answers.size
+
+  spec indexes = standing(transcript.answers)
+  claim transcript.position() == transcript.led_to(indexes, indexes.size)
+  claim every at, index in indexes {
+    transcript.until(index).position() == transcript.led_to(indexes, at)
+  }
+
+  if transcript.answers.size > 0 {
+    follows_from_standing(transcript.until(transcript.answers.size - 1))
+  }
+}
+
+// Where the job was just after the first `count` of the answers at these indexes.
+pub spec fn Transcript.led_to(self, indexes: [Int], count: Int) -> Position {
+  if indexes.get(count - 1) is some(index) and 0 <= index < @answers.size {
+    @until(index).position().after(@book, @answers[index])
+  } else {
+    positions.start_of(@book).at_rest(@book)
+  }
+}
+
+// A `back` takes back the latest answer that stands, and no other.
+pub proof fn back_takes_one(answers: [Answer], index: Int) {
+  spec before = standing(answers)
+  claim standing(answers + [:back]).has(index)
+    == (before.has(index) and any later in before { later > index })
+}
+
+// Whatever is answered afterward, an answer that was taken back never stands again.
+pub proof fn taken_back_for_good(answers: [Answer], count: Int, index: Int) {
+  require 0 <= index < count <= answers.size
+  decreases answers.size
+  claim if standing(answers).has(index) { standing(answers[..count]).has(index) }
+
+  if count < answers.size {
+    taken_back_for_good(answers[..answers.size - 1], count, index)
   }
 }
 

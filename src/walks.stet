@@ -17,9 +17,23 @@ pub type Walk {
   claim every name: Name { @safety_done.has(name) == @transcript().is_done(name) }
   // The cursor rests at a check or an ending, since calls and returns need nothing of the mechanic.
   claim @cursor.book.written(@cursor.at) is some(:check(_) | :end(_))
+  // Its trail leads back through the answers that stand.
+  claim @trail.size == transcripts.standing(@answers).size
+  claim every at, footprint in @trail {
+    footprint.is_of(@transcript(), transcripts.standing(@answers)[at])
+  }
 
 // What it takes to go back over an answer.
 type Footprint = confirmed(Name) | left(Bookmark)
+
+spec fn Footprint.is_of(self, transcript: Transcript, index: Int) -> Bool {
+  0 <= index < transcript.answers.size and match self {
+    :confirmed(name) => transcript.answers[index] == :safety(name)
+    :left(bookmark) => transcript.answers[index] is :result(_) | :skip
+      and bookmark.is_in(transcript.book)
+      and bookmark.position() == transcript.until(index).position()
+  }
+}
 
 pub spec fn Walk.transcript(self) -> Transcript {
   Transcript { book: @cursor.book, answers: @answers }
@@ -173,6 +187,14 @@ pub fn Walk.record(edit self, answer: Answer) {
     every name in check.undoes { not @safety_done.has(name) }
   }
 
+  // Nor does it after going back from a check that could have been shown.
+  claim if succeeds
+      and answer == :back
+      and (old self).transcript().step() is some(:check(check))
+      and (old self).transcript().is_safe_for(check) {
+    every name in check.undoes { not @safety_done.has(name) }
+  }
+
   proof transcripts.one_more_answer(@transcript(), answer)
   if answer == :back { return @take_back() }
   :check(check) = @cursor.book.step(@cursor.at) else fail Refusal.nothing_to_check
@@ -201,16 +223,44 @@ pub fn Walk.record(edit self, answer: Answer) {
 
 // What a check undid stays undone, since taking back its answer doesn't put the car back as it was.
 fn Walk.take_back(edit self) {
-  footprint = @trail.pop() else fail Refusal.nothing_to_take_back
+  claim never panics
+  claim terminates
+  claim if fails { identical(self, old self) }
+  claim succeeds == (old self).transcript().accepts(:back)
+  claim if succeeds {
+    identical(@transcript(), (old self).transcript().then(:back))
+  }
+
+  claim every name: Name {
+    if @safety_done.has(name) { (old @safety_done).has(name) }
+  }
+
+  spec before = @transcript()
+  proof transcripts.one_more_answer(before, :back)
+  proof transcripts.follows_from_standing(before)
+  if @trail.is_empty() { fail Refusal.nothing_to_take_back }
 
   // If the check here could have been shown, the mechanic may have begun it.
   if @cursor.book.step(@cursor.at) is :check(check) and @safety_due(check) is none {
     @safety_done.retain(name => not check.undoes.has(name))
   }
 
-  match take footprint {
+  prove every name: Name {
+    @safety_done.has(name)
+      == (before.is_done(name)
+        and not (before.step() is some(:check(check))
+          and before.is_safe_for(check)
+          and check.undoes.has(name)))
+  }
+
+  prove @trail[@trail.size - 1].is_of(before, transcripts.standing(before.answers)[@trail.size - 1])
+  match @trail.remove(@trail.size - 1) {
     :confirmed(name) => _ = @safety_done.swap_remove(name)
     :left(bookmark) => @cursor.go_back_to(bookmark)
+  }
+
+  prove every name: Name {
+    @safety_done.has(name) == (before.is_done(name) and not before.undoes(:back, name))
   }
 
   @answers = proof_only(@answers + [:back])
