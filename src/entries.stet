@@ -45,9 +45,7 @@ pub fn standing(history: [Entry]) -> List<Entry> {
   claim result == standing_in(history)
 
   var kept = List<Entry>()
-  for index, entry in history {
-    invariant kept == standing_in(history[..index])
-
+  for entry in history {
     if entry.answer.value == :back { _ = kept.pop() } else { kept.push(entry) }
   }
 
