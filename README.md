@@ -49,6 +49,17 @@ Each reply is the job. After her second answer, it ends with:
 | `missing_tools` | Hasn't the `tools` for it | `"skip"` if `can_skip`, and otherwise records the outcome |
 | `end` | Has got to the end of the guide | Nothing, and records the outcome |
 
+## Going back
+At any step of an open job, the answer `"back"` takes back the latest result, skip or confirmation that
+still stands, and returns to its step. It uses up a turn and takes no `minutes`. If no answer stands,
+it gets 409 `nothing_to_take_back`. Instead of closing her job, Ann could have sent:
+
+    api $ANN PUT /jobs/1/answers/4 '{"answer": "back"}'
+
+She'd be at `starter` again, and be asked first to switch the ignition off, since that check undid it.
+Going back never makes a safety step done. The job's list of answers keeps every turn, and one that was
+taken back has `"taken_back": true`. It isn't counted, and its time leaves the answers' total.
+
 ## A time limit
 A job may have a `time_limit` of 1 to 240 minutes, counted from its opening. It takes its guide's,
 unless `POST /jobs` has one, and its mechanic can change it while it's open. Had Ann's been 19, and
@@ -77,7 +88,7 @@ and an answer, a time limit or an outcome is safe to send again as it is.
 | Editor | `GET /procedures`, `GET /safety-steps` | Lists them |
 | Editor | `GET /guides/:name/branches` | Shows how many jobs took each branch, and their time |
 | Mechanic | `POST /jobs`, `GET /jobs`, `GET /jobs/:id` | Opens, lists (`?status=`) and shows their jobs |
-| Mechanic | `PUT /jobs/:id/answers/:turn`, `GET /jobs/:id/answers` | Records an answer, or lists them |
+| Mechanic | `PUT /jobs/:id/answers/:turn`, `GET /jobs/:id/answers` | Records an answer or takes one back, or lists them |
 | Mechanic | `PUT /jobs/:id/time-limit`, and `DELETE` there | Sets an open job's limit to `minutes`, or leaves it with none |
 | Mechanic | `PUT /jobs/:id/outcome` | Closes a job as `repaired`, `towed` or `canceled` |
 | Anyone | `GET /healthz` | Says that it's up |
@@ -103,6 +114,8 @@ The SQL, the JSON and the spelling of a step's path, such as `first-test/voltage
 **1. Safety steps come first.** Proved, from a job's book and saved answers (src/transcripts.stet):
 - A check is shown, and its result is saved, only if each of its safety steps was confirmed and no
   later answer undid it.
+- Going back never makes a safety step done. It undoes the confirmation that it takes back, and the
+  `undoes` of the check that it leaves, if that could have been shown.
 - Otherwise the first one that's due is shown, in the editor's words. Tools are reported missing
   exactly when the van lacks them, and that's shown in place of either.
 
@@ -111,13 +124,15 @@ closed job. That the answers are read in order, with no gap, is checked on every
 
 **2. A procedure returns to its caller.** Proved (src/positions.stet): after any answers, a job is
 where the editor's links, calls and returns lead. A return goes to the step that the latest open call
-names for it, and no job gets to an ending with a call still open.
+names for it, and no job gets to an ending with a call still open. A `back` returns to the step that
+its answer was for, with the calls that were open then.
 
 **3. A finished job counts exactly once.** Proved (`close_job` in src/jobs.stet):
 - Closing a job that's locked and found open adds one tally to its own guide's counts, unless it's
   canceled. A repeat adds nothing, and nor does any other route.
-- The tally has one job on each result and skip that it saved, with that answer's time, and on its
-  ending if it got to one. It has nothing else. Each answer is saved under the step that it was for.
+- The tally has one job on each result and skip that stands, with that answer's time, and on its
+  ending if it's at one. It has nothing else. Each answer is saved under the step that it was for, and
+  a `back` under the one that it returned to.
 - An answer that's acknowledged is saved with any `minutes` that came with it. Timing one that has none
   is only tested.
 
@@ -179,7 +194,22 @@ called by its two routes, once the job has been locked and found open. As in rul
 the mechanic's own jobs. The database refuses any change to a closed job. That a guide's limit is
 copied once, from the job's own version, and that publishing leaves it alone, are only tested.
 
+**12. An answer that's taken back moves no odds or times.** Proved (src/transcripts.stet,
+src/entries.stet, src/jobs.stet):
+- A job's tally is made from just the answers that stand, and the job is where those alone lead.
+- An answer that was taken back never stands again.
+- A `back` is saved with no timing. A second result or skip at a check has one only if it has `minutes`.
+
+That its time leaves the total behind `minutes_used`, and the list's `taken_back`, are only tested.
+
+**13. One tap takes back one answer at most.** Proved (src/transcripts.stet, src/jobs.stet): a `back`
+takes back the latest answer that stands, and no other. It's only saved as the job's next turn, going by
+the answers that were read under its lock, and a repeat saves nothing. The database keeps one answer for
+each turn. That the lock makes copies take turns is only tested, with ten at once, and through failures.
+
 The database's rules are checked at each commit, whoever sends it, and refuse a truncate too. They
 don't bind someone who can alter a table. The largest guide that the limits allow is tested, at its
 first turn and its last, by a script that needs `psql`. An answer on it takes 0.2 to 0.7 s, with a
-limit of 240 or with none, which was measured by hand.
+limit of 240 or with none, which was measured by hand. Going back lets a job have any number of turns,
+and each request reads them all. The script also takes the longest job back to its start and through
+again, which is 122,661 turns, and an answer then takes about 1 s.
