@@ -75,7 +75,8 @@ then goes by that. `limit_needed` is the smallest limit that would lift that adv
 ## Routes
 Send a token as `Authorization: Bearer`. An admin may also do what an editor does. A list takes
 `?limit=`, and `?after=` with the `next` of its last page. A `POST` may have an `Idempotency-Key`,
-and an answer, a time limit or an outcome is safe to send again as it is.
+and an answer, a time limit or an outcome is safe to send again as it is. But the last time limit to
+arrive wins, even if it's a late copy of an earlier one.
 
 | Who | Route | What it does |
 |-|-|-|
@@ -107,17 +108,22 @@ examples/. A guide may also have a `time_limit`. A safety step has a `text`, its
 | `end` | `text`, and the expected `outcome`, `repaired` or `towed`. It's only in a guide |
 
 ## What's proved, and what's tested
-The numbers are those of the rules in NOTES.md. No proof sees what a SQL statement does, so each
-starts from the rows that a request reads, and stops at the values that it writes or replies with.
-The SQL, the JSON and the spelling of a step's path, such as `first-test/voltage`, are only tested.
+The numbers are those of the rules in NOTES.md. A job's *book* is its guide, with the procedures and
+safety steps that it uses, as they were when the job opened. An answer *stands* until it's taken back.
+
+Each proof starts from the rows that a request reads, and stops at the values that it writes or replies
+with. So for every rule, these are only tested:
+- The SQL, the JSON and the spelling of a step's path, such as `first-test/voltage`.
+- That the database's locks make requests take turns. Tests race them, and retry them through failures.
+- That a route accepts a good request. The proofs say what it may save and show when it does.
 
 **1. Safety steps come first.** Proved, from a job's book and saved answers (src/transcripts.stet):
 - A check is shown, and its result is saved, only if each of its safety steps was confirmed and no
   later answer undid it.
-- Going back never makes a safety step done. It undoes the confirmation that it takes back, and the
-  `undoes` of the check that it leaves, if that could have been shown.
-- Otherwise the first one that's due is shown, in the editor's words. Tools are reported missing
-  exactly when the van lacks them, and that's shown in place of either.
+- Until then, the first safety step that's due is shown, in the editor's words. If the van lacks tools
+  for the check or its safety steps, just those tools are shown instead.
+- Going back never makes a safety step done. It undoes a confirmation that it takes back. If it leaves
+  a check whose safety steps were done, it undoes that check's `undoes` too, in case it was begun.
 
 The database refuses to delete a job, to change, delete or leave out an answer, or to add one to a
 closed job. That the answers are read in order, with no gap, is checked on every request.
@@ -128,11 +134,11 @@ names for it, and no job gets to an ending with a call still open. A `back` retu
 its answer was for, with the calls that were open then.
 
 **3. A finished job counts exactly once.** Proved (`close_job` in src/jobs.stet):
-- Closing a job that's locked and found open adds one tally to its own guide's counts, unless it's
-  canceled. A repeat adds nothing, and nor does any other route.
-- The tally has one job on each result and skip that stands, with that answer's time, and on its
-  ending if it's at one. It has nothing else. Each answer is saved under the step that it was for, and
-  a `back` under the one that it returned to.
+- Closing an open job adds it to its own guide's counts once, unless it's canceled. A repeat adds
+  nothing, and nor does any other route.
+- It counts once on each result and skip that stands, with that answer's time, and on its ending if
+  it's at one. It counts nowhere else.
+- Each answer is saved under the step that it was for, and a `back` under the one that it returned to.
 - An answer that's acknowledged is saved with any `minutes` that came with it. Timing one that has none
   is only tested.
 
@@ -140,23 +146,24 @@ The database lets a job close only once, and a count only grow, by one job at a 
 compare the counts with the jobs. That they stay exact is tested, through retries, crashes, races and
 two real copies of the server.
 
-**4. An open job keeps its guide.** Proved: a job is always replayed on the book that's loaded for
-the edition in its row. The database refuses to change that edition, a revision, or a document's kind
-or name, or to delete a revision. Choosing the edition and loading it are only tested, including
+**4. An open job keeps its guide.** Proved: a job's book is always loaded by the versions that are
+saved with the job. The database refuses to change that list, to change or delete a published version,
+or to rename what's published. Choosing those versions and loading them are only tested, including
 while an editor publishes.
 
-**5. No guide leaves anyone stuck.** A short test that a book is sound (src/surveys.stet) is checked
-on every call that publishes a chart or loads a job's book. Proved, of any book that passes it:
-- Starting a job's walk, taking an answer and finding the next instruction never panic or loop.
-- The walk accepts whatever an instruction invites, and each result or skip brings the end nearer.
+**5. No guide leaves anyone stuck.** That every link leads to a step that's nearer the end is checked
+on every call that publishes a guide or a procedure, or loads a job's book (src/surveys.stet). Proved,
+of any book that passes:
+- Finding a job's first step, taking an answer and finding the next step never crash or loop.
+- Any answer that a step offers is allowed there, and each result or skip brings the end nearer.
 
-That a good guide passes, that a bad one gets the right flaw, and the limits are only tested, as is
-that the estimate never panics.
+That a good guide passes, that a bad one gets the right flaw, and the size limits are only tested, as
+is that the estimate never crashes.
 
 **6. The estimate never counts on a missing tool.** Proved (src/estimates.stet, src/advice.stet):
 - The advice in a job's reply comes from weighing that job, with its own van's tools and the counts
   that were read for its own guide.
-- Weighing a check that the van has no tools for adds no time, and passes chance only to its way round.
+- A check that the van has no tools for adds no time, and the estimate only goes on by its `if_skipped`.
 - If every way to a repair needs such a check, the reply gives a chance of 0 and recommends a tow.
 - A tow is recommended exactly when the chance that's shown is under the threshold. With a limit,
   that's the chance in time. That the threshold is `TOW_BELOW_PERCENT` is only tested.
@@ -168,17 +175,20 @@ the whole service.
 **7. Jobs are private, and only editors publish.** The compiler checks which functions may write, and
 that a job's rows are only reached as a mechanic's own. The database keeps a job with its mechanic.
 Signing in and roles are only tested. So is that no route lets another mechanic change a job, or tell
-what was answered in one that isn't finished.
+what was answered in one that isn't finished. An admin can issue a token for any mechanic, and so act
+as them, here and in rule 11.
 
-**8. A replaced token saves nothing.** Proved (src/main.stet): every write follows a call of
-`hold_token` in the same transaction. That this locks the caller's account and compares their token is
-only tested, by replacing it while a write waits.
+**8. A replaced token saves nothing.** Proved (src/main.stet): every write follows a check of the
+caller's token, `hold_token`, in the same transaction. That this check refuses a replaced token is only
+tested, by replacing it while a write waits.
 
-**9. The chance in time only counts on work that fits.** Proved (src/jobs.stet, src/advice.stet): the
-chance that's shown is the estimate's for the job's own limit less the `minutes_used` that are shown.
-The rule itself is only tested: what each check and safety step is charged, which ways then fit, and
-the minutes used. On random guides, the chance for every number of minutes is compared with a plain
-model that lists each way, and with what a mechanic who took each way would spend.
+**9. The chance in time only counts on work that fits.** This is mostly only tested: what each check
+and safety step is charged, which ways then fit, and the minutes used. Tests on random guides compare
+it with a plain model that lists each way. Proved (src/jobs.stet, src/advice.stet): the time left that
+it goes by is the job's own limit, less the `minutes_used` that are shown.
+
+Each check's usual time is rounded to the nearest minute first. So ten checks of 1.4 minutes fit in a
+limit of 10.
 
 **10. More time never lowers that chance.** Proved (src/chances.stet, src/advice.stet), for the same
 answers, van and counts, and through all rounding:
@@ -189,23 +199,26 @@ answers, van and counts, and through all rounding:
 
 That the two chances are equal when every way fits is only tested, to the last bit.
 
-**11. Nobody else changes my limit.** Proved (src/main.stet): the function that changes a limit is only
-called by its two routes, once the job has been locked and found open. As in rule 7, it only reaches
-the mechanic's own jobs. The database refuses any change to a closed job. That a guide's limit is
-copied once, from the job's own version, and that publishing leaves it alone, are only tested.
+**11. Nobody else changes my limit.** Proved (src/main.stet): only the two `time-limit` routes change
+a job's limit, and only while it's open. As in rule 7, they only reach the mechanic's own jobs. The
+database refuses any change to a closed job. That a guide's limit is copied once, from the job's own
+version, and that publishing leaves it alone, are only tested.
 
-**12. An answer that's taken back moves no odds or times.** Proved (src/transcripts.stet,
-src/entries.stet, src/jobs.stet):
-- A job's tally is made from just the answers that stand, and the job is where those alone lead.
+**12. An answer that's taken back moves no odds or times.** What's proved is that neither it nor its
+time is counted (src/transcripts.stet, src/entries.stet, src/jobs.stet):
+- A job counts just the answers that stand, and is at the check or ending that those alone lead to.
 - An answer that was taken back never stands again.
 - A `back` is saved with no timing. A second result or skip at a check has one only if it has `minutes`.
 
-That its time leaves the total behind `minutes_used`, and the list's `taken_back`, are only tested.
+Going back can still move another answer's time, since every turn restarts the clock. If a mechanic
+does a check, goes back before answering it, and then returns to it, only the last tap is timed. That
+lowers its usual time for everyone, unless they send `minutes`.
+
+That a taken-back answer's time leaves `minutes_used`, and the list's `taken_back`, are only tested.
 
 **13. One tap takes back one answer at most.** Proved (src/transcripts.stet, src/jobs.stet): a `back`
-takes back the latest answer that stands, and no other. It's only saved as the job's next turn, going by
-the answers that were read under its lock, and a repeat saves nothing. The database keeps one answer for
-each turn. That the lock makes copies take turns is only tested, with ten at once, and through failures.
+takes back the latest answer that stands, and no other. It's only saved as the job's next turn, and
+sending it again with the same turn number saves nothing. The database keeps one answer for each turn.
 
 The database's rules are checked at each commit, whoever sends it, and refuse a truncate too. They
 don't bind someone who can alter a table. The largest guide that the limits allow is tested, at its
