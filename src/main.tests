@@ -233,6 +233,25 @@ test "two editors at once can't make procedures that call each other" {
   })
 }
 
+test "an editor who publishes from an older copy doesn't drop another's safety step" {
+  with_server(() => {
+    (eve, ed) = (publish_samples(), hire("ed", "editor"))
+    expect eve.put("/guides/short", one_check).int_at("version") == 1
+    safer = eve.get("/guides/short").body.replace(`"safety":[]`, `"safety":["ignition-off"]`)
+    retitled = ed.get("/guides/short").body.replace("One check", "A short guide")
+
+    expect eve.put("/guides/short?replaces=1", safer).int_at("version") == 2
+    refusal = ed.put("/guides/short?replaces=1", retitled)
+    job = open_job(hire("ann", "mechanic"), add_van("Van 7"), "short")
+    expect job.text_at("next.type") == "safety" and job.text_at("next.name") == "ignition-off"
+    expect is_stale(refusal)
+  })
+}
+
+fn is_stale(reply: Reply) -> Bool {
+  reply.status() == 409 and reply.text_at("code") == "stale_version"
+}
+
 // ## Jobs
 
 test "a mechanic opens a job, and is told what to do first" {
