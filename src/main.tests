@@ -252,6 +252,49 @@ fn is_stale(reply: Reply) -> Bool {
   reply.status() == 409 and reply.text_at("code") == "stale_version"
 }
 
+// A document of each kind, all under one name. Its title or text goes in place of the "?".
+const drafts: List<(Text, Text)> = [
+  ("/guides/doc", one_check.replace("One check", "?")),
+  ("/procedures/doc", `{"title":"?","start":"done","steps":{"done":{"type":"return"}}}`),
+  ("/safety-steps/doc", `{"text":"?","minutes":1}`),
+]
+
+test "however editors race, a publish only ever replaces the version that it names" (seed: u32) {
+  set_time_limit(2m)
+  with_server(() => {
+    editors = [admin(), hire("eve", "editor"), hire("ed", "editor")]
+    var rng = random.new(seed), versions = [0, 0, 0]
+    for round in 0..8 {
+      kind = rng.below(3)
+      (path, draft) = drafts[kind]
+      latest = versions[kind]
+
+      // Each names the latest version or one beside it. For version 0, they name none.
+      named = List.filled_by(1 + rng.below(3), _ => max(latest - 1 + rng.below(3), 0))
+      replies = tasks.map_index(named.size, i => {
+        query = if named[i] == 0 { "" } else { "?replaces={named[i]}" }
+        editors[i].put(path + query, draft.replace("?", "Draft {round}.{i}"))
+      })
+
+      for i, reply in replies {
+        if is_stale(reply) { continue }
+        expect reply.int_at("version") == named[i] + 1
+        expect admin().get("{path}?version={named[i] + 1}").contains("Draft {round}.{i}")
+        versions[kind] += 1
+      }
+
+      // Someone who named the latest got through, and those who were refused saved nothing.
+      expect (versions[kind] > latest) == named.has(latest)
+      fetched = admin().get(path)
+      if versions[kind] == 0 {
+        expect fetched.status() == 404
+      } else {
+        expect fetched.header("document-version") == "{versions[kind]}"
+      }
+    }
+  })
+}
+
 // ## Jobs
 
 test "a mechanic opens a job, and is told what to do first" {
