@@ -25,6 +25,7 @@ The ticket on taking back an answer leaves these open. Each has the answer that 
 11. Nobody else changes my job's limit, not even by publishing a guide.
 12. An answer that I took back never moves anyone's odds or usual times.
 13. One tap on Back takes back one answer at most, however often or late my phone sends it.
+14. A publish never replaces a version other than the one that its editor named.
 
 ## Other rules
 Estimates
@@ -99,7 +100,9 @@ Publishing
   would break a caller. To give a procedure a new result, add that to its callers first.
 - Counts go by the names of the guide, the calls, the step and the result, so they carry over to a
   new version. An editor who changes what a step means should rename it.
-- The last editor to publish wins. Every version is kept, and nothing can be deleted.
+- Every version is kept, and nothing can be deleted.
+- A `replaces` that's empty, or too large for 64 bits, gets 400. A 400 or a 413 comes ahead of
+  `stale_version`, and `library_full` after it.
 
 Limits
 - A name is 1 to 40 lower-case letters, digits and hyphens. A title has up to 100 characters, and a

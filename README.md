@@ -84,8 +84,8 @@ arrive wins, even if it's a late copy of an earlier one.
 | Admin | `POST /accounts/:id/token` | Gives them a new token, and ends their last. Account 1's is `ADMIN_TOKEN`, so it gets 409 |
 | Admin | `POST /vans`, `PUT /vans/:id/tools` | Adds a van, or replaces its `tools` |
 | Anyone signed in | `GET /vans`, `GET /guides` | Lists them |
-| Editor | `PUT /guides/:name`, `/procedures/:name`, `/safety-steps/:name` | Publishes a new version |
-| Editor | `GET` on those three | Shows the latest, or `?version=` |
+| Editor | `PUT /guides/:name`, `/procedures/:name`, `/safety-steps/:name` | Publishes a new name, or with `?replaces=` a new version |
+| Editor | `GET` on those three | Shows the latest, or `?version=`, with a `Document-Version` header |
 | Editor | `GET /procedures`, `GET /safety-steps` | Lists them |
 | Editor | `GET /guides/:name/branches` | Shows how many jobs took each branch, and their time |
 | Mechanic | `POST /jobs`, `GET /jobs`, `GET /jobs/:id` | Opens, lists (`?status=`) and shows their jobs |
@@ -106,6 +106,11 @@ examples/. A guide may also have a `time_limit`. A safety step has a `text`, its
 | `call` | `procedure`, and `results`, which gives the next step for each of its returns |
 | `return` | None. It's only in a procedure, and its name is the result |
 | `end` | `text`, and the expected `outcome`, `repaired` or `towed`. It's only in a guide |
+
+To change a guide, a procedure or a safety step, fetch it, and send it back with `?replaces=N`, where N
+is the reply's `Document-Version`. A new name takes no `replaces`. If N isn't the latest version, or is
+missing, the publish gets 409 `stale_version`, ahead of any 422, and saves nothing. Fetch it again and
+redo the change. A repeat of a publish that was saved is stale too, unless it has its `Idempotency-Key`.
 
 ## What's proved, and what's tested
 The numbers are those of the rules in NOTES.md. A job's *book* is its guide, with the procedures and
@@ -219,6 +224,11 @@ That a taken-back answer's time leaves `minutes_used`, and the list's `taken_bac
 **13. One tap takes back one answer at most.** Proved (src/transcripts.stet, src/jobs.stet): a `back`
 takes back the latest answer that stands, and no other. It's only saved as the job's next turn, and
 sending it again with the same turn number saves nothing. The database keeps one answer for each turn.
+
+**14. A publish only replaces the version that it names.** This is checked on every publish: it only
+succeeds if the version that the database gives it is the one after `replaces`, or 1 if there's none
+(src/library.stet). That a refused one saves nothing, that just one of several at once gets through, and
+`Document-Version` are only tested.
 
 The database's rules are checked at each commit, whoever sends it, and refuse a truncate too. They
 don't bind someone who can alter a table. The largest guide that the limits allow is tested, at its

@@ -26,6 +26,13 @@ pub fn publish_samples() -> TestClient {
   eve
 }
 
+// Publishes over the document's latest version, if it has one.
+pub fn publish(editor: TestClient, path: Str, body: Str) -> Reply {
+  latest = editor.get(path)
+  if latest.status() == 404 { return editor.put(path, body) }
+  editor.put("{path}?replaces={latest.header("document-version")}", body)
+}
+
 // Adds a `time_limit` to a JSON object.
 pub fn with_limit(object: Str, limit: Str) -> Text { "\{\"time_limit\":{limit},{object[1..]}" }
 

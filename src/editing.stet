@@ -9,7 +9,7 @@ import server/verbs { Verbs }
 import ./access { Credential, Editor }
 import ./charts { Chart, Procedure, SafetyStep }
 import ./counts { Total }
-import ./library { Content, Kind }
+import ./library { Content, Kind, Version }
 import ./names { Name }
 import ./refusals
 import ./vetting { Flaw }
@@ -34,23 +34,38 @@ pub fn add_routes(edit router: http.Router<Credential>) {
 
 // ## Publishing
 
+data Base { replaces: Version? = none }
+Base is http.Query { null_is_none = false }
+
 data Published is Json { version: Int }
 
-fn publish_guide(editor: Editor, edit tx: Tx, name: Name, chart: Chart) -> Published {
-  publish(edit tx, editor, name, :guide(chart))
+fn publish_guide(editor: Editor, edit tx: Tx, name: Name, base: Base, chart: Chart) -> Published {
+  publish(edit tx, editor, name, base, :guide(chart))
 }
 
-fn publish_procedure(editor: Editor, edit tx: Tx, name: Name, sent: Procedure) -> Published {
+fn publish_procedure(
+  editor: Editor,
+  edit tx: Tx,
+  name: Name,
+  base: Base,
+  sent: Procedure,
+) -> Published {
   chart = Chart { title: sent.title, start: sent.start, steps: sent.steps, time_limit: none }
-  publish(edit tx, editor, name, :procedure(chart))
+  publish(edit tx, editor, name, base, :procedure(chart))
 }
 
-fn publish_safety_step(editor: Editor, edit tx: Tx, name: Name, step: SafetyStep) -> Published {
-  publish(edit tx, editor, name, :safety(step))
+fn publish_safety_step(
+  editor: Editor,
+  edit tx: Tx,
+  name: Name,
+  base: Base,
+  step: SafetyStep,
+) -> Published {
+  publish(edit tx, editor, name, base, :safety(step))
 }
 
-fn publish(edit tx: Tx, editor: Editor, name: Name, content: Content) -> Published {
-  version = library.publish(edit tx, editor, name, content) catch Flaw(flaw) {
+fn publish(edit tx: Tx, editor: Editor, name: Name, base: Base, content: Content) -> Published {
+  version = library.publish(edit tx, editor, name, base.replaces, content) catch Flaw(flaw) {
     fail refusals.of_flaw(flaw)
   }
 
@@ -94,10 +109,11 @@ fn show_safety_step(_: Editor, edit tx: Tx, name: Name, wanted: Wanted) -> http.
 
 // The reply is in the form that PUT takes, so an editor can change it and send it back.
 fn show(edit tx: Tx, kind: Kind, name: Name, wanted: Wanted) -> http.Response {
-  body = match error.found(library.find(edit tx, kind, name, wanted.version)) {
+  found = error.found(library.find(edit tx, kind, name, wanted.version))
+  body = match found.content.value {
     :guide(chart) | :procedure(chart) => json.encode(chart)
     :safety(step) => json.encode(step)
   }
 
-  http.json(200, body)
+  http.json(200, body).header("Document-Version", "{found.version}")
 }

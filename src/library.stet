@@ -43,13 +43,16 @@ fn Content.title(self) -> Str {
   }
 }
 
+pub type Version = Int where it >= 1
+pub data Versioned is Row { version: Version, content: json.AsText<Content> }
+
 // Returns a version of a document, or its latest.
-pub fn find(edit tx: Tx, kind: Kind, name: Name, version: Int?) -> Content? {
-  content = try tx.one<json.AsText<Content>>("""
-    select content from {access.revisions()} join {access.documents()} on document.id = document_id
+pub fn find(edit tx: Tx, kind: Kind, name: Name, version: Int?) -> Versioned? {
+  tx.one<Versioned>("""
+    select revision.version, content from {access.revisions()}
+    join {access.documents()} on document.id = document_id
     where kind = {kind} and name = {name} and revision.version = coalesce({version}, document.version)
     """)
-  content.value
 }
 
 // A guide and all that it uses, as they were at one moment.
@@ -68,7 +71,7 @@ pub fn latest_edition(edit tx: Tx, guide: Name) -> Edition? {
 
 // It goes by the edition's version, since an editor may have published another by now.
 pub fn time_limit_of(edit tx: Tx, edition: Edition) -> TimeLimit? {
-  some(:guide(guide)) = find(edit tx, :guide, edition.guide, edition.guide_version)
+  some(:guide(guide)) = find(edit tx, :guide, edition.guide, edition.guide_version)?.content.value
     else panic("an edition has its guide")
   guide.time_limit
 }
@@ -82,8 +85,17 @@ pub fn book_of(edit tx: Tx, edition: Edition) -> Book {
 data Saved is Row { id: Int, version: Int }
 
 // Saves a new revision, and returns its version. Fails with a Flaw if that would break it or
-// anything that calls it, and the transaction then has to be rolled back.
-pub fn publish(edit tx: Tx, editor: Editor, name: Name, content: Content) -> Int {
+// anything that calls it. After any failure, the transaction has to be rolled back.
+pub fn publish(
+  edit tx: Tx,
+  editor: Editor,
+  name: Name,
+  replaces: Version?,
+  content: Content,
+) -> Int {
+  // It's only kept if it follows the version that its editor named, or is a new name's first.
+  claim if succeeds { result == (replaces else 0) + 1 }
+
   // A guide or a procedure is vetted with its callers, and only kept if they all pass.
   claim if succeeds and content is not :safety(_) {
     last with_callers returned affected
@@ -109,6 +121,13 @@ pub fn publish(edit tx: Tx, editor: Editor, name: Name, content: Content) -> Int
     set title = excluded.title, version = document.version + 1, bytes = excluded.bytes
     returning id, version
     """))
+  if saved.version - 1 != (replaces else 0) {
+    fail error.conflict(
+      "replaces has to be the latest version, or be left out for a new name",
+      code: "stale_version",
+    )
+  }
+
   check_quotas(edit tx, content.kind())
   tx.execute("""
     insert into {access.revisions_for_editor(editor)} (document_id, version, content, author_id)

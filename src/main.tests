@@ -15,7 +15,8 @@ import ./branches { Branch, Count }
 import ./charts
 import ./club {
   add_van, admin, admin_token, answer, back, branch_counts, close, found, hire, ignition_off,
-  open_job, open_with_limit, skip, publish_samples, remove_limit, set_limit, with_limit, with_token,
+  open_job, open_with_limit, skip, publish, publish_samples, remove_limit, set_limit, with_limit,
+  with_token,
 }
 import ./model
 import ./random_books { random_book }
@@ -101,17 +102,18 @@ test "everyone sees a van's tools, and only an admin changes them" {
 test "only editors publish, and each time makes a new version" {
   with_server(() => {
     (eve, ann) = (publish_samples(), hire("ann", "mechanic"))
-    expect eve.put("/guides/no-crank", no_crank_json).int_at("version") == 2
-    expect ann.put("/guides/no-crank", no_crank_json).status() == 403
-    expect ann.put("/procedures/battery", battery_json).status() == 403
-    expect ann.put("/safety-steps/ignition-off", samples.ignition_off_json).status() == 403
+    expect eve.put("/guides/no-crank?replaces=1", no_crank_json).int_at("version") == 2
+    expect ann.put("/guides/no-crank?replaces=1", no_crank_json).status() == 403
+    expect ann.put("/procedures/battery?replaces=1", battery_json).status() == 403
+    expect ann.put("/safety-steps/ignition-off?replaces=1", samples.ignition_off_json).status()
+      == 403
   })
 }
 
 test "a mechanic sees the list of guides, and an editor each version of everything" {
   with_server(() => {
     (eve, ann) = (publish_samples(), hire("ann", "mechanic"))
-    _ = eve.put("/guides/no-crank", no_crank_json.replace("won't crank", "is silent"))
+    _ = eve.put("/guides/no-crank?replaces=1", no_crank_json.replace("won't crank", "is silent"))
     expect ann.get("/guides").json_at("items")
       == `[{"name":"no-crank","title":"The engine is silent","version":2}]`
     expect ann.get("/guides/no-crank").status() == 403
@@ -123,7 +125,7 @@ test "a mechanic sees the list of guides, and an editor each version of everythi
     expect eve.get("/safety-steps").text_at("items.0.name") == "ignition-off"
 
     for path in ["/guides/no-crank", "/procedures/battery", "/safety-steps/ignition-off"] {
-      expect eve.put(path, eve.get(path).body).status() == 200
+      expect publish(eve, path, eve.get(path).body).status() == 200
     }
   })
 }
@@ -144,7 +146,7 @@ fn long_guide(text: Str) -> Text {
 test "a guide of nearly 1 MB can be fetched and sent back" {
   with_server(() => {
     expect admin().put("/guides/long", long_guide("é".repeat(965))).status() == 200
-    expect admin().put("/guides/long", admin().get("/guides/long").body).status() == 200
+    expect admin().put("/guides/long?replaces=1", admin().get("/guides/long").body).status() == 200
   })
 }
 
@@ -155,14 +157,15 @@ test "the largest chart that's accepted can be sent back, whatever the limit is"
     var accepted: Size = 1, refused: Size = 1_000
     while refused - accepted > 1 {
       length = (accepted + refused) / 2
-      status = admin().put(path, long_guide("€".repeat(length)).replace(ending, last_step)).status()
+      chart = long_guide("€".repeat(length)).replace(ending, last_step)
+      status = publish(admin(), path, chart).status()
       expect status is 200 | 413
       if status == 200 { accepted = length } else { refused = length }
     }
 
     largest = admin().get(path)
     expect largest.text_at("steps.s0.text").char_count() == accepted
-    expect admin().put(path, largest.body).status() == 200
+    expect publish(admin(), path, largest.body).status() == 200
   })
 }
 
@@ -192,13 +195,13 @@ test "a procedure can't change in a way that breaks its callers" {
   with_server(() => {
     eve = publish_samples()
     renamed = battery_json.replace(`"good"`, `"fine"`)
-    refusal = eve.put("/procedures/battery", renamed)
+    refusal = eve.put("/procedures/battery?replaces=1", renamed)
     expect refusal.text_at("code") == "unhandled_result" and refusal.text_at("chart") == "no-crank"
 
     // It can once they're ready for it.
     ready = no_crank_json.replace(`"good":`, `"fine": "tow", "good":`)
-    expect eve.put("/guides/no-crank", ready).status() == 200
-    expect eve.put("/procedures/battery", renamed).int_at("version") == 2
+    expect eve.put("/guides/no-crank?replaces=1", ready).status() == 200
+    expect eve.put("/procedures/battery?replaces=1", renamed).int_at("version") == 2
   })
 }
 
@@ -213,7 +216,7 @@ test "a procedure can't take a distant caller past a limit" {
     expect eve.put("/guides/deep", guide_that_calls("p7")).status() == 200
 
     expect eve.put("/procedures/cells", battery_json).status() == 200
-    refusal = eve.put("/procedures/battery", wrapper_of("cells"))
+    refusal = eve.put("/procedures/battery?replaces=1", wrapper_of("cells"))
     expect refusal.text_at("code") == "too_deep" and refusal.text_at("chart") == "deep"
   })
 }
@@ -226,7 +229,7 @@ test "two editors at once can't make procedures that call each other" {
     }
 
     statuses = tasks.map_index(2, i => {
-      editors[i].put("/procedures/{names[i]}", wrapper_of(names[1 - i])).status()
+      editors[i].put("/procedures/{names[i]}?replaces=1", wrapper_of(names[1 - i])).status()
     })
 
     expect statuses.sorted() == [200, 422]
@@ -258,6 +261,58 @@ const drafts: List<(Text, Text)> = [
   ("/procedures/doc", `{"title":"?","start":"done","steps":{"done":{"type":"return"}}}`),
   ("/safety-steps/doc", `{"text":"?","minutes":1}`),
 ]
+
+test "a document is fetched with its version, and only published over the latest" {
+  with_server(() => {
+    (eve, (path, draft)) = (hire("eve", "editor"), drafts[each(0..3)])
+    expect eve.put(path, draft).int_at("version") == 1
+    expect eve.get(path).header("document-version") == "1"
+    expect eve.put("{path}?replaces=1", draft.replace("?", "Newer")).int_at("version") == 2
+
+    for query in ["", "?replaces=1", "?replaces=3", "?replaces={Int.max_value()}"] {
+      expect is_stale(eve.put(path + query, draft))
+    }
+
+    for bad in ["0", "x", "-1", "1.5", ""] {
+      expect eve.put("{path}?replaces={bad}", draft).status() == 400
+    }
+
+    latest = eve.get(path)
+    expect latest.header("document-version") == "2" and latest.contains("Newer")
+    expect eve.get("{path}?version=1").header("document-version") == "1"
+    expect eve.put("{path}?replaces=2", latest.body).int_at("version") == 3
+  })
+}
+
+test "of ten publishes at once one is saved, and a stale one is refused ahead of its flaws" {
+  with_server(() => {
+    eve = hire("eve", "editor")
+    expect is_stale(eve.put("/guides/short?replaces=1", one_check))
+    expect eve.get("/guides/short").status() == 404
+
+    for (query, version) in [("", 1), ("?replaces=1", 2)] {
+      replies = tasks.map_index(10, _ => eve.put("/guides/short{query}", one_check))
+      saved = replies.filter(reply => not is_stale(reply))
+      expect saved.map(reply => reply.int_at("version")) == [version]
+    }
+
+    flawed = one_check.replace(`"done": "fixed"`, `"done": "nowhere"`)
+    expect is_stale(eve.put("/guides/short?replaces=1", flawed))
+    expect eve.put("/guides/short?replaces=2", flawed).status() == 422
+    expect eve.get("/guides/short").header("document-version") == "2"
+  })
+}
+
+test "a publish that's sent again is stale, unless it has its idempotency key" {
+  with_server(() => {
+    (eve, path) = (publish_samples(), "/guides/no-crank?replaces=1")
+    for _ in 0..2 {
+      expect eve.with_header("idempotency-key", "k").put(path, no_crank_json).int_at("version") == 2
+    }
+
+    expect is_stale(eve.put(path, no_crank_json))
+  })
+}
 
 test "however editors race, a publish only ever replaces the version that it names" (seed: u32) {
   set_time_limit(2m)
@@ -419,7 +474,7 @@ test "an open job keeps its guide, procedures and safety steps, and a new job ge
       ("/procedures/battery", battery_json.replace("Measure", "NEW")),
       ("/guides/no-crank", no_crank_json.replace("Connect", "NEW")),
     ] {
-      expect admin().put(path, body).int_at("version") == 2
+      expect admin().put("{path}?replaces=1", body).int_at("version") == 2
     }
 
     new_id = open_job(ann, 1).int_at("id")
@@ -441,7 +496,7 @@ test "a job that's opened while an editor publishes gets one whole edition, and 
 
     replies = simulate(only: [], () => tasks.map_index(2, i => {
       wait(100us * Sim.below(200))
-      if i == 0 { open_job(ann, van) } else { eve.put("/guides/no-crank", new_guide) }
+      if i == 0 { open_job(ann, van) } else { eve.put("/guides/no-crank?replaces=1", new_guide) }
     }))
 
     expect replies[0].status() == 201 and replies[1].status() == 200
@@ -534,7 +589,7 @@ test "finished jobs turn the advice to a tow, even on an open job and after a ne
     expect answer(ann, id, to_starter).json_at("estimate")
       == `{"repair_percent":50,"minutes_left":15,"recommend_tow":false}`
 
-    _ = admin().put("/guides/no-crank", no_crank_json.replace("Tighten", "Clean"))
+    _ = admin().put("/guides/no-crank?replaces=1", no_crank_json.replace("Tighten", "Clean"))
     for _ in 0..2 {
       past = open_job(ann, 1).int_at("id")
       _ = answer(ann, past, to_starter + [`{"answer":{"result":"silent"},"minutes":30}`])
@@ -616,33 +671,33 @@ test "a guide may have a time limit of 1 to 240 minutes, and a procedure may not
     eve = publish_samples()
     expect not eve.get("/guides/no-crank").contains("time_limit")
     for limit in [1, 240] {
-      expect eve.put("/guides/no-crank", with_limit(no_crank_json, "{limit}")).status() == 200
-      expect eve.put("/guides/no-crank", eve.get("/guides/no-crank").body).status() == 200
+      expect publish(eve, "/guides/no-crank", with_limit(no_crank_json, "{limit}")).status() == 200
+      expect publish(eve, "/guides/no-crank", eve.get("/guides/no-crank").body).status() == 200
       expect eve.get("/guides/no-crank").int_at("time_limit") == limit
     }
 
     for limit in bad_limits {
-      expect eve.put("/guides/no-crank", with_limit(no_crank_json, limit)).status() == 400
+      expect publish(eve, "/guides/no-crank", with_limit(no_crank_json, limit)).status() == 400
     }
 
     for limit in bad_limits + ["45"] {
-      expect eve.put("/procedures/battery", with_limit(battery_json, limit)).status() == 400
+      expect publish(eve, "/procedures/battery", with_limit(battery_json, limit)).status() == 400
     }
 
     // A step's optional field may still be null.
     with_null = battery_json.replace(`"minutes": 2,`, `"minutes": 2, "if_skipped": null,`)
-    expect eve.put("/procedures/battery", with_null).status() == 200
+    expect publish(eve, "/procedures/battery", with_null).status() == 200
   })
 }
 
 test "a job takes its guide's limit as it opens, unless it's given one, and keeps it" {
   with_server(() => {
     (ann, unlimited) = first_job()
-    _ = admin().put("/guides/no-crank", with_limit(no_crank_json, "45"))
+    _ = admin().put("/guides/no-crank?replaces=1", with_limit(no_crank_json, "45"))
     job = open_job(ann, 1)
     expect job.int_at("time_limit") == 45
 
-    _ = admin().put("/guides/no-crank", with_limit(no_crank_json, "90"))
+    _ = admin().put("/guides/no-crank?replaces=2", with_limit(no_crank_json, "90"))
     expect ann.get("/jobs/{job.int_at("id")}").int_at("time_limit") == 45
     expect not ann.get("/jobs/{unlimited}").contains("time_limit")
     expect open_job(ann, 1).int_at("time_limit") == 90
@@ -658,11 +713,11 @@ test "a job takes its guide's limit as it opens, unless it's given one, and keep
 test "a job that's opened while an editor publishes gets the limit of its own version" {
   with_server(() => {
     (eve, ann, van) = (publish_samples(), hire("ann", "mechanic"), add_van("Van 7"))
-    _ = eve.put("/guides/no-crank", with_limit(no_crank_json, "20"))
+    _ = eve.put("/guides/no-crank?replaces=1", with_limit(no_crank_json, "20"))
     replies = simulate(only: [], () => tasks.map_index(2, i => {
       wait(100us * Sim.below(200))
       if i == 0 { return open_job(ann, van) }
-      eve.put("/guides/no-crank", with_limit(no_crank_json, "30"))
+      eve.put("/guides/no-crank?replaces=2", with_limit(no_crank_json, "30"))
     }))
 
     expect replies[0].int_at("time_limit") == 10 * replies[0].int_at("guide_version")
@@ -691,7 +746,7 @@ test "a job from before there were limits has none, and replies as it did" {
 test "a mechanic sets or removes a job's limit, whatever its guide says, and may repeat either" {
   with_server(() => {
     (ann, other) = first_job()
-    _ = admin().put("/guides/no-crank", with_limit(no_crank_json, "45"))
+    _ = admin().put("/guides/no-crank?replaces=1", with_limit(no_crank_json, "45"))
     id = open_job(ann, 1).int_at("id")
     for limit in [1, 240, 20, 20] {
       expect set_limit(ann, id, "{limit}").int_at("time_limit") == limit
@@ -722,7 +777,8 @@ test "nobody else changes my job's limit" {
       expect remove_limit(other, id).status() == status
     }
 
-    expect admin().put("/guides/no-crank", with_limit(no_crank_json, "45")).status() == 200
+    expect admin().put("/guides/no-crank?replaces=1", with_limit(no_crank_json, "45")).status()
+      == 200
     expect ann.get("/jobs/{id}").body == before.body
   })
 }
@@ -848,7 +904,7 @@ test "a guide's limit turns the advice to a tow, until the mechanic removes it" 
     expect job.int_at("time_limit") == 45 and in_time(job) == (0, 0, true, 65)
     expect job.int_at("estimate.repair_percent") == 50 and job.int_at("estimate.minutes_left") == 35
 
-    _ = admin().put("/guides/long", with_limit(long_repair, "90"))
+    _ = admin().put("/guides/long?replaces=1", with_limit(long_repair, "90"))
     expect ann.get("/jobs/{job.int_at("id")}").body == job.body
     expect in_time(open_job(ann, 1, "long")) == (0, 50, false, none)
     expect open_with_limit(ann, "10", "long").int_at("time_limit") == 10
@@ -1174,6 +1230,8 @@ fn set_up_mechanic(name: Str) -> Customer {
     _ = mechanic.get("{list}?after={mechanic.get("{list}?limit=1").text_at("next")}")
   }
 
+  safety_step = `{"text":"Switch off","minutes":1,"tools":["spanners","multimeter"]}`
+  _ = publish(admin(), "/safety-steps/ignition-off", safety_step)
   Customer {
     people: [mechanic],
     staff: [admin()],
@@ -1258,7 +1316,7 @@ test "an editor whose token is replaced while they wait their turn doesn't publi
       wait(500ms * i)
       match i {
         0 => hold_up("select pg_advisory_xact_lock(hashtext('library'))")
-        1 => expect eve.put("/guides/no-crank", no_crank_json).status() == 401
+        1 => expect eve.put("/guides/no-crank?replaces=1", no_crank_json).status() == 401
         else => expect admin().post("/accounts/2/token", "").status() == 201
       }
     })
@@ -1283,7 +1341,7 @@ test "once a token's replacement is acknowledged, nothing more is saved with it"
         (1, 4) => _ = remove_limit(ann, id)
         (1, 5) => _ = al.post("/vans", `{"name":"Van 8","tools":[]}`)
         (1, 6) => _ = al.put("/vans/1/tools", `{"tools":[]}`)
-        (1, _) => _ = al.put("/guides/no-crank", no_crank_json)
+        (1, _) => _ = al.put("/guides/no-crank?replaces=1", no_crank_json)
         else =>
           expect admin().post("/accounts/{if route < 5 { 3 } else { 4 }}/token", "").status() == 201
       }

@@ -72,7 +72,7 @@ fn Club.act(edit self) {
   }
 }
 
-fn publish(path: Str, body: Str) { expect admin().put(path, body).status() == 200 }
+fn publish(path: Str, body: Str) { expect club.publish(admin(), path, body).status() == 200 }
 
 fn Club.publish_all(edit self) {
   @shared = random_book(edit @rng)
@@ -91,7 +91,8 @@ fn Club.publish_all(edit self) {
 fn Club.change_tools(edit self) {
   van = @rng.below(2)
   @vans[van] = tools.filter(_ => @rng.below(3) > 0)
-  publish("/vans/{van + 1}/tools", json.object().put("tools", @vans[van]).finish())
+  body = json.object().put("tools", @vans[van]).finish()
+  expect admin().put("/vans/{van + 1}/tools", body).status() == 200
 }
 
 fn random_limit(edit rng: Rng) -> TimeLimit? {

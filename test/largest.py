@@ -87,7 +87,7 @@ with running() as service:
     for level in range(6, 0, -1):
         put(f"/procedures/level-{level}", chart([f"level-{level + 1}"], 0, RETURN))
     timed("publish 2,000 steps", lambda: put("/guides/large", chart(["level-1"], 66, END)))
-    assert put("/guides/large", chart(["level-1"], 67, END), 422)["code"] == "too_long"
+    assert put("/guides/large?replaces=1", chart(["level-1"], 67, END), 422)["code"] == "too_long"
 
     token = service.hire("ann")
     tools = [name("tool", n) for n in range(500)]
@@ -147,4 +147,4 @@ with running() as service:
         if "version" not in reply:
             break
     assert reply["code"] == "library_full", reply
-    timed("vet a full library", lambda: put("/procedures/leaf-0", chart([], 99, RETURN)))
+    timed("vet a full library", lambda: put("/procedures/leaf-0?replaces=1", chart([], 99, RETURN)))

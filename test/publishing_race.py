@@ -17,6 +17,11 @@ def check(text, next_step, safety=()):
     }
 
 
+def publish(service, path, version, document):
+    query = f"?replaces={version - 1}" if version > 1 else ""
+    service.call(ADMIN, "PUT", path + query, document)
+
+
 def publish_round(service, n):
     """Each document's text is the round's number. The guide calls another procedure each round."""
     name = f"part-{n % 2}"
@@ -25,9 +30,9 @@ def publish_round(service, n):
         "call": {"type": "call", "procedure": name, "results": {"done": "end"}},
         "end": {"type": "end", "text": str(n), "outcome": "repaired"},
     }
-    service.call(ADMIN, "PUT", "/safety-steps/chocks", {"text": str(n), "minutes": 1})
-    service.call(ADMIN, "PUT", f"/procedures/{name}", {"title": "P", "start": "look", "steps": procedure})
-    service.call(ADMIN, "PUT", "/guides/guide", {"title": "G", "start": "call", "steps": guide})
+    publish(service, "/safety-steps/chocks", n, {"text": str(n), "minutes": 1})
+    publish(service, f"/procedures/{name}", (n + 1) // 2, {"title": "P", "start": "look", "steps": procedure})
+    publish(service, "/guides/guide", n, {"title": "G", "start": "call", "steps": guide})
 
 
 def work(service, van_id, number, is_done):
