@@ -960,6 +960,39 @@ test "the time used is the clock's or the answers', whichever is more, and is ro
   })
 }
 
+// Publishes "row", whose checks c1, c2 and so on take these minutes and lead to a repair. Returns
+// Ann, whose first job will be job 1.
+fn publish_row(minutes: [Int], safety: [Str] = []) -> TestClient {
+  var steps = json.object()
+  for at, usual in minutes {
+    check = json.object().put("type", "check").put("text", "Mend").put("minutes", usual)
+    results = json.object().put("done", "c{at + 2}")
+    steps = steps.object("c{at + 1}", check.put("safety", safety).object("results", results))
+  }
+
+  ending = json.object().put("type", "end").put("text", "Fixed").put("outcome", "repaired")
+  steps = steps.object("c{minutes.size + 1}", ending)
+  guide = json.object().put("title", "A row").put("start", "c1").object("steps", steps)
+  expect admin().put("/safety-steps/ignition-off", `{"text":"Off","minutes":5}`).status() == 200
+  expect admin().put("/guides/row", guide.finish()).status() == 200
+  _ = add_van("Van 7")
+  hire("ann", "mechanic")
+}
+
+test "no tow is advised during a repair that's on time" {
+  with_server(() => {
+    ann = publish_row([10])
+    _ = open_with_limit(ann, "15", "row")
+    wait(390s)
+    job = ann.get("/jobs/1")
+    expect in_time(job) == (6, 100, false, none) and job.int_at("estimate.minutes_left") == 10
+    wait(8m)
+    expect in_time(ann.get("/jobs/1")) == (14, 100, false, none)
+    wait(1m)
+    expect in_time(ann.get("/jobs/1")) == (15, 0, true, 16)
+  })
+}
+
 // ## Going back
 
 const lamps: Str = `
