@@ -119,6 +119,13 @@ data Way { chance: F64 = 1.0, visits: List<Visit> = [] }
 // A check that's carried out, with the safety steps that were done on getting to it.
 data Visit { path: Text, usual_minutes: Int, safety: List<Name>, done: List<Name> }
 
+fn World.usual_minutes(self, fork: Fork) -> Int {
+  past = fork.ways.map((name, _) => @past(fork.path, name))
+  seconds = fork.check.minutes * 60 + past.sum(count => count.seconds)
+  timings = 1 + past.sum(count => count.timed_jobs)
+  (seconds + 30 * timings) / (60 * timings)
+}
+
 // A way's `chance` is that of taking it and ending in a repair.
 fn World.add_ways(self, tree: Frozen<Tree>, done: [Name], so_far: Way, edit ways: List<Way>) {
   :fork(fork) =
@@ -131,11 +138,9 @@ fn World.add_ways(self, tree: Frozen<Tree>, done: [Name], so_far: Way, edit ways
   }
 
   past = fork.ways.map((name, _) => @past(fork.path, name))
-  seconds = check.minutes * 60 + past.sum(count => count.seconds)
-  timings = 1 + past.sum(count => count.timed_jobs)
   visit = Visit {
     path: fork.path,
-    usual_minutes: (seconds + 30 * timings) / (60 * timings),
+    usual_minutes: @usual_minutes(fork),
     safety: Set.of(check.safety).keys(),
     done,
   }
@@ -173,6 +178,20 @@ pub fn World.timed_ways(self, tree: Frozen<Tree>, done: [Name]) -> List<TimedWay
 
     timed
   })
+}
+
+// The whole minutes of the check or safety step that's shown here, or 0 if there's none.
+pub fn World.shown_minutes(self, tree: Frozen<Tree>, done: [Name]) -> Int {
+  :fork(fork) = tree else return 0
+  if not @has_tools(fork.check) { return 0 }
+  due = fork.check.safety.first_where(name => not done.has(name)) else return @usual_minutes(fork)
+  @safety_step(due).minutes
+}
+
+// Each way begins with the step that's shown, which has been under way for `spent` minutes.
+pub fn after_spending(ways: [TimedWay], shown_minutes: Int, spent: Int) -> List<TimedWay> {
+  still_charged = if shown_minutes == 0 { 0 } else { max(shown_minutes - spent, 1) }
+  ways.map(way => TimedWay { ..way, charged: way.charged - shown_minutes + still_charged })
 }
 
 pub fn chance_in_time(ways: [TimedWay], minutes: Int) -> F64 {

@@ -1,14 +1,14 @@
 // Plays a random day on the real server, and compares each reply with the model. Two mechanics work
 // on two guides that share their procedures, while the documents, the vans' tools and the jobs'
-// time limits change. They sometimes go back.
+// time limits change. They sometimes go back, and time passes.
 import json
 import random { Rng }
-import server/scenarios { Reply, TestClient, kill, start }
+import server/scenarios { Reply, TestClient, kill, start, wait }
 import ./advice { Advice }
 import ./branches { Branch, Count }
 import ./charts { Chart, TimeLimit }
 import ./club { admin }
-import ./model { TimedWay, Tree, World }
+import ./model { Tree, World }
 import ./names { Name }
 import ./random_books { Draft, one_of, random_book, tools }
 import ./books
@@ -23,7 +23,8 @@ type Job {
   book: books.Book,
   tree: Frozen<Tree>,
   limit: TimeLimit?,
-  opened_after: Moment,
+  opened_at: Moment,
+  turned_at: Moment,  // The time of its latest turn, or else of its opening.
   turn: Int = 1,
   done: List<Name> = [],
   standing: List<Given> = [],
@@ -51,14 +52,14 @@ pub fn play(seed: u32) {
 
   var day = Club { rng, mechanics, vans: [tools, tools], shared }
   day.publish_all()
-  for _ in 0..72 { day.act() }
+  for _ in 0..84 { day.act() }
   while day.open_jobs.pop() is some(job) { day.close(job) }
 }
 
 fn Club.act(edit self) {
   if @open_jobs.size < 3 { return @open() }
   at = @rng.below(@open_jobs.size)
-  match @rng.below(36) {
+  match @rng.below(42) {
     0..=2 => @publish_all()
     3..=4 => @change_tools()
     5 => {
@@ -68,6 +69,7 @@ fn Club.act(edit self) {
     6..=7 => @close(@open_jobs.remove(at))
     8..=10 => @change_limit(@open_jobs.remove(at))
     11..=16 => @go_back(@open_jobs.remove(at))
+    17..=22 => @wait_on(@open_jobs[at], 1s * @rng.below(900))
     else => @work_on(@open_jobs.remove(at))
   }
 }
@@ -114,12 +116,25 @@ fn Club.open(edit self) {
   (owner, guide) = (@rng.below(2), one_of(edit @rng, guide_names))
   draft = Draft { ..@shared, guide: @guides.get(guide) else panic("both are published") }
   book = draft.bound() else panic("random books are sound")
-  opened_after = Clock.now()
   reply = club.open_job(@mechanics[owner], owner + 1, guide)
   (tree, limit) = (model.write_out(book), draft.guide.time_limit)
-  job = Job { id: reply.int_at("id"), owner, guide, tree, book, limit, opened_after }
+  (id, opened_at) = (reply.int_at("id"), json.decode<Moment>(reply.json_at("opened_at")))
+  job = Job { id, owner, guide, tree, book, limit, opened_at, turned_at: opened_at }
   @compare(job, reply)
   @open_jobs.push(job)
+}
+
+// The clock alone never raises the chance in time, nor lowers it while the step has a minute left.
+fn Club.wait_on(self, job: Job, time: Duration) {
+  earlier = @mechanics[job.owner].get("/jobs/{job.id}")
+  wait(time)
+  later = @mechanics[job.owner].get("/jobs/{job.id}")
+  @compare(job, later)
+  if job.limit is none { return }
+
+  fall = earlier.int_at("estimate.in_time_percent") - later.int_at("estimate.in_time_percent")
+  usual_end = job.turned_at + 1m * @world_of(job).shown_minutes(job.tree, job.done)
+  expect if usual_end - Clock.now() >= 1m { fall == 0 } else { fall >= 0 }
 }
 
 fn Club.work_on(edit self, take job: Job) {
@@ -151,7 +166,7 @@ fn Club.work_on(edit self, take job: Job) {
   }
 
   reply = @send(job, answer, given.minutes)
-  job.turn += 1
+  @end_turn(edit job)
   job.standing.push(given)
   @compare(job, reply)
   @open_jobs.push(job)
@@ -162,7 +177,7 @@ fn Club.go_back(edit self, take job: Job) {
   if job.standing.pop() is some(given) {
     job.done = model.done_after_back(job.tree, job.done, given.confirmed)
     job.tree = given.at
-    job.turn += 1
+    @end_turn(edit job)
     job.taken_back.push(given)
     for reply in replies { @compare(job, reply) }
   } else {
@@ -177,16 +192,27 @@ fn Club.send(self, job: Job, answer: Str, minutes: Int?) -> Reply {
   @mechanics[job.owner].put("/jobs/{job.id}/answers/{job.turn}", body)
 }
 
+// A request takes a moment, so the model goes by the time that was saved with the turn.
+fn Club.end_turn(self, edit job: Job) {
+  listed = @mechanics[job.owner].get("/jobs/{job.id}/answers?limit=100")
+  job.turned_at = json.decode<Moment>(listed.json_at("items.{job.turn - 1}.recorded_at"))
+  expect job.turned_at.is_within_last(1s, Clock.now())
+  job.turn += 1
+}
+
+fn Club.world_of(self, job: Job) -> World {
+  World { book: job.book, van: Set.of(@vans[job.owner]), counts: @counts.get(job.guide) else Map() }
+}
+
 fn Club.compare(self, job: Job, reply: Reply) {
-  counts = @counts.get(job.guide) else Map()
-  world = World { book: job.book, van: Set.of(@vans[job.owner]), counts }
+  world = @world_of(job)
   (chance, minutes) = world.outlook(job.tree, job.done)
 
   // The reply's figures are rounded.
   expect (F64(reply.int_at("estimate.repair_percent")) - chance * 100.0).abs() < 0.5 + 1e-9
   expect (F64(reply.int_at("estimate.minutes_left")) - minutes).abs() < 0.5 + 1e-9
   expect reply.int_at("next.turn") == job.turn
-  compare_in_time(job, reply, world.timed_ways(job.tree, job.done))
+  compare_in_time(job, reply, world)
 
   (step, kind) = (reply.text_at("next.step"), reply.text_at("next.type"))
   match job.tree {
@@ -204,7 +230,7 @@ fn Club.compare(self, job: Job, reply: Reply) {
   }
 }
 
-fn compare_in_time(job: Job, reply: Reply, ways: [TimedWay]) {
+fn compare_in_time(job: Job, reply: Reply, world: World) {
   limit = job.limit else {
     for field in ["time_limit", "minutes_used", "in_time_percent", "limit_needed"] {
       expect not reply.contains(field)
@@ -216,8 +242,13 @@ fn compare_in_time(job: Job, reply: Reply, ways: [TimedWay]) {
   expect reply.int_at("time_limit") == limit
   used = reply.int_at("estimate.minutes_used")
   answered = job.standing.sum(given => given.minutes else 0)
-  expect answered <= used <= max(answered, (Clock.now() - job.opened_after).seconds() / 60)
+  expect answered <= used <= max(answered, (Clock.now() - job.opened_at).seconds() / 60)
 
+  ways = model.after_spending(
+    world.timed_ways(job.tree, job.done),
+    world.shown_minutes(job.tree, job.done),
+    spent: used - max(answered, (job.turned_at - job.opened_at).seconds() / 60),
+  )
   percents = List.filled_by(241, other => model.chance_in_time(ways, max(other - used, 0)) * 100.0)
   in_time = reply.int_at("estimate.in_time_percent")
   expect (F64(in_time) - percents[limit]).abs() < 0.5 + 1e-9
