@@ -1,13 +1,14 @@
 # Notes
 
 ## Open questions
-The ticket on taking back an answer leaves these open. Each has the answer that the program gives today.
+Each has the answer that the program gives today.
 
-- **Does going back restore a safety step that a check undid?** No, since rule 1 outranks the ticket.
-  Taking back "the engine starts" doesn't switch the ignition off. The job returns to that check, and
-  asks for its safety step again.
-- **Does going back from a check that I haven't answered undo its `undoes`?** Yes, if its own safety
-  steps were done. It may have been shown and begun, as with a skip. That can cost an extra confirmation.
+- **Is `limit_needed` 17 or 18 just after the confirmation in the ticket's case 4?** It's 17. The case
+  says "the same" as before it, which is 18. But by the ticket's rule, 7 minutes are used and only the
+  10 minute check is still charged, so a limit of 17 lifts the tow. `in_time_percent` does stay 0.
+- **Is the wait for a missing tool taken off the step that's then shown?** Yes, since the charge goes by
+  the latest turn, and adding a tool to a van isn't one. Until the next turn, the chance in time can
+  then be too high.
 
 ## Rules that must always hold
 1. I'm never sent to a check before its safety steps are done.
@@ -19,13 +20,15 @@ The ticket on taking back an answer leaves these open. Each has the answer that 
 7. Nobody else records on my job, and only editors change a guide.
 8. Once a token has been replaced, nothing more is saved with it.
 9. The chance in time never counts on work that, at the usual times, doesn't fit in the time that I
-   have left, safety steps included.
+   have left, safety steps included. Of the step that I'm shown, that's the part that's still to do.
 10. More time never lowers that chance. It's never above the chance of a repair, and equals it when
     every way fits.
 11. Nobody else changes my job's limit, not even by publishing a guide.
 12. An answer that I took back never moves anyone's odds or usual times.
 13. One tap on Back takes back one answer at most, however often or late my phone sends it.
 14. A publish never replaces a version other than the one that its editor named.
+15. The clock alone never raises my chance in time, nor lowers it while the step that I'm shown has a
+    minute or more of its rounded usual time left.
 
 ## Other rules
 Estimates
@@ -55,10 +58,10 @@ Time limits
   long fits, so a job that's at an ending keeps its chance, however late it is.
 - The chance in time has the same ways, odds and endings as the chance of a repair. No check is skipped
   to save time, and one that the van lacks tools for takes none.
-- On a way, each check takes its usual time to the nearest minute, with halves rounded up. The current
-  check is charged in full.
-- So is each of a check's safety steps, unless it would be done on every way from the current step to
-  that check, whether they fit or not. Each place that calls a procedure is judged by itself.
+- On a way, each check takes its usual time to the nearest minute, with halves rounded up.
+- Each of a check's safety steps is charged too, unless it would be done on every way from the current
+  step to that check, whether they fit or not. Each place that calls a procedure is judged by itself.
+- While missing tools are shown, no step is under way, so every step is charged in full.
 
 Jobs
 - A mechanic may use any van, and may close a job at any step. It then counts as far as it got.
@@ -82,6 +85,8 @@ Jobs
 Going back
 - A `back` takes back the latest result, skip or confirmation that stands, even at an ending, and returns
   to its step. It uses up a turn, has no timing and is never itself taken back.
+- It doesn't restore a safety step that a check undid. Leaving a check that isn't answered undoes its
+  `undoes` too, if its own safety steps were done, since it may have been begun.
 - A confirmation still stands after a check has undone its safety step. So going back over it takes a
   tap, though that safety step may be the one that's already shown.
 - The answer after a `back` is timed from that `back`. But once a check's result or skip has been taken

@@ -72,6 +72,10 @@ her two answers taken 5 minutes, the estimate would have been:
 then goes by that. `limit_needed` is the smallest limit that would lift that advice, if there is one.
 `repair_percent` and `minutes_left` ignore the limit, and so does the next step.
 
+For `in_time_percent` and `limit_needed`, the check or safety step that's shown is charged its whole
+minutes, less what `minutes_used` has grown by since the latest turn, or else since the opening. It's
+charged at least 1 minute until it's answered, unless it takes none. Later steps are charged in full.
+
 ## Routes
 Send a token as `Authorization: Bearer`. An admin may also do what an editor does. A list takes
 `?limit=`, and `?after=` with the `next` of its last page. A `POST` may have an `Idempotency-Key`,
@@ -190,14 +194,15 @@ tested, by replacing it while a write waits.
 **9. The chance in time only counts on work that fits.** This is mostly only tested: what each check
 and safety step is charged, which ways then fit, and the minutes used. Tests on random guides compare
 it with a plain model that lists each way. Proved (src/jobs.stet, src/advice.stet): the time left that
-it goes by is the job's own limit, less the `minutes_used` that are shown.
+it goes by is the job's own limit, less the `minutes_used` that are shown. What's taken off the step
+that's shown is their growth since the latest turn, short of that step's last minute.
 
 Each check's usual time is rounded to the nearest minute first. So ten checks of 1.4 minutes fit in a
 limit of 10.
 
 **10. More time never lowers that chance.** Proved (src/chances.stet, src/advice.stet), for the same
 answers, van and counts, and through all rounding:
-- More time left never shows a lower chance in time, or brings on a tow.
+- A higher limit never shows a lower chance in time, or brings on a tow.
 - The chance in time is never above the chance of a repair.
 - Another limit lifts the advice to tow exactly if it's at least `limit_needed`. If that's left out,
   none does.
@@ -229,6 +234,12 @@ sending it again with the same turn number saves nothing. The database keeps one
 succeeds if the version that the database gives it is the one after `replaces`, or 1 if there's none
 (src/library.stet). That a refused one saves nothing, that just one of several at once gets through, and
 `Document-Version` are only tested.
+
+**15. The clock never raises the chance in time, nor lowers it while I'm on time.** Proved
+(src/advice.stet), for the same answers, limit, van and counts: as `minutes_used` grows, that chance
+never rises, and stays the same while the growth since the latest turn is under the shown step's
+minutes. Working out those minutes, `minutes_used` and the latest turn's time is only tested, on random
+days with waits.
 
 The database's rules are checked at each commit, whoever sends it, and refuse a truncate too. They
 don't bind someone who can alter a table. The largest guide that the limits allow is tested, at its

@@ -1,6 +1,5 @@
 // An estimate as the mechanic sees it.
 import json { Json }
-import ./chances { Chance }
 import ./charts { TimeLimit, max_time_limit }
 import ./estimates { Estimate }
 
@@ -8,8 +7,26 @@ import ./estimates { Estimate }
 pub data TowPolicy { below_percent: Threshold = 30 }
 pub type Threshold = Int where 1 <= it <= 100
 
-// A job's time limit, and the whole minutes that it has used, which may be more.
-pub data Budget { limit: TimeLimit, used: Size }
+// A job's time limit, and the whole minutes that it has used, which may be more. `on_step` is how
+// many of those it has used since its latest turn.
+pub data Budget { limit: TimeLimit, used: Size, on_step: Size } where on_step <= used
+
+// Whether a way fits in the time left. `way` is its minutes in full, of which `shown` are for the
+// step that's shown.
+spec fn Budget.fits(self, way: Int, shown: Int) -> Bool {
+  still_charged = if shown == 0 { 0 } else { max(shown - @on_step, 1) }
+  way - shown + still_charged <= max(@limit - @used, 0)
+}
+
+// Returns the minutes of the longest way that fits. Each begins with the step that's shown, so the
+// time that's been spent on that is given back, short of its last minute.
+fn Budget.longest_way(self, shown_minutes: Size) -> Size {
+  claim every way: Int {
+    if way >= shown_minutes { (way <= result) == @fits(way, shown_minutes) }
+  }
+
+  max(@limit - @used + min(@on_step, max(shown_minutes - 1, 0)), 0)
+}
 
 // The optional fields are only for a job that has a time limit.
 pub data Advice is Json {
@@ -32,7 +49,8 @@ pub fn advise(estimate: Estimate, policy: TowPolicy, budget: Budget? = none) -> 
   claim result.repair_percent == percent(estimate.repair.overall)
   claim result.minutes_used == budget?.used
   claim if budget is some(time) {
-    result.in_time_percent == some(percent(estimate.repair.within[max(time.limit - time.used, 0)]))
+    result.in_time_percent
+      == some(percent(estimate.repair.within[time.longest_way(estimate.shown_minutes)]))
   } else {
     result.in_time_percent is none and result.limit_needed is none
   }
@@ -47,11 +65,8 @@ pub fn advise(estimate: Estimate, policy: TowPolicy, budget: Budget? = none) -> 
     recommend_tow: repair_percent < policy.below_percent,
   }
 
-  in_time_percent = percent_in_time(estimate.repair, time)
-  proof percent_keeps_order(
-    estimate.repair.within[max(time.limit - time.used, 0)],
-    estimate.repair.overall,
-  )
+  in_time_percent = percent_in_time(estimate, time)
+  proof percent_keeps_order(chance_in_time(estimate, time), estimate.repair.overall)
   recommend_tow = in_time_percent < policy.below_percent
   Advice {
     repair_percent,
@@ -59,33 +74,33 @@ pub fn advise(estimate: Estimate, policy: TowPolicy, budget: Budget? = none) -> 
     minutes_used: time.used,
     in_time_percent,
     recommend_tow,
-    limit_needed: if recommend_tow {
-      limit_needed(estimate.repair, policy, time.used)
-    } else {
-      none
-    },
+    limit_needed: if recommend_tow { limit_needed(estimate, policy, time) } else { none },
   }
 }
 
 // Returns the smallest limit at which no tow would be recommended.
-fn limit_needed(repair: Chance, policy: TowPolicy, used: Size) -> TimeLimit? {
+fn limit_needed(estimate: Estimate, policy: TowPolicy, now: Budget) -> TimeLimit? {
   claim if result is some(limit) {
-    percent_in_time(repair, Budget { limit, used }) >= policy.below_percent
+    percent_in_time(estimate, Budget { ..now, limit }) >= policy.below_percent
   }
 
   claim every limit in 1..(result else max_time_limit + 1) {
-    percent_in_time(repair, Budget { limit, used }) < policy.below_percent
+    percent_in_time(estimate, Budget { ..now, limit }) < policy.below_percent
   }
 
   for limit in 1..=max_time_limit {
-    if percent_in_time(repair, Budget { limit, used }) >= policy.below_percent { return limit }
+    if percent_in_time(estimate, Budget { ..now, limit }) >= policy.below_percent { return limit }
   }
 
   none
 }
 
-fn percent_in_time(repair: Chance, budget: Budget) -> Int {
-  percent(repair.within[max(budget.limit - budget.used, 0)])
+fn chance_in_time(estimate: Estimate, budget: Budget) -> F64 {
+  estimate.repair.within[budget.longest_way(estimate.shown_minutes)]
+}
+
+fn percent_in_time(estimate: Estimate, budget: Budget) -> Int {
+  percent(chance_in_time(estimate, budget))
 }
 
 fn percent(chance: F64) -> Int {
@@ -108,7 +123,7 @@ pub proof fn more_time_never_hurts(
   less: Budget,
   more: Budget,
 ) {
-  require less.limit - less.used <= more.limit - more.used
+  require less.limit - less.used <= more.limit - more.used, less.on_step <= more.on_step
   claim if advise(estimate, policy, less) returns hurried
       and advise(estimate, policy, more) returns relaxed {
     hurried.in_time_percent is some(lower)
@@ -117,10 +132,27 @@ pub proof fn more_time_never_hurts(
       and (hurried.recommend_tow or not relaxed.recommend_tow)
   }
 
-  percent_keeps_order(
-    estimate.repair.within[max(less.limit - less.used, 0)],
-    estimate.repair.within[max(more.limit - more.used, 0)],
-  )
+  percent_keeps_order(chance_in_time(estimate, less), chance_in_time(estimate, more))
+}
+
+// Between two turns, the clock never raises the chance in time. Nor does it lower it while the step
+// that's shown has a minute left.
+pub proof fn clock_only_counts_overtime(
+  estimate: Estimate,
+  policy: TowPolicy,
+  earlier: Budget,
+  later: Budget,
+) {
+  require later.limit == earlier.limit
+  require later.used - earlier.used == later.on_step - earlier.on_step, later.used >= earlier.used
+  claim if advise(estimate, policy, earlier) returns first
+      and advise(estimate, policy, later) returns second {
+    first.in_time_percent is some(before)
+      and second.in_time_percent is some(after)
+      and if later.on_step < estimate.shown_minutes { after == before } else { after <= before }
+  }
+
+  percent_keeps_order(chance_in_time(estimate, later), chance_in_time(estimate, earlier))
 }
 
 // Another limit lifts the advice to tow exactly if it's at least the one that's said to be needed.
@@ -140,14 +172,14 @@ pub proof fn needed_limit_is_right(
   }
 
   prove every needed in 1..=limit {
-    if percent_in_time(estimate.repair, Budget { ..now, limit: needed }) returns lower
-        and percent_in_time(estimate.repair, Budget { ..now, limit }) returns higher {
+    if percent_in_time(estimate, Budget { ..now, limit: needed }) returns lower
+        and percent_in_time(estimate, Budget { ..now, limit }) returns higher {
       lower <= higher
     }
   } by {
     percent_keeps_order(
-      estimate.repair.within[max(needed - now.used, 0)],
-      estimate.repair.within[max(limit - now.used, 0)],
+      chance_in_time(estimate, Budget { ..now, limit: needed }),
+      chance_in_time(estimate, Budget { ..now, limit }),
     )
   }
 }

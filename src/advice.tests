@@ -19,7 +19,7 @@ expect advise(estimate_of([(0.294, 0)]), TowPolicy {}).recommend_tow
 
 // Returns the chance in time, whether to tow, and the limit that's needed.
 fn timed(ways: [(F64, Size)], limit: TimeLimit, used: Size) -> (Int?, Bool, TimeLimit?) {
-  advice = advise(estimate_of(ways), TowPolicy {}, Budget { limit, used })
+  advice = advise(estimate_of(ways), TowPolicy {}, Budget { limit, used, on_step: 0 })
   (advice.in_time_percent, advice.recommend_tow, advice.limit_needed)
 }
 

@@ -14,6 +14,7 @@ import ./walks { Walk }
 pub data Estimate {
   repair: Chance = Chance.zero(),
   minutes_left: F64 = 0.0,  // Until the guide ends either way, or the van's tools run out.
+  shown_minutes: Size = 0,  // What each way is charged for the step that's shown.
 }
 
 pub fn estimate(walk: Walk, van: Set<Name>, counts: Map<Branch, Count>) -> Estimate {
@@ -68,7 +69,7 @@ pub fn estimate(walk: Walk, van: Set<Name>, counts: Map<Branch, Count>) -> Estim
     )
   }
 
-  forecast.total
+  Estimate { ..forecast.total, shown_minutes: forecast.shown_minutes(walk) }
 }
 
 fn slots_of(names: [Name]) -> Map<Name, Size> {
@@ -250,17 +251,25 @@ fn Forecast.pour_check(edit self, path: Str, check: Check, take flow: Flow, edit
     flow.may_be_due[slot] = false
   }
 
-  counts = check.results.map((name, _) => @count(path, name))
+  counts = @counts_of(path, check)
   usual = usual_minutes(check, counts)
   @total.minutes_left += flow.chance.overall * usual
-  whole_minutes = usual.round().to_int() else panic("a check's time is limited")
-  flow.chance.delay(safety_minutes + whole_minutes)
+  flow.chance.delay(safety_minutes + whole_minutes(usual))
   @undo_safety(check, edit flow)
 
   // Each result gets one job more than it has had, so one that's never been seen isn't ruled out.
   jobs = counts.sum(count => count.jobs + 1)
   for at, next in check.results.values() {
     add_share(edit flows, next, flow, F64(counts[at].jobs + 1) / F64(jobs))
+  }
+}
+
+fn Forecast.shown_minutes(self, walk: Walk) -> Size {
+  match (walk.instruction(@van), @book.step(walk.cursor.at)) {
+    (:safety(shown), _) => @book.safety_step(shown.name).minutes
+    (:check(_), :check(check)) =>
+      whole_minutes(usual_minutes(check, @counts_of(walk.cursor.path(), check)))
+    else => 0
   }
 }
 
@@ -278,10 +287,18 @@ fn usual_minutes(check: Check, counts: [Count]) -> F64 {
   F64(seconds) / 60.0 / F64(1 + counts.sum(count => count.timed_jobs))
 }
 
+fn whole_minutes(minutes: F64) -> Size {
+  minutes.round().to_int() else panic("a check's time is limited")
+}
+
 // A repair doesn't always hold, so it goes by the outcomes, with the editor's word as one job.
 fn Forecast.repair_rate(self, path: Str) -> F64 {
   repaired = @count(path, Outcome.repaired.name).jobs + 1
   F64(repaired) / F64(repaired + @count(path, Outcome.towed.name).jobs)
+}
+
+fn Forecast.counts_of(self, path: Str, check: Check) -> List<Count> {
+  check.results.map((name, _) => @count(path, name))
 }
 
 fn Forecast.count(self, step: Str, name: Str) -> Count {

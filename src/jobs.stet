@@ -66,6 +66,10 @@ data Job is Row {
   time_limit: TimeLimit?,
 }
 
+fn Job.last_turn_at(self, history: [Entry]) -> Moment {
+  history.last()?.recorded_at else @opened_at
+}
+
 fn find_job(edit tx: Tx, mechanic: Mechanic, id: Int) -> Job {
   error.found(tx.find<Job>(access.own_jobs(mechanic), id))
 }
@@ -216,7 +220,7 @@ fn record_answer(mechanic: Mechanic, edit tx: Tx, id: Int, turn: Int, new: NewAn
   step = if new.answer == :back { walk.cursor.path() } else { asked_at }
 
   now = database_time(edit tx)
-  gap = now - (history.last()?.recorded_at else job.opened_at)
+  gap = now - job.last_turn_at(history)
   is_timed = new.minutes is not none or entries.is_clocked(new.answer, step, history)
   seconds = if is_timed { entries.time_taken(new.minutes, gap) } else { none }
   entry = Entry { turn, step, answer: json.AsText(new.answer), seconds, recorded_at: now }
@@ -393,6 +397,10 @@ fn show_job(mechanic: Mechanic, edit tx: Tx, id: Int) -> JobView {
         last entries.of_job(_, _, id) returned history
           and last database_time returned now
           and time.used == entries.minutes_used(history, now - job.opened_at)
+          and time.used - time.on_step == min(
+            time.used,
+            entries.minutes_used(history, job.last_turn_at(history) - job.opened_at),
+          )
       }
   }
 
@@ -418,7 +426,11 @@ fn show_job(mechanic: Mechanic, edit tx: Tx, id: Int) -> JobView {
 
 fn budget_of(edit tx: Tx, job: Job, history: [Entry]) -> Budget? {
   limit = try job.time_limit
-  Budget { limit, used: entries.minutes_used(history, database_time(edit tx) - job.opened_at) }
+  used = entries.minutes_used(history, database_time(edit tx) - job.opened_at)
+  used_at_turn = entries.minutes_used(history, job.last_turn_at(history) - job.opened_at)
+
+  // If the clock has been set back, the minutes used haven't grown.
+  Budget { limit, used, on_step: max(used - used_at_turn, 0) }
 }
 
 fn show_changed_job(mechanic: Mechanic, edit tx: Tx, id: Int) -> JobView? {

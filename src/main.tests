@@ -7,7 +7,7 @@ import sql
 import tasks
 import server/access_test { Customer }
 import server/db { Schema }
-import server/scenarios { Reply, TestClient, anonymous, kill, start, wait }
+import server/scenarios { Reply, TestClient, anonymous, kill, move_clock, start, wait }
 import server/test_db
 import server/two_worlds
 import ./advice
@@ -938,7 +938,9 @@ test "a check is charged its usual time, against what the clock has left" {
     wait(270s)
     expect in_time(ann.get("/jobs/{id}")) == (4, 100, false, none)
     wait(1m)
-    expect in_time(ann.get("/jobs/{id}")) == (5, 0, true, 11)
+    expect in_time(ann.get("/jobs/{id}")) == (5, 100, false, none)
+    wait(5m)
+    expect in_time(ann.get("/jobs/{id}")) == (10, 0, true, 11)
   })
 }
 
@@ -990,6 +992,65 @@ test "no tow is advised during a repair that's on time" {
     expect in_time(ann.get("/jobs/1")) == (14, 100, false, none)
     wait(1m)
     expect in_time(ann.get("/jobs/1")) == (15, 0, true, 16)
+  })
+}
+
+test "waiting doesn't make a check fit that didn't" {
+  with_server(() => {
+    ann = publish_row([10])
+    _ = open_with_limit(ann, "9", "row")
+    for (time, used, needed) in [(30s, 0, 10), (6m, 6, 10), (4m, 10, 11)] {
+      wait(time)
+      expect in_time(ann.get("/jobs/1")) == (used, 0, true, needed)
+    }
+  })
+}
+
+test "a step is only charged less once the clock has caught up with the answers' minutes" {
+  with_server(() => {
+    ann = publish_row([10, 10])
+    _ = open_with_limit(ann, "19", "row")
+    _ = answer(ann, 1, [with_minutes(found("done"), 10)])
+    wait(390s)
+    expect in_time(ann.get("/jobs/1")) == (10, 0, true, 20)
+    wait(7m)
+    expect in_time(ann.get("/jobs/1")) == (13, 0, true, 20)
+  })
+}
+
+test "time at a safety step isn't taken off its check" {
+  with_server(() => {
+    ann = publish_row([10], safety: ["ignition-off"])
+    _ = open_with_limit(ann, "15", "row")
+    wait(270s)
+    expect in_time(ann.get("/jobs/1")) == (4, 100, false, none)
+    wait(3m)
+    expect in_time(ann.get("/jobs/1")) == (7, 0, true, 18)
+
+    // Once it's confirmed, it's no longer charged its last minute.
+    expect in_time(answer(ann, 1, [ignition_off])) == (7, 0, true, 17)
+    expect in_time(set_limit(ann, 1, "17")) == (7, 100, false, none)
+  })
+}
+
+test "time at a check that the van has no tools for isn't taken off the way round" {
+  with_server(() => {
+    (ann, id) = first_job()
+    _ = admin().put("/vans/1/tools", `{"tools":["jump-pack","spanners"]}`)
+    expect in_time(set_limit(ann, id, "18")) == (0, 38, false, none)
+    wait(90s)
+    expect in_time(ann.get("/jobs/{id}")) == (1, 13, true, 19)
+  })
+}
+
+test "a clock that's set back doesn't charge a step more than its minutes" {
+  with_server(() => {
+    ann = publish_row([10, 10])
+    _ = open_with_limit(ann, "15", "row")
+    wait(8m)
+    _ = answer(ann, 1, [with_minutes(found("done"), 1)])
+    move_clock(0s - 150s)
+    expect in_time(ann.get("/jobs/1")) == (5, 100, false, none)
   })
 }
 
