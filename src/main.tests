@@ -1299,6 +1299,43 @@ test "a job that was open before there was a way back can go back" {
   })
 }
 
+// ## Timings
+
+fn timings(mechanic: TestClient, job_id: Int) -> List<Int?> {
+  listed = json.parse(mechanic.get("/jobs/{job_id}/answers").body)
+  listed.at("items").items().map(item => item.at("seconds").opt_int())
+}
+
+// Returns `jobs`, `timed_jobs` and `seconds` for the step's only branch that has been taken.
+fn counted(guide: Str, step: Str) -> (Int, Int, Int) {
+  page = admin().get("/guides/{guide}/branches")
+  totals = json.decode<List<counts.Total>>(page.json_at("items"))
+  [total] = totals.filter(total => total.branch.value.step == step) else panic("it has one branch")
+  count = total.count.value
+  (count.jobs, count.timed_jobs, count.seconds)
+}
+
+test "one forgotten job doesn't turn everyone's advice to a tow" {
+  with_server(() => {
+    ann = publish_row([2])
+    _ = publish(admin(), "/guides/row", with_limit(admin().get("/guides/row").body, "20"))
+    for id in 1..=10 {
+      _ = open_job(ann, 1, "row")
+      _ = answer(ann, id, [with_minutes(found("done"), 2)])
+      _ = close(ann, id, "repaired")
+    }
+
+    _ = open_job(ann, 1, "row")
+    wait(239m)
+    _ = answer(ann, 11, [found("done")])
+    _ = close(ann, 11, "repaired")
+
+    job = open_job(ann, 1, "row")
+    expect job.int_at("estimate.minutes_left") == 2 and in_time(job) == (0, 100, false, none)
+    expect timings(ann, 11) == [none] and counted("row", "c1") == (11, 10, 1_200)
+  })
+}
+
 // ## The whole service
 
 test "a random day at the club agrees with the model" (seed: u32) {
