@@ -29,6 +29,7 @@ Each has the answer that the program gives today.
 14. A publish never replaces a version other than the one that its editor named.
 15. The clock alone never raises my chance in time, nor lowers it while the step that I'm shown has a
     minute or more of its rounded usual time left.
+16. Only `minutes` that I gave, or a gap that README.md's rules accept, becomes a check's timing.
 
 ## Other rules
 Estimates
@@ -36,8 +37,8 @@ Estimates
   new check's results are equally likely, and a new guide's advice rests on no evidence.
 - A check's time is the mean of its timings, with the editor's minutes as one of them. A safety step
   always takes the editor's minutes, and is only charged where it isn't already done.
-- An answer is timed from the one before, unless the mechanic gives `minutes`. A gap of over four
-  hours isn't used as a timing.
+- A timing is settled as its answer is saved. One that an older build saved still counts, even if it's
+  outside today's bounds.
 - At an ending that expects a repair, the chance is the share of jobs there that were repaired, with
   the editor's word as one more. At one that expects a tow it's 0, whatever past jobs did.
 - A check needs the tools of its safety steps too. If the van lacks one, the estimate takes the way

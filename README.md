@@ -60,6 +60,16 @@ She'd be at `starter` again, and be asked first to switch the ignition off, sinc
 Going back never makes a safety step done. The job's list of answers keeps every turn, and one that was
 taken back has `"taken_back": true`. It isn't counted, and its time leaves the answers' total.
 
+## How answers are timed
+A check's usual time is learned from finished jobs. Any `minutes` that come with an answer always count.
+Without them, the clock can only guess, by the whole seconds since the turn before, or else since the
+opening. It doesn't time:
+- Any answer whose gap is over four hours.
+- A result or skip whose gap is over three times the check's minutes plus 10 minutes. Those are the
+  editor's minutes, in the job's own version.
+
+Such an answer is still accepted and counted on its branch.
+
 ## A time limit
 A job may have a `time_limit` of 1 to 240 minutes, counted from its opening. It takes its guide's,
 unless `POST /jobs` has one, and its mechanic can change it while it's open. Had Ann's been 19, and

@@ -6,7 +6,7 @@ import server/db { Page, PageRequest, Tx }
 import ./access { Mechanic }
 import ./charts { Minutes, max_minutes }
 import ./transcripts
-import ./walks { Answer }
+import ./walks { Answer, Walk }
 
 pub type Seconds = Int where 0 <= it <= max_minutes * 60
 
@@ -29,16 +29,23 @@ pub fn time_taken(reported: Minutes?, since_last_answer: Duration) -> Seconds? {
 expect time_taken(3, 9h) == 180 and time_taken(none, 90s) == 90 and time_taken(none, 4h) == 14_400
 expect time_taken(none, 4h + 1s) is none and time_taken(none, 0s - 5s) is none
 
-// Whether the clock can time this answer at this step. A guide can't loop, so an earlier result or
-// skip there has been taken back, and the clock would only time the second tap.
-pub fn is_clocked(answer: Answer, step: Str, history: [Entry]) -> Bool {
+// Whether the clock can time this as the walk's next answer. A guide can't loop, so an earlier
+// result or skip there has been taken back, and the clock would only time the second tap.
+pub fn is_clocked(answer: Answer, walk: Walk, history: [Entry], gap: Duration) -> Bool {
+  step = walk.cursor.path()
   match answer {
     :safety(_) => true
-    :result(_) | :skip =>
-      not history.any(entry => entry.answer.value is :result(_) | :skip and entry.step == step)
+    :result(_) | :skip => walk.cursor.book.step(walk.cursor.at) is :check(check)
+      and is_likely(gap, check.minutes)
+      and not history.any(entry => entry.answer.value is :result(_) | :skip and entry.step == step)
     :back => false
   }
 }
+
+// Far longer than the editor expects, and the job was probably forgotten.
+fn is_likely(gap: Duration, expected: Minutes) -> Bool { gap.seconds() <= (3 * expected + 10) * 60 }
+
+expect is_likely(960s + 999ms, 2) and not is_likely(961s, 2)
 
 // Returns the results, skips and confirmations that haven't been taken back, in order.
 pub fn standing(history: [Entry]) -> List<Entry> {

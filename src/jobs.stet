@@ -228,14 +228,15 @@ fn record_answer(mechanic: Mechanic, edit tx: Tx, id: Int, turn: Int, new: NewAn
   }
 
   var walk = replay(edit tx, job, history)
+  now = database_time(edit tx)
+  gap = now - job.last_turn_at(history)
+  is_timed = new.minutes is not none or entries.is_clocked(new.answer, walk, history, gap)
+  seconds = if is_timed { entries.time_taken(new.minutes, gap) } else { none }
+
   asked_at = walk.cursor.path()
   walk.record(new.answer) catch Refusal(refusal) { fail refusals.of_answer(refusal) }
   step = if new.answer == :back { walk.cursor.path() } else { asked_at }
 
-  now = database_time(edit tx)
-  gap = now - job.last_turn_at(history)
-  is_timed = new.minutes is not none or entries.is_clocked(new.answer, step, history)
-  seconds = if is_timed { entries.time_taken(new.minutes, gap) } else { none }
   entry = Entry { turn, step, answer: json.AsText(new.answer), seconds, recorded_at: now }
   access.hold_token(edit tx, mechanic.user)
   entries.add(edit tx, mechanic, id, entry)

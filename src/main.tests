@@ -1336,6 +1336,57 @@ test "one forgotten job doesn't turn everyone's advice to a tow" {
   })
 }
 
+test "the clock times a result or a skip only within its bounds, and minutes always count" {
+  with_server(() => {
+    (ann, _) = first_job()
+    cases: List<(Int, Duration, Int?)> = [
+      (2, 960s, 960),
+      (2, 961s, none),
+      (0, 600s, 600),
+      (0, 601s, none),
+      (100, 14_400s, 14_400),
+      (100, 14_401s, none),
+    ]
+    body = each(found("done"), skip)
+    for (usual, gap, seconds) in cases {
+      guide = one_check.replace(`"minutes": 5`, "\"if_skipped\": \"fixed\", \"minutes\": {usual}")
+      expect publish(admin(), "/guides/short", guide).status() == 200
+      for minutes in [none, some(0), some(239)] {
+        id = open_job(ann, 1, "short").int_at("id")
+        wait(gap)
+        _ = answer(ann, id, [minutes.map(given => with_minutes(body, given)) else body])
+        expect timings(ann, id) == [minutes.map(given => given * 60) else seconds]
+      }
+    }
+  })
+}
+
+test "the longest timing goes by the editor's minutes in the job's own version" {
+  with_server(() => {
+    ann = publish_row([2])
+    for _ in 1..=2 { _ = open_job(ann, 1, "row") }
+    _ = answer(ann, 1, [with_minutes(found("done"), 200)])
+    _ = close(ann, 1, "repaired")
+    longer = admin().get("/guides/row").body.replace(`"minutes":2`, `"minutes":100`)
+    _ = publish(admin(), "/guides/row", longer)
+    _ = open_job(ann, 1, "row")
+
+    wait(961s)
+    for id in [2, 3] { _ = answer(ann, id, [found("done")]) }
+    expect timings(ann, 2) == [none] and timings(ann, 3) == [961]
+  })
+}
+
+test "a safety confirmation is timed by any gap of up to four hours" {
+  with_server(() => {
+    (ann, id) = first_job()
+    seconds = each(2, 14_400)
+    wait(1s * seconds)
+    _ = answer(ann, id, [ignition_off])
+    expect timings(ann, id) == [seconds]
+  })
+}
+
 // ## The whole service
 
 test "a random day at the club agrees with the model" (seed: u32) {
