@@ -1336,6 +1336,24 @@ test "one forgotten job doesn't turn everyone's advice to a tow" {
   })
 }
 
+test "answers that arrive together don't make checks look instant" {
+  with_server(() => {
+    ann = publish_row([10, 10, 10])
+    _ = open_job(ann, 1, "row")
+    for gap in [1_800s, 1s, 1s] {
+      wait(gap)
+      _ = answer(ann, 1, [found("done")])
+    }
+
+    _ = close(ann, 1, "repaired")
+    _ = open_with_limit(ann, "22", "row")
+    job = answer(ann, 2, [with_minutes(found("done"), 10)])
+    expect job.int_at("estimate.minutes_left") == 20 and in_time(job) == (10, 0, true, 30)
+    expect counted("row", "c1") == (1, 1, 1_800)
+    for step in ["c2", "c3"] { expect counted("row", step) == (1, 0, 0) }
+  })
+}
+
 test "the clock times a result or a skip only within its bounds, and minutes always count" {
   with_server(() => {
     (ann, _) = first_job()
