@@ -208,7 +208,7 @@ fn record_answer(mechanic: Mechanic, edit tx: Tx, id: Int, turn: Int, new: NewAn
         and last database_time returned now
         and entry.recorded_at == now
         and seconds == (now - (history.last()?.recorded_at else job.opened_at)).seconds()
-        and seconds <= 60 * min(3 * check.minutes + 10, 240)
+        and 5 <= seconds <= 60 * min(3 * check.minutes + 10, 240)
     }
   }
 

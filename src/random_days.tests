@@ -32,7 +32,7 @@ type Job {
 }
 
 // A confirmation names its safety step, and a result or a skip its branch.
-data Given { turn: Int, at: Frozen<Tree>, minutes: Int?, confirmed: Name?, branch: Branch? }
+data Given { turn: Int, at: Frozen<Tree>, seconds: Int?, confirmed: Name?, branch: Branch? }
 
 type Club {
   rng: Rng,
@@ -139,8 +139,10 @@ fn Club.wait_on(self, job: Job, time: Duration) {
 
 fn Club.work_on(edit self, take job: Job) {
   :fork(fork) = copy job.tree else return @close(job)
-  minutes = @rng.below(30)
-  var given = Given { turn: job.turn, at: job.tree, minutes, confirmed: none, branch: none }
+  minutes: Int? = if @rng.below(2) == 0 { @rng.below(30) } else { none }
+  wait(random_gap(edit @rng, fork.check.minutes))
+
+  var given = Given { turn: job.turn, at: job.tree, seconds: none, confirmed: none, branch: none }
   var answer = `"skip"`
   if fork.detour is some(detour) and @rng.below(5) == 0 {
     given.branch = Branch { step: fork.path, result: "(skipped)" }
@@ -157,19 +159,34 @@ fn Club.work_on(edit self, take job: Job) {
     job.tree = fork.ways.get(name) else panic("it's one of the keys")
   }
 
-  if given.branch is not none {
-    job.done.retain(name => not fork.check.undoes.has(name))
+  if given.branch is not none { job.done.retain(name => not fork.check.undoes.has(name)) }
 
-    // A second tap that has no minutes has no timing.
-    is_second_tap = job.taken_back.any(earlier => earlier.branch?.step == fork.path)
-    if is_second_tap and @rng.below(2) == 0 { given.minutes = none }
+  (reply, began_at) = (@send(job, answer, minutes), job.turned_at)
+  @end_turn(edit job)
+  gap = (job.turned_at - began_at).seconds()
+  if minutes is some(reported) {
+    given.seconds = reported * 60
+  } else if gap <= 14_400 and (given.branch is none or job.can_time(fork, gap)) {
+    given.seconds = gap
   }
 
-  reply = @send(job, answer, given.minutes)
-  @end_turn(edit job)
   job.standing.push(given)
   @compare(job, reply)
   @open_jobs.push(job)
+}
+
+// It's often just beside a bound on this check's timings.
+fn random_gap(edit rng: Rng, check_minutes: Int) -> Duration {
+  match rng.below(8) {
+    0 => 3m * check_minutes + 10m + 1s * rng.below(2)
+    1..=3 => 1s * rng.below(7)
+    else => 1s * rng.below(180)
+  }
+}
+
+fn Job.can_time(self, fork: model.Fork, gap: Int) -> Bool {
+  is_second_tap = @taken_back.any(earlier => earlier.branch?.step == fork.path)
+  not (gap < 5 or gap > 180 * fork.check.minutes + 600 or is_second_tap)
 }
 
 fn Club.go_back(edit self, take job: Job) {
@@ -241,7 +258,7 @@ fn compare_in_time(job: Job, reply: Reply, world: World) {
 
   expect reply.int_at("time_limit") == limit
   used = reply.int_at("estimate.minutes_used")
-  answered = job.standing.sum(given => given.minutes else 0)
+  answered = job.standing.sum(given => given.seconds else 0) / 60
   expect answered <= used <= max(answered, (Clock.now() - job.opened_at).seconds() / 60)
 
   ways = model.after_spending(
@@ -276,15 +293,20 @@ fn Club.close(edit self, take job: Job) {
       == job.taken_back.any(given => given.turn == turn)
   }
 
-  var taken = job.standing.filter_map(given => given.branch.map(branch => (branch, given.minutes)))
+  for given in job.standing + job.taken_back {
+    item = json.parse(listed.json_at("items.{given.turn - 1}"))
+    expect item.at("seconds").opt_int() == given.seconds
+  }
+
+  var taken = job.standing.filter_map(given => given.branch.map(branch => (branch, given.seconds)))
   if job.tree is :leaf(step, _) { taken.push((Branch { step, result: outcome }, none)) }
   if outcome != "canceled" {
-    for (branch, minutes) in taken {
+    for (branch, seconds) in taken {
       edit total = @counts.get_or_insert(job.guide, Map()).get_or_insert(branch, Count {})
       total.jobs += 1
-      if minutes is some(timing) {
+      if seconds is some(timing) {
         total.timed_jobs += 1
-        total.seconds += timing * 60
+        total.seconds += timing
       }
     }
   }
