@@ -67,8 +67,10 @@ opening. It doesn't time:
 - Any answer whose gap is over four hours.
 - A result or skip whose gap is over three times the check's minutes plus 10 minutes. Those are the
   editor's minutes, in the job's own version.
+- A result or skip whose gap is under 5 seconds.
 
-Such an answer is still accepted and counted on its branch.
+Such an answer is still accepted and counted on its branch. The first of several answers that are sent
+together can still be timed too long, since its gap has the work of them all.
 
 ## A time limit
 A job may have a `time_limit` of 1 to 240 minutes, counted from its opening. It takes its guide's,

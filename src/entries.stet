@@ -42,9 +42,13 @@ pub fn is_clocked(answer: Answer, walk: Walk, history: [Entry], gap: Duration) -
   }
 }
 
-// Far longer than the editor expects, and the job was probably forgotten.
-fn is_likely(gap: Duration, expected: Minutes) -> Bool { gap.seconds() <= (3 * expected + 10) * 60 }
+// A shorter gap suggests answers that were sent together, and a longer one a job that was
+// forgotten.
+fn is_likely(gap: Duration, expected: Minutes) -> Bool {
+  5 <= gap.seconds() <= (3 * expected + 10) * 60
+}
 
+expect is_likely(5s, 2) and not is_likely(4s + 999ms, 2)
 expect is_likely(960s + 999ms, 2) and not is_likely(961s, 2)
 
 // Returns the results, skips and confirmations that haven't been taken back, in order.

@@ -1358,6 +1358,8 @@ test "the clock times a result or a skip only within its bounds, and minutes alw
   with_server(() => {
     (ann, _) = first_job()
     cases: List<(Int, Duration, Int?)> = [
+      (2, 4s, none),
+      (2, 5s, 5),
       (2, 960s, 960),
       (2, 961s, none),
       (0, 600s, 600),
