@@ -1407,6 +1407,42 @@ test "a safety confirmation is timed by any gap of up to four hours" {
   })
 }
 
+const wet_or_dry: Str = `
+  {"title": "Wet or dry", "start": "look", "steps": {
+    "look": {"type": "check", "text": "Look", "minutes": 0,
+      "results": {"wet": "swap", "dry": "swap"}},
+    "swap": {"type": "check", "text": "Swap", "minutes": 2, "results": {"done": "fixed"}},
+    "fixed": {"type": "end", "text": "Fixed", "outcome": "repaired"}}}
+  `
+
+// Publishes the guide as "plug", and has Ann give job 1 each answer after its gap.
+fn plug_job(guide: Str, turns: [(Duration, Text)]) -> TestClient {
+  expect publish_samples().put("/guides/plug", guide).status() == 200
+  ann = hire("ann", "mechanic")
+  _ = open_job(ann, add_van("Van 7"), "plug")
+  for (gap, body) in turns {
+    wait(gap)
+    _ = answer(ann, 1, [body])
+  }
+
+  ann
+}
+
+test "going back from a check doesn't make it look instant" {
+  with_server(() => {
+    ann = plug_job(wet_or_dry, [
+      (0s, found("wet")),
+      (120s, back),
+      (10s, found("dry")),
+      (10s, found("done")),
+    ])
+    _ = close(ann, 1, "repaired")
+    job = open_with_limit(ann, "1", "plug")
+    expect job.int_at("estimate.minutes_left") == 2 and in_time(job) == (0, 0, true, 2)
+    expect counted("plug", "swap") == (1, 0, 0)
+  })
+}
+
 // ## The whole service
 
 test "a random day at the club agrees with the model" (seed: u32) {
