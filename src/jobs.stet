@@ -199,16 +199,17 @@ fn record_answer(mechanic: Mechanic, edit tx: Tx, id: Int, turn: Int, new: NewAn
     }
   }
 
-  // A result or a skip with no minutes is only timed by the gap since the turn before, and only if
-  // that's a likely time for this check in the job's own book.
+  // A result or a skip with no minutes is timed by the gap since the turn before, exactly if the
+  // rules accept that gap.
   claim before entries.add(_, _, _, entry) {
-    if new.answer is :result(_) | :skip and new.minutes is none and entry.seconds is some(seconds) {
+    if new.answer is :result(_) | :skip and new.minutes is none {
       last replay(_, job, history) returned walk
-        and walk.transcript().step() is some(:check(check))
         and last database_time returned now
         and entry.recorded_at == now
-        and seconds == (now - (history.last()?.recorded_at else job.opened_at)).seconds()
-        and 5 <= seconds <= 60 * min(3 * check.minutes + 10, 240)
+        and walk.transcript().is_right_timing(
+          entry.seconds,
+          (now - (history.last()?.recorded_at else job.opened_at)).seconds(),
+        )
     }
   }
 

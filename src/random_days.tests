@@ -29,6 +29,7 @@ type Job {
   done: List<Name> = [],
   standing: List<Given> = [],
   taken_back: List<Given> = [],
+  untimed: Set<Text> = Set(),  // Each check that a `back` was sent at or returned to.
 }
 
 // A confirmation names its safety step, and a result or a skip its branch.
@@ -185,13 +186,16 @@ fn random_gap(edit rng: Rng, check_minutes: Int) -> Duration {
 }
 
 fn Job.can_time(self, fork: model.Fork, gap: Int) -> Bool {
-  is_second_tap = @taken_back.any(earlier => earlier.branch?.step == fork.path)
-  not (gap < 5 or gap > 180 * fork.check.minutes + 600 or is_second_tap)
+  not (gap < 5 or gap > 180 * fork.check.minutes + 600 or @untimed.has(fork.path))
 }
 
 fn Club.go_back(edit self, take job: Job) {
   replies = List.filled_by(1 + @rng.below(2), _ => @send(job, `"back"`, none))
   if job.standing.pop() is some(given) {
+    for place in [job.tree, given.at] {
+      if place is :fork(fork) { job.untimed.add(fork.path) }
+    }
+
     job.done = model.done_after_back(job.tree, job.done, given.confirmed)
     job.tree = given.at
     @end_turn(edit job)

@@ -129,6 +129,28 @@ pub spec fn Transcript.is_right_instruction(
   }
 }
 
+// ## Timings
+
+// A `back` has been sent there, or has returned there.
+pub spec fn Transcript.went_back_at(self, position: Position) -> Bool {
+  decreases @answers.size
+
+  last = @answers.last() else return false
+  before = @until(@answers.size - 1)
+  before.went_back_at(position)
+    or (last == :back and (before.position() == position or @position() == position))
+}
+
+// `timing` is right for a result or a skip here that has no minutes, and came after `gap` seconds.
+pub spec fn Transcript.is_right_timing(self, timing: Int?, gap: Int) -> Bool {
+  some(:check(check)) = @step() else return false
+  if 5 <= gap <= 60 * min(3 * check.minutes + 10, 240) and not @went_back_at(@position()) {
+    timing is some(seconds) and seconds == gap
+  } else {
+    timing is none
+  }
+}
+
 // ## Lemmas
 
 pub proof fn one_more_answer(before: Transcript, answer: Answer) {
