@@ -90,9 +90,6 @@ Going back
   `undoes` too, if its own safety steps were done, since it may have been begun.
 - A confirmation still stands after a check has undone its safety step. So going back over it takes a
   tap, though that safety step may be the one that's already shown.
-- The answer after a `back` is timed from that `back`. But once a check's result or skip has been taken
-  back, a later one there has a timing only if it has `minutes`. Each place that calls a procedure is
-  judged by itself.
 - An ending only counts if the job is there when it's closed.
 
 Accounts

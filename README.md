@@ -68,6 +68,8 @@ opening. It doesn't time:
 - A result or skip whose gap is over three times the check's minutes plus 10 minutes. Those are the
   editor's minutes, in the job's own version.
 - A result or skip whose gap is under 5 seconds.
+- A job's result or skip at a check that a `back` was sent at or returned to, its safety steps included.
+  Each place that calls a procedure is judged by itself.
 
 Such an answer is still accepted and counted on its branch. The first of several answers that are sent
 together can still be timed too long, since its gap has the work of them all.
@@ -160,8 +162,7 @@ its answer was for, with the calls that were open then.
 - It counts once on each result and skip that stands, with that answer's time, and on its ending if
   it's at one. It counts nowhere else.
 - Each answer is saved under the step that it was for, and a `back` under the one that it returned to.
-- An answer that's acknowledged is saved with any `minutes` that came with it. Timing one that has none
-  is only tested.
+- An answer that's acknowledged is saved with any `minutes` that came with it. Rule 16 has the rest.
 
 The database lets a job close only once, and a count only grow, by one job at a time. It doesn't
 compare the counts with the jobs. That they stay exact is tested, through retries, crashes, races and
@@ -232,10 +233,6 @@ time is counted (src/transcripts.stet, src/entries.stet, src/jobs.stet):
 - An answer that was taken back never stands again.
 - A `back` is saved with no timing. A second result or skip at a check has one only if it has `minutes`.
 
-Going back can still move another answer's time, since every turn restarts the clock. If a mechanic
-does a check, goes back before answering it, and then returns to it, only the last tap is timed. That
-lowers its usual time for everyone, unless they send `minutes`.
-
 That a taken-back answer's time leaves `minutes_used`, and the list's `taken_back`, are only tested.
 
 **13. One tap takes back one answer at most.** Proved (src/transcripts.stet, src/jobs.stet): a `back`
@@ -252,6 +249,11 @@ succeeds if the version that the database gives it is the one after `replaces`, 
 never rises, and stays the same while the growth since the latest turn is under the shown step's
 minutes. Working out those minutes, `minutes_used` and the latest turn's time is only tested, on random
 days with waits.
+
+**16. Only my minutes or an accepted gap become a check's timing.** Proved (src/jobs.stet,
+src/transcripts.stet): a result or skip is saved with the `minutes` that came with it. If none did, it's
+saved with its gap exactly when the rules in "How answers are timed" accept that, and otherwise with no
+timing. Timing a safety confirmation by the clock is only tested.
 
 The database's rules are checked at each commit, whoever sends it, and refuse a truncate too. They
 don't bind someone who can alter a table. The largest guide that the limits allow is tested, at its

@@ -29,15 +29,14 @@ pub fn time_taken(reported: Minutes?, since_last_answer: Duration) -> Seconds? {
 expect time_taken(3, 9h) == 180 and time_taken(none, 90s) == 90 and time_taken(none, 4h) == 14_400
 expect time_taken(none, 4h + 1s) is none and time_taken(none, 0s - 5s) is none
 
-// Whether the clock can time this as the walk's next answer. A guide can't loop, so an earlier
-// result or skip there has been taken back, and the clock would only time the second tap.
-pub fn is_clocked(answer: Answer, walk: Walk, history: [Entry], gap: Duration) -> Bool {
-  step = walk.cursor.path()
+// Whether the clock can time this as the walk's next answer. Every turn restarts the clock, so
+// where a job has gone back, it might only time the last tap.
+pub fn is_clocked(answer: Answer, walk: Walk, gap: Duration) -> Bool {
   match answer {
     :safety(_) => true
     :result(_) | :skip => walk.cursor.book.step(walk.cursor.at) is :check(check)
       and is_likely(gap, check.minutes)
-      and not history.any(entry => entry.answer.value is :result(_) | :skip and entry.step == step)
+      and not walk.went_back_here()
     :back => false
   }
 }

@@ -185,18 +185,9 @@ fn record_answer(mechanic: Mechanic, edit tx: Tx, id: Int, turn: Int, new: NewAn
       and any entry in history { entry.turn == turn and entry.seconds == some(minutes * 60) }
   }
 
-  // A `back` has no timing. Nor has a second result or skip at a check, unless it came with
-  // minutes.
+  // A `back` has no timing.
   claim before entries.add(_, _, _, entry) {
-    last entries.of_job(_, _, id) returned history and match new.answer {
-      :back => entry.seconds is none
-      :safety(_) => true
-      :result(_) | :skip => every earlier in history {
-        if earlier.step == entry.step and earlier.answer.value is :result(_) | :skip {
-          (entry.seconds is none) == (new.minutes is none)
-        }
-      }
-    }
+    if new.answer == :back { entry.seconds is none }
   }
 
   // A result or a skip with no minutes is timed by the gap since the turn before, exactly if the
@@ -231,7 +222,7 @@ fn record_answer(mechanic: Mechanic, edit tx: Tx, id: Int, turn: Int, new: NewAn
   var walk = replay(edit tx, job, history)
   now = database_time(edit tx)
   gap = now - job.last_turn_at(history)
-  is_timed = new.minutes is not none or entries.is_clocked(new.answer, walk, history, gap)
+  is_timed = new.minutes is not none or entries.is_clocked(new.answer, walk, gap)
   seconds = if is_timed { entries.time_taken(new.minutes, gap) } else { none }
 
   asked_at = walk.cursor.path()

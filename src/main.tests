@@ -1196,14 +1196,14 @@ test "a corrected job counts its second answer, without the time of either" {
   })
 }
 
-test "the clock times every answer but a back, and a check's second result or skip" {
+test "the clock times every answer but a back, and a result or skip where the job has gone back" {
   with_server(() => {
     (ann, id) = first_job()
     turns: List<(Text, Int?)> = [
       (ignition_off, 60),
       (back, none),
       (ignition_off, 60),
-      (found("normal"), 60),  // Only a confirmation has been taken back here.
+      (found("normal"), none),  // Only a confirmation has been taken back here.
       (back, none),
       (skip, none),
       (back, none),
@@ -1440,6 +1440,34 @@ test "going back from a check doesn't make it look instant" {
     job = open_with_limit(ann, "1", "plug")
     expect job.int_at("estimate.minutes_left") == 2 and in_time(job) == (0, 0, true, 2)
     expect counted("plug", "swap") == (1, 0, 0)
+  })
+}
+
+test "a check isn't timed after a back that only took back its safety confirmation" {
+  with_server(() => {
+    guide = wet_or_dry.replace(`"Swap",`, `"Swap", "safety": ["ignition-off"],`)
+    ann = plug_job(guide, [
+      (0s, found("wet")),
+      (2s, ignition_off),
+      (120s, back),
+      (3s, ignition_off),
+      (10s, found("done")),
+    ])
+    expect timings(ann, 1) == [none, 2, none, 3, none]
+  })
+}
+
+test "after going back, the clock still times a check that the job hasn't been at" {
+  with_server(() => {
+    wipe = `"wipe": {"type": "check", "text": "Wipe", "minutes": 2, "results": {"done": "fixed"}},`
+    guide = wet_or_dry.replace(`"dry": "swap"}},`, `"dry": "wipe"}},` + wipe)
+    ann = plug_job(guide, [
+      (0s, found("wet")),
+      (120s, back),
+      (10s, found("dry")),
+      (120s, found("done")),
+    ])
+    expect timings(ann, 1) == [none, none, none, 120]
   })
 }
 

@@ -45,6 +45,7 @@ spec fn Position.moved(self, book: Book) -> Position? {
 
 pub spec fn Position.at_rest(self, book: Book) -> Position {
   decreases @moves_left(book)
+  claim result.moves_left(book) <= @moves_left(book)
 
   if @moved(book) is some(next) { next.at_rest(book) } else { self }
 }
@@ -69,6 +70,12 @@ pub spec fn Position.is_named(self, path: Str) -> Bool {
 // Another step of the same chart, under the same calls.
 pub spec fn Position.at_step(self, step: Name) -> Position {
   Position { callers: @callers, at: Place { procedure: @at.procedure, step } }
+}
+
+pub proof fn link_leads_on(book: Book, position: Position, next: Name) {
+  claim if book.written(position.at) is some(:check(check)) and check.leads_to(next) {
+    position.at_step(next).moves_left(book) < position.moves_left(book)
+  }
 }
 
 // No way from here gets to a repair, except through a check that the van has no tools for.

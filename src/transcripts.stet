@@ -164,6 +164,13 @@ pub proof fn one_more_answer(before: Transcript, answer: Answer) {
     before.then(answer).is_done(name)
       == (answer == :safety(name) or (before.is_done(name) and not before.undoes(answer, name)))
   }
+
+  claim every position: Position {
+    before.then(answer).went_back_at(position)
+      == (before.went_back_at(position)
+        or (answer == :back
+          and (before.position() == position or before.then(answer).position() == position)))
+  }
 }
 
 // A job is where the answers that stand have led, one after another, as if no other had been given.
@@ -205,6 +212,62 @@ pub proof fn taken_back_for_good(answers: [Answer], count: Int, index: Int) {
 
   if count < answers.size {
     taken_back_for_good(answers[..answers.size - 1], count, index)
+  }
+}
+
+// A job only gets to a check that it has already answered by going back, so the clock never times a
+// second result or skip there.
+pub proof fn second_answer_follows_a_back(transcript: Transcript, index: Int) {
+  require transcript.is_valid(), transcript.answers.get(index) is some(:result(_) | :skip)
+  claim if transcript.position() == transcript.until(index).position() {
+    transcript.went_back_at(transcript.position())
+  }
+
+  stands_or_went_back(transcript, index)
+  standing_is_behind(transcript, index)
+}
+
+proof fn stands_or_went_back(transcript: Transcript, index: Int) {
+  require transcript.answers.get(index) is some(:result(_) | :skip)
+  decreases transcript.answers.size
+  claim standing(transcript.answers).has(index)
+    or transcript.went_back_at(transcript.until(index).position())
+
+  last = transcript.answers.size - 1
+  if index < last { stands_or_went_back(transcript.until(last), index) }
+}
+
+// While a result or a skip stands, the job is nearer to its end than it was at that check.
+proof fn standing_is_behind(transcript: Transcript, index: Int) {
+  require transcript.is_valid(), transcript.answers.get(index) is some(:result(_) | :skip)
+  decreases transcript.answers.size
+  claim if standing(transcript.answers).has(index) {
+    transcript.position().moves_left(transcript.book)
+      < transcript.until(index).position().moves_left(transcript.book)
+  }
+
+  last = transcript.answers.size - 1
+  answer_leads_on(transcript.until(last), transcript.answers[last])
+  if index < last {
+    standing_is_behind(transcript.until(last), index)
+    if standing(transcript.answers[..last]).last() is some(latest) and index < latest {
+      taken_back_for_good(transcript.answers, latest, index)
+      standing_is_behind(transcript.until(latest), index)
+    }
+  }
+}
+
+proof fn answer_leads_on(before: Transcript, answer: Answer) {
+  claim if before.accepts(answer) and answer is :result(_) | :skip {
+    before.position().after(before.book, answer).moves_left(before.book)
+      < before.position().moves_left(before.book)
+  }
+
+  if before.step() is some(:check(check)) {
+    link = if answer is :result(name) { check.results.get(name) } else { check.if_skipped }
+    if link is some(next) {
+      positions.link_leads_on(before.book, before.position(), next)
+    }
   }
 }
 

@@ -9,7 +9,8 @@ import ./transcripts { Transcript }
 pub type Walk {
   pub readonly cursor: Cursor,
   pub readonly safety_done: Set<Name>,
-  trail: List<Footprint>,  // One for each answer that stands.
+  trail: List<Footprint>,      // One for each answer that stands.
+  backtracked: Set<Bookmark>,  // Each place that a `back` was sent at or returned to.
   answers: ProofOnly<List<Answer>>,
 }
   // Its state is just what its answers say.
@@ -21,6 +22,9 @@ pub type Walk {
   claim @trail.size == transcripts.standing(@answers).size
   claim every at, footprint in @trail {
     footprint.is_of(@transcript(), transcripts.standing(@answers)[at])
+  }
+  claim every bookmark: Bookmark {
+    @backtracked.has(bookmark) == @transcript().went_back_at(bookmark.position())
   }
 
 // What it takes to go back over an answer.
@@ -72,7 +76,7 @@ pub fn Walk.new(take book: Book) -> Walk {
 
   var cursor = Cursor(book)
   follow_calls(edit cursor)
-  Walk { cursor, safety_done: Set(), trail: [], answers: proof_only([]) }
+  Walk { cursor, safety_done: Set(), trail: [], backtracked: Set(), answers: proof_only([]) }
 }
 
 // Rebuilds a job's state from its answers. Fails with a Refusal if one couldn't have been given.
@@ -151,6 +155,12 @@ pub fn Walk.is_at_end(self) -> Bool {
   claim if result { @cursor.callers.is_empty() }
 
   @cursor.book.step(@cursor.at) is :end(_)
+}
+
+pub fn Walk.went_back_here(self) -> Bool {
+  claim result == @transcript().went_back_at(@transcript().position())
+
+  @backtracked.has(@cursor.bookmark())
 }
 
 fn Walk.safety_due(self, check: Check) -> Name? {
@@ -254,9 +264,13 @@ fn Walk.take_back(edit self) {
   }
 
   prove @trail[@trail.size - 1].is_of(before, transcripts.standing(before.answers)[@trail.size - 1])
+  @backtracked.add(@cursor.bookmark())
   match @trail.remove(@trail.size - 1) {
     :confirmed(name) => _ = @safety_done.swap_remove(name)
-    :left(bookmark) => @cursor.go_back_to(bookmark)
+    :left(bookmark) => {
+      @backtracked.add(bookmark)
+      @cursor.go_back_to(bookmark)
+    }
   }
 
   prove every name: Name {
