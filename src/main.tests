@@ -1496,8 +1496,6 @@ fn set_up_mechanic(name: Str) -> Customer {
     _ = mechanic.get("{list}?after={mechanic.get("{list}?limit=1").text_at("next")}")
   }
 
-  safety_step = `{"text":"Switch off","minutes":1,"tools":["spanners","multimeter"]}`
-  _ = publish(admin(), "/safety-steps/ignition-off", safety_step)
   Customer {
     people: [mechanic],
     staff: [admin()],
