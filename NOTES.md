@@ -8,7 +8,8 @@ Each has the answer that the program gives today.
   10 minute check is still charged, so a limit of 17 lifts the tow. `in_time_percent` does stay 0.
 - **Is the wait for a missing tool taken off the step that's then shown?** Yes, since the charge goes by
   the latest turn, and adding a tool to a van isn't one. Until the next turn, the chance in time can
-  then be too high.
+  then be too high, against the intent of rule 9. To avoid that, a van would have to keep when it got
+  each tool.
 
 ## Rules that must always hold
 1. I'm never sent to a check before its safety steps are done.

@@ -244,9 +244,9 @@ succeeds if the version that the database gives it is the one after `replaces`, 
 (src/library.stet). That a refused one saves nothing, that just one of several at once gets through, and
 `Document-Version` are only tested.
 
-**15. The clock never raises the chance in time, nor lowers it while I'm on time.** Proved
-(src/advice.stet), for the same answers, limit, van and counts: as `minutes_used` grows, that chance
-never rises, and stays the same while the growth since the latest turn is under the shown step's
+**15. The clock never raises the chance in time, nor lowers it while my step has a minute left.**
+Proved (src/advice.stet), for the same answers, limit, van and counts: as `minutes_used` grows, that
+chance never rises, and stays the same while the growth since the latest turn is under the shown step's
 minutes. Working out those minutes, `minutes_used` and the latest turn's time is only tested, on random
 days with waits.
 
