@@ -1,16 +1,5 @@
 # Notes
 
-## Open questions
-Each has the answer that the program gives today.
-
-- **Is `limit_needed` 17 or 18 just after the confirmation in the ticket's case 4?** It's 17. The case
-  says "the same" as before it, which is 18. But by the ticket's rule, 7 minutes are used and only the
-  10 minute check is still charged, so a limit of 17 lifts the tow. `in_time_percent` does stay 0.
-- **Is the wait for a missing tool taken off the step that's then shown?** Yes, since the charge goes by
-  the latest turn, and adding a tool to a van isn't one. Until the next turn, the chance in time can
-  then be too high, against the intent of rule 9. To avoid that, a van would have to keep when it got
-  each tool.
-
 ## Rules that must always hold
 1. I'm never sent to a check before its safety steps are done.
 2. A shared procedure always brings me back to the place that called it.
@@ -22,6 +11,8 @@ Each has the answer that the program gives today.
 8. Once a token has been replaced, nothing more is saved with it.
 9. The chance in time never counts on work that, at the usual times, doesn't fit in the time that I
    have left, safety steps included. Of the step that I'm shown, that's the part that's still to do.
+   Any wait since my latest turn, even for a missing tool, counts as work on that step, and can make
+   the chance in time too high.
 10. More time never lowers that chance. It's never above the chance of a repair, and equals it when
     every way fits.
 11. Nobody else changes my job's limit, not even by publishing a guide.

@@ -3,8 +3,7 @@
 An HTTP service on Postgres for a motoring club. Editors publish branching guides that call shared
 procedures. A mechanic opens a job and answers one step at a time. Each reply has the next step, the
 expected minutes left, the chance of a roadside repair and whether to call a tow, worked out from
-finished jobs, the tools in that van and any time limit. NOTES.md has the open questions and the
-finer rules.
+finished jobs, the tools in that van and any time limit. NOTES.md has the finer rules.
 
 ## Running it
 Postgres 14 or later has to be installed.
@@ -89,6 +88,8 @@ then goes by that. `limit_needed` is the smallest limit that would lift that adv
 For `in_time_percent` and `limit_needed`, the check or safety step that's shown is charged its whole
 minutes, less what `minutes_used` has grown by since the latest turn, or else since the opening. It's
 charged at least 1 minute until it's answered, unless it takes none. Later steps are charged in full.
+The clock can't know when work on a step began. So any wait since the latest turn, even for a missing
+tool, counts as work on the step that's shown, and can make the chance in time too high.
 
 ## Routes
 Send a token as `Authorization: Bearer`. An admin may also do what an editor does. A list takes
