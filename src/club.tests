@@ -1,7 +1,7 @@
 // Helpers for scenes, which run the real server beside an empty database.
 import json
 import server/scenarios { Reply, TestClient, as_user }
-import ./samples
+import ./samples { no_crank_json }
 
 pub const admin_token: Str = "the admin's token for tests"
 
@@ -17,13 +17,27 @@ pub fn hire(name: Str, role: Str) -> TestClient {
   with_token(name, admin().post("/accounts/{id}/token", "").text_at("token"))
 }
 
-// Hires an editor, who publishes the guide "no-crank" and what it uses.
-pub fn publish_samples() -> TestClient {
+// Hires the editor Eve, who publishes the sample safety step and procedure, and this guide.
+pub fn publish_samples(name: Str = "no-crank", guide: Str = no_crank_json) -> TestClient {
   eve = hire("eve", "editor")
   expect eve.put("/safety-steps/ignition-off", samples.ignition_off_json).status() == 200
   expect eve.put("/procedures/battery", samples.battery_json).status() == 200
-  expect eve.put("/guides/no-crank", samples.no_crank_json).status() == 200
+  expect eve.put("/guides/{name}", guide).status() == 200
   eve
+}
+
+// Also hires the mechanic Ann, and adds van 1, which has all the tools. Returns Eve and Ann, who
+// are accounts 2 and 3.
+pub fn set_up(name: Str = "no-crank", guide: Str = no_crank_json) -> (TestClient, TestClient) {
+  (eve, ann) = (publish_samples(name, guide), hire("ann", "mechanic"))
+  _ = add_van("Van 7")
+  (eve, ann)
+}
+
+// Also has Ann open a job. Returns her and its id.
+pub fn first_job(name: Str = "no-crank", guide: Str = no_crank_json) -> (TestClient, Int) {
+  (_, ann) = set_up(name, guide)
+  (ann, open_job(ann, 1, name).int_at("id"))
 }
 
 // Publishes over the document's latest version, if it has one.

@@ -15,9 +15,10 @@ import ./branches { Branch, Count }
 import ./charts
 import ./club {
   add_van, admin, admin_token, answer, back, branch_counts, close, found, hire, ignition_off,
-  open_job, open_with_limit, skip, publish, publish_samples, remove_limit, set_limit, with_limit,
-  with_token,
+  open_job, open_with_limit, skip, publish, first_job, publish_samples, set_up, remove_limit,
+  set_limit, with_limit, with_token,
 }
+import ./guides { chain, lamps, long_repair, one_check, wet_or_dry }
 import ./model
 import ./random_books { random_book }
 import ./random_days
@@ -101,7 +102,7 @@ test "everyone sees a van's tools, and only an admin changes them" {
 
 test "only editors publish, and each time makes a new version" {
   with_server(() => {
-    (eve, ann) = (publish_samples(), hire("ann", "mechanic"))
+    (eve, ann) = set_up()
     expect eve.put("/guides/no-crank?replaces=1", no_crank_json).int_at("version") == 2
     expect ann.put("/guides/no-crank?replaces=1", no_crank_json).status() == 403
     expect ann.put("/procedures/battery?replaces=1", battery_json).status() == 403
@@ -112,7 +113,7 @@ test "only editors publish, and each time makes a new version" {
 
 test "a mechanic sees the list of guides, and an editor each version of everything" {
   with_server(() => {
-    (eve, ann) = (publish_samples(), hire("ann", "mechanic"))
+    (eve, ann) = set_up()
     _ = eve.put("/guides/no-crank?replaces=1", no_crank_json.replace("won't crank", "is silent"))
     expect ann.get("/guides").json_at("items")
       == `[{"name":"no-crank","title":"The engine is silent","version":2}]`
@@ -130,41 +131,29 @@ test "a mechanic sees the list of guides, and an editor each version of everythi
   })
 }
 
-// A chain of 499 checks with this text, in which every optional field is left out.
-fn long_guide(text: Str) -> Text {
-  var steps = json.object()
-  for n in 0..499 {
-    check = json.object().put("type", "check").put("text", text).put("minutes", 1)
-    steps = steps.object("s{n}", check.object("results", json.object().put("a", "s{n + 1}")))
-  }
-
-  ending = json.object().put("type", "end").put("text", "Tow").put("outcome", "towed")
-  guide = json.object().put("title", "Long").put("start", "s0")
-  guide.object("steps", steps.object("s499", ending)).finish()
-}
-
 test "a guide of nearly 1 MB can be fetched and sent back" {
   with_server(() => {
-    expect admin().put("/guides/long", long_guide("é".repeat(965))).status() == 200
+    guide = chain(List.filled(499, 1), "é".repeat(965))
+    expect admin().put("/guides/long", guide).status() == 200
     expect admin().put("/guides/long?replaces=1", admin().get("/guides/long").body).status() == 200
   })
 }
 
 test "the largest chart that's accepted can be sent back, whatever the limit is" {
   with_server(() => {
-    ending = `"end","text":"Tow","outcome":"towed"`
+    ending = `"end","text":"Fixed","outcome":"repaired"`
     (path, last_step) = each(("/guides/long", ending), ("/procedures/long", `"return"`))
     var accepted: Size = 1, refused: Size = 1_000
     while refused - accepted > 1 {
       length = (accepted + refused) / 2
-      chart = long_guide("€".repeat(length)).replace(ending, last_step)
+      chart = chain(List.filled(499, 1), "€".repeat(length)).replace(ending, last_step)
       status = publish(admin(), path, chart).status()
       expect status is 200 | 413
       if status == 200 { accepted = length } else { refused = length }
     }
 
     largest = admin().get(path)
-    expect largest.text_at("steps.s0.text").char_count() == accepted
+    expect largest.text_at("steps.c1.text").char_count() == accepted
     expect publish(admin(), path, largest.body).status() == 200
   })
 }
@@ -238,14 +227,15 @@ test "two editors at once can't make procedures that call each other" {
 
 test "an editor who publishes from an older copy doesn't drop another's safety step" {
   with_server(() => {
-    (eve, ed) = (publish_samples(), hire("ed", "editor"))
+    (eve, ann) = set_up()
+    ed = hire("ed", "editor")
     expect eve.put("/guides/short", one_check).int_at("version") == 1
     safer = eve.get("/guides/short").body.replace(`"safety":[]`, `"safety":["ignition-off"]`)
     retitled = ed.get("/guides/short").body.replace("One check", "A short guide")
 
     expect eve.put("/guides/short?replaces=1", safer).int_at("version") == 2
     refusal = ed.put("/guides/short?replaces=1", retitled)
-    job = open_job(hire("ann", "mechanic"), add_van("Van 7"), "short")
+    job = open_job(ann, 1, "short")
     expect job.text_at("next.type") == "safety" and job.text_at("next.name") == "ignition-off"
     expect is_stale(refusal)
   })
@@ -354,8 +344,8 @@ test "however editors race, a publish only ever replaces the version that it nam
 
 test "a mechanic opens a job, and is told what to do first" {
   with_server(() => {
-    (eve, ann, van) = (publish_samples(), hire("ann", "mechanic"), add_van("Van 7"))
-    job = open_job(ann, van)
+    (eve, ann) = set_up()
+    job = open_job(ann, 1)
     expect job.status() == 201 and job.text_at("status") == "open"
     expect job.text_at("next.step") == "first-test/voltage" and job.text_at("next.type") == "safety"
     expect not job.contains("Measure across")
@@ -363,28 +353,21 @@ test "a mechanic opens a job, and is told what to do first" {
     expect ann.get("/jobs?status=open").int_at("items.size") == 1
     expect ann.get("/jobs?status=towed").int_at("items.size") == 0
 
-    expect open_job(ann, van, "battery").text_at("code") == "unknown_guide"
-    expect open_job(ann, van + 1).text_at("code") == "unknown_van"
-    expect open_job(eve, van).status() == 403
+    expect open_job(ann, 1, "battery").text_at("code") == "unknown_guide"
+    expect open_job(ann, 2).text_at("code") == "unknown_van"
+    expect open_job(eve, 1).status() == 403
     expect hire("bo", "mechanic").get("/jobs/{job.int_at("id")}").status() == 404
   })
 }
 
 test "a retry doesn't open a second job, even if a reply is lost" {
   with_server(() => {
-    _ = publish_samples()
-    (ann, van) = (hire("ann", "mechanic").with_header("idempotency-key", "k"), add_van("Van 7"))
-    _ = simulate(only: [:lost_reply], () => open_job(ann, van))
-    expect open_job(ann, van).status() == 201
+    (_, ann) = set_up()
+    retrying = ann.with_header("idempotency-key", "k")
+    _ = simulate(only: [:lost_reply], () => open_job(retrying, 1))
+    expect open_job(retrying, 1).status() == 201
     expect ann.get("/jobs").int_at("items.size") == 1
   })
-}
-
-// Publishes the samples, and has Ann open a job in van 1, which has all the tools.
-fn first_job() -> (TestClient, Int) {
-  _ = publish_samples()
-  ann = hire("ann", "mechanic")
-  (ann, open_job(ann, add_van("Van 7")).int_at("id"))
 }
 
 test "a job goes through the same procedure twice, and outlasts a restart" {
@@ -490,13 +473,13 @@ test "an open job keeps its guide, procedures and safety steps, and a new job ge
 // The new version calls another procedure, so a job that mixed the two would have no way to start.
 test "a job that's opened while an editor publishes gets one whole edition, and keeps it" {
   with_server(() => {
-    (eve, ann, van) = (publish_samples(), hire("ann", "mechanic"), add_van("Van 7"))
+    (eve, ann) = set_up()
     expect eve.put("/procedures/cells", battery_json.replace("Measure", "NEW")).status() == 200
     new_guide = guide_that_calls("cells").replace("Connect", "NEW")
 
     replies = simulate(only: [], () => tasks.map_index(2, i => {
       wait(100us * Sim.below(200))
-      if i == 0 { open_job(ann, van) } else { eve.put("/guides/no-crank?replaces=1", new_guide) }
+      if i == 0 { open_job(ann, 1) } else { eve.put("/guides/no-crank?replaces=1", new_guide) }
     }))
 
     expect replies[0].status() == 201 and replies[1].status() == 200
@@ -613,8 +596,8 @@ test "counts on steps that have since been renamed don't stop a job" {
       """,
   ]
   test_db.run(main, database.Migrations.steps, inserts: inserts, () => {
-    _ = publish_samples()
-    job = open_job(hire("ann", "mechanic"), add_van("Van 7"))
+    (_, ann) = set_up()
+    job = open_job(ann, 1)
     expect job.status() == 201 and job.int_at("estimate.repair_percent") == 50
   })
 }
@@ -648,7 +631,7 @@ test "a job reads the counts of its own book's branches, and no others" (seed: u
 
 test "a van with fewer tools gets a worse estimate for the same guide" {
   with_server(() => {
-    (ann, _) = first_job()
+    (_, ann) = set_up()
     expect open_job(ann, add_van("Empty", [])).json_at("estimate")
       == `{"repair_percent":0,"minutes_left":2,"recommend_tow":true}`
   })
@@ -712,11 +695,11 @@ test "a job takes its guide's limit as it opens, unless it's given one, and keep
 
 test "a job that's opened while an editor publishes gets the limit of its own version" {
   with_server(() => {
-    (eve, ann, van) = (publish_samples(), hire("ann", "mechanic"), add_van("Van 7"))
+    (eve, ann) = set_up()
     _ = eve.put("/guides/no-crank?replaces=1", with_limit(no_crank_json, "20"))
     replies = simulate(only: [], () => tasks.map_index(2, i => {
       wait(100us * Sim.below(200))
-      if i == 0 { return open_job(ann, van) }
+      if i == 0 { return open_job(ann, 1) }
       eve.put("/guides/no-crank?replaces=2", with_limit(no_crank_json, "30"))
     }))
 
@@ -825,7 +808,7 @@ fn in_time(job: Reply) -> (Size?, Int?, Bool, charts.TimeLimit?) {
 
 test "the advice goes by the repairs that fit in the limit" {
   with_server(() => {
-    (ann, _) = first_job()
+    (_, ann) = set_up()
     job = open_with_limit(ann, "17")
     expect job.json_at("estimate")
       == `{"repair_percent":50,"minutes_left":22,"minutes_used":0,"in_time_percent":0,`
@@ -848,7 +831,7 @@ test "the advice goes by the repairs that fit in the limit" {
 
 test "answers use up the limit, which never changes the next step or refuses one" {
   with_server(() => {
-    (ann, _) = first_job()
+    (_, ann) = set_up()
     id = open_with_limit(ann, "19").int_at("id")
     job = answer(ann, id, [
       `{"answer":{"safety":"ignition-off"},"minutes":1}`,
@@ -865,7 +848,7 @@ test "answers use up the limit, which never changes the next step or refuses one
 
 test "a job that's towed for lack of time counts as far as it got" {
   with_server(() => {
-    (ann, _) = first_job()
+    (_, ann) = set_up()
     id = open_with_limit(ann, "5").int_at("id")
     expect in_time(answer(ann, id, [ignition_off, found("normal")])) == (0, 0, true, 15)
     expect not close(ann, id, "towed").contains("estimate")
@@ -887,18 +870,9 @@ test "the chance in time goes by the van's tools" {
   })
 }
 
-const long_repair: Str = `
-  {"title": "A long repair", "start": "look", "steps": {
-    "look": {"type": "check", "text": "Look", "minutes": 5, "results": {"a": "tow", "b": "mend"}},
-    "mend": {"type": "check", "text": "Mend", "minutes": 60, "results": {"done": "fixed"}},
-    "fixed": {"type": "end", "text": "Fixed", "outcome": "repaired"},
-    "tow": {"type": "end", "text": "Tow", "outcome": "towed"}}}
-  `
-
 test "a guide's limit turns the advice to a tow, until the mechanic removes it" {
   with_server(() => {
-    (ann, _) = first_job()
-    _ = admin().put("/guides/long", with_limit(long_repair, "45"))
+    (_, ann) = set_up("long", with_limit(long_repair, "45"))
     expect admin().get("/guides/long").int_at("time_limit") == 45
     job = open_job(ann, 1, "long")
     expect job.int_at("time_limit") == 45 and in_time(job) == (0, 0, true, 65)
@@ -918,16 +892,9 @@ test "a guide's limit turns the advice to a tow, until the mechanic removes it" 
   })
 }
 
-const one_check: Str = `
-  {"title": "One check", "start": "mend", "steps": {
-    "mend": {"type": "check", "text": "Mend", "minutes": 5, "results": {"done": "fixed"}},
-    "fixed": {"type": "end", "text": "Fixed", "outcome": "repaired"}}}
-  `
-
 test "a check is charged its usual time, against what the clock has left" {
   with_server(() => {
-    (ann, _) = first_job()
-    _ = admin().put("/guides/short", one_check)
+    (_, ann) = set_up("short", one_check)
     past = open_job(ann, 1, "short").int_at("id")
     _ = answer(ann, past, [`{"answer":{"result":"done"},"minutes":6}`])
     _ = close(ann, past, "repaired")
@@ -962,29 +929,10 @@ test "the time used is the clock's or the answers', whichever is more, and is ro
   })
 }
 
-// Publishes "row", whose checks c1, c2 and so on take these minutes and lead to a repair. Returns
-// Ann, whose first job will be job 1.
-fn publish_row(minutes: [Int], safety: [Str] = []) -> TestClient {
-  var steps = json.object()
-  for at, usual in minutes {
-    check = json.object().put("type", "check").put("text", "Mend").put("minutes", usual)
-    results = json.object().put("done", "c{at + 2}")
-    steps = steps.object("c{at + 1}", check.put("safety", safety).object("results", results))
-  }
-
-  ending = json.object().put("type", "end").put("text", "Fixed").put("outcome", "repaired")
-  steps = steps.object("c{minutes.size + 1}", ending)
-  guide = json.object().put("title", "A row").put("start", "c1").object("steps", steps)
-  expect admin().put("/safety-steps/ignition-off", `{"text":"Off","minutes":5}`).status() == 200
-  expect admin().put("/guides/row", guide.finish()).status() == 200
-  _ = add_van("Van 7")
-  hire("ann", "mechanic")
-}
-
 test "no tow is advised during a repair that's on time" {
   with_server(() => {
-    ann = publish_row([10])
-    _ = open_with_limit(ann, "15", "row")
+    (_, ann) = set_up("chain", chain([10]))
+    _ = open_with_limit(ann, "15", "chain")
     wait(390s)
     job = ann.get("/jobs/1")
     expect in_time(job) == (6, 100, false, none) and job.int_at("estimate.minutes_left") == 10
@@ -997,8 +945,8 @@ test "no tow is advised during a repair that's on time" {
 
 test "waiting doesn't make a check fit that didn't" {
   with_server(() => {
-    ann = publish_row([10])
-    _ = open_with_limit(ann, "9", "row")
+    (_, ann) = set_up("chain", chain([10]))
+    _ = open_with_limit(ann, "9", "chain")
     for (time, used, needed) in [(30s, 0, 10), (6m, 6, 10), (4m, 10, 11)] {
       wait(time)
       expect in_time(ann.get("/jobs/1")) == (used, 0, true, needed)
@@ -1008,8 +956,8 @@ test "waiting doesn't make a check fit that didn't" {
 
 test "a step is only charged less once the clock has caught up with the answers' minutes" {
   with_server(() => {
-    ann = publish_row([10, 10])
-    _ = open_with_limit(ann, "19", "row")
+    (_, ann) = set_up("chain", chain([10, 10]))
+    _ = open_with_limit(ann, "19", "chain")
     _ = answer(ann, 1, [with_minutes(found("done"), 10)])
     wait(390s)
     expect in_time(ann.get("/jobs/1")) == (10, 0, true, 20)
@@ -1020,8 +968,9 @@ test "a step is only charged less once the clock has caught up with the answers'
 
 test "time at a safety step isn't taken off its check" {
   with_server(() => {
-    ann = publish_row([10], safety: ["ignition-off"])
-    _ = open_with_limit(ann, "15", "row")
+    (eve, ann) = set_up("chain", chain([10], safety: ["ignition-off"]))
+    expect publish(eve, "/safety-steps/ignition-off", `{"text":"Off","minutes":5}`).status() == 200
+    _ = open_with_limit(ann, "15", "chain")
     wait(270s)
     expect in_time(ann.get("/jobs/1")) == (4, 100, false, none)
     wait(3m)
@@ -1045,8 +994,8 @@ test "time at a check that the van has no tools for isn't taken off the way roun
 
 test "a clock that's set back doesn't charge a step more than its minutes" {
   with_server(() => {
-    ann = publish_row([10, 10])
-    _ = open_with_limit(ann, "15", "row")
+    (_, ann) = set_up("chain", chain([10, 10]))
+    _ = open_with_limit(ann, "15", "chain")
     wait(8m)
     _ = answer(ann, 1, [with_minutes(found("done"), 1)])
     move_clock(0s - 150s)
@@ -1055,22 +1004,6 @@ test "a clock that's set back doesn't charge a step more than its minutes" {
 }
 
 // ## Going back
-
-const lamps: Str = `
-  {"title": "The lamps are dim", "start": "test", "steps": {
-    "test": {"type": "call", "procedure": "battery", "results": {"good": "tow", "flat": "charge"}},
-    "charge": {"type": "check", "text": "Charge", "minutes": 10, "if_skipped": "tow",
-      "results": {"dead": "tow", "holds": "fixed"}},
-    "fixed": {"type": "end", "text": "Fixed", "outcome": "repaired"},
-    "tow": {"type": "end", "text": "Tow", "outcome": "towed"}}}
-  `
-
-// Has Ann open a job on "lamps" in van 1, which has a multimeter.
-fn lamps_job() -> (TestClient, Int) {
-  expect publish_samples().put("/guides/lamps", lamps).status() == 200
-  ann = hire("ann", "mechanic")
-  (ann, open_job(ann, add_van("Van 7", ["multimeter"]), "lamps").int_at("id"))
-}
 
 fn with_minutes(body: Str, minutes: Int) -> Text { "\{\"minutes\":{minutes},{body[1..]}" }
 
@@ -1085,7 +1018,7 @@ fn outlook(job: Reply) -> (Int, Int) {
 
 test "going back from an ending returns to the last check, with the estimate from there" {
   with_server(() => {
-    (ann, id) = lamps_job()
+    (ann, id) = first_job("lamps", lamps)
     expect next_step(answer(ann, id, [ignition_off, found("normal")])) == "3: end tow"
     returned = answer(ann, id, [back])
     expect next_step(returned) == "4: check test/voltage" and outlook(returned) == (25, 8)
@@ -1105,7 +1038,7 @@ test "going back from an ending returns to the last check, with the estimate fro
 
 test "an answer is listed as taken back, even if that was on a later page or the job is closed" {
   with_server(() => {
-    (ann, id) = lamps_job()
+    (ann, id) = first_job("lamps", lamps)
     _ = answer(ann, id, [ignition_off, found("low"), skip, back, found("dead"), back, back, skip])
     if each(false, true) { _ = close(ann, id, "towed") }
 
@@ -1123,7 +1056,7 @@ test "an answer is listed as taken back, even if that was on a later page or the
 
 test "each back takes back one more answer, until none stands" {
   with_server(() => {
-    (ann, id) = lamps_job()
+    (ann, id) = first_job("lamps", lamps)
     _ = answer(ann, id, [ignition_off, found("low"), skip])
     expect next_step(answer(ann, id, [back])) == "5: check charge"
     expect next_step(answer(ann, id, [back])) == "6: check test/voltage"
@@ -1141,7 +1074,7 @@ test "each back takes back one more answer, until none stands" {
 
 test "a back that's sent again, late or ten times at once takes back one answer" {
   with_server(() => {
-    (ann, id) = lamps_job()
+    (ann, id) = first_job("lamps", lamps)
     job = answer(ann, id, [ignition_off, found("normal"), back, found("low")])
     for (turn, body) in [(3, back), (2, found("normal")[..])] {
       repeat = ann.put("/jobs/{id}/answers/{turn}", body)
@@ -1162,7 +1095,7 @@ test "a back that's sent again, late or ten times at once takes back one answer"
 test "a back that's retried takes back one answer, whatever fails" {
   set_time_limit(5m)
   with_server(() => {
-    (ann, id) = lamps_job()
+    (ann, id) = first_job("lamps", lamps)
     _ = answer(ann, id, [ignition_off, found("low"), skip])
     _ = simulate(() => tasks.map_index(2, _ => ann.put("/jobs/{id}/answers/4", back)))
     expect next_step(ann.put("/jobs/{id}/answers/4", back)) == "5: check charge"
@@ -1171,7 +1104,7 @@ test "a back that's retried takes back one answer, whatever fails" {
 
 test "an answer that was taken back isn't counted, and nor is an ending that was left" {
   with_server(() => {
-    (ann, id) = lamps_job()
+    (ann, id) = first_job("lamps", lamps)
     _ = answer(ann, id, [ignition_off, found("low"), found("dead"), back])
     job = close(ann, id, "towed")
     expect branch_counts("lamps") == ["test/voltage low 1"]
@@ -1184,7 +1117,7 @@ test "an answer that was taken back isn't counted, and nor is an ending that was
 
 test "a corrected job counts its second answer, without the time of either" {
   with_server(() => {
-    (ann, id) = lamps_job()
+    (ann, id) = first_job("lamps", lamps)
     _ = answer(ann, id, [ignition_off, with_minutes(found("normal"), 7), back, found("low")])
     _ = answer(ann, id, [with_minutes(found("holds"), 12)])
     _ = close(ann, id, "repaired")
@@ -1225,7 +1158,7 @@ test "the clock times every answer but a back, and a result or skip where the jo
 
 test "a back that races with the outcome either takes its answer out of the counts or is refused" {
   with_server(() => {
-    (ann, id) = lamps_job()
+    (ann, id) = first_job("lamps", lamps)
     _ = answer(ann, id, [ignition_off, found("normal")])
     replies = simulate(only: [], () => tasks.map_index(2, i => {
       wait(100us * Sim.below(200))
@@ -1244,7 +1177,7 @@ test "a back that races with the outcome either takes its answer out of the coun
 
 test "the time of an answer that was taken back isn't used, but the clock runs on" {
   with_server(() => {
-    (ann, _) = lamps_job()
+    (_, ann) = set_up("lamps", lamps)
     id = open_with_limit(ann, "20", "lamps").int_at("id")
     job = answer(ann, id, [with_minutes(ignition_off, 1), with_minutes(found("low"), 40)])
     expect in_time(job) == (41, 0, true, 51)
@@ -1259,7 +1192,7 @@ test "the time of an answer that was taken back isn't used, but the clock runs o
 
 test "a back has no minutes, and nobody else can send it" {
   with_server(() => {
-    (ann, id) = lamps_job()
+    (ann, id) = first_job("lamps", lamps)
     (before, path) = (answer(ann, id, [ignition_off]), "/jobs/{id}/answers/2")
     for minutes in [0, 1] {
       expect ann.put(path, with_minutes(back, minutes)).status() == 400
@@ -1317,46 +1250,46 @@ fn counted(guide: Str, step: Str) -> (Int, Int, Int) {
 
 test "one forgotten job doesn't turn everyone's advice to a tow" {
   with_server(() => {
-    ann = publish_row([2])
-    _ = publish(admin(), "/guides/row", with_limit(admin().get("/guides/row").body, "20"))
+    (_, ann) = set_up("chain", chain([2]))
+    _ = publish(admin(), "/guides/chain", with_limit(admin().get("/guides/chain").body, "20"))
     for id in 1..=10 {
-      _ = open_job(ann, 1, "row")
+      _ = open_job(ann, 1, "chain")
       _ = answer(ann, id, [with_minutes(found("done"), 2)])
       _ = close(ann, id, "repaired")
     }
 
-    _ = open_job(ann, 1, "row")
+    _ = open_job(ann, 1, "chain")
     wait(239m)
     _ = answer(ann, 11, [found("done")])
     _ = close(ann, 11, "repaired")
 
-    job = open_job(ann, 1, "row")
+    job = open_job(ann, 1, "chain")
     expect job.int_at("estimate.minutes_left") == 2 and in_time(job) == (0, 100, false, none)
-    expect timings(ann, 11) == [none] and counted("row", "c1") == (11, 10, 1_200)
+    expect timings(ann, 11) == [none] and counted("chain", "c1") == (11, 10, 1_200)
   })
 }
 
 test "answers that arrive together don't make checks look instant" {
   with_server(() => {
-    ann = publish_row([10, 10, 10])
-    _ = open_job(ann, 1, "row")
+    (_, ann) = set_up("chain", chain([10, 10, 10]))
+    _ = open_job(ann, 1, "chain")
     for gap in [1_800s, 1s, 1s] {
       wait(gap)
       _ = answer(ann, 1, [found("done")])
     }
 
     _ = close(ann, 1, "repaired")
-    _ = open_with_limit(ann, "22", "row")
+    _ = open_with_limit(ann, "22", "chain")
     job = answer(ann, 2, [with_minutes(found("done"), 10)])
     expect job.int_at("estimate.minutes_left") == 20 and in_time(job) == (10, 0, true, 30)
-    expect counted("row", "c1") == (1, 1, 1_800)
-    for step in ["c2", "c3"] { expect counted("row", step) == (1, 0, 0) }
+    expect counted("chain", "c1") == (1, 1, 1_800)
+    for step in ["c2", "c3"] { expect counted("chain", step) == (1, 0, 0) }
   })
 }
 
 test "the clock times a result or a skip only within its bounds, and minutes always count" {
   with_server(() => {
-    (ann, _) = first_job()
+    (_, ann) = set_up()
     cases: List<(Int, Duration, Int?)> = [
       (2, 4s, none),
       (2, 5s, 5),
@@ -1383,13 +1316,13 @@ test "the clock times a result or a skip only within its bounds, and minutes alw
 
 test "the longest timing goes by the editor's minutes in the job's own version" {
   with_server(() => {
-    ann = publish_row([2])
-    for _ in 1..=2 { _ = open_job(ann, 1, "row") }
+    (_, ann) = set_up("chain", chain([2]))
+    for _ in 1..=2 { _ = open_job(ann, 1, "chain") }
     _ = answer(ann, 1, [with_minutes(found("done"), 200)])
     _ = close(ann, 1, "repaired")
-    longer = admin().get("/guides/row").body.replace(`"minutes":2`, `"minutes":100`)
-    _ = publish(admin(), "/guides/row", longer)
-    _ = open_job(ann, 1, "row")
+    longer = admin().get("/guides/chain").body.replace(`"minutes":2`, `"minutes":100`)
+    _ = publish(admin(), "/guides/chain", longer)
+    _ = open_job(ann, 1, "chain")
 
     wait(961s)
     for id in [2, 3] { _ = answer(ann, id, [found("done")]) }
@@ -1407,36 +1340,24 @@ test "a safety confirmation is timed by any gap of up to four hours" {
   })
 }
 
-const wet_or_dry: Str = `
-  {"title": "Wet or dry", "start": "look", "steps": {
-    "look": {"type": "check", "text": "Look", "minutes": 0,
-      "results": {"wet": "swap", "dry": "swap"}},
-    "swap": {"type": "check", "text": "Swap", "minutes": 2, "results": {"done": "fixed"}},
-    "fixed": {"type": "end", "text": "Fixed", "outcome": "repaired"}}}
-  `
-
-// Publishes the guide as "plug", and has Ann give job 1 each answer after its gap.
-fn plug_job(guide: Str, turns: [(Duration, Text)]) -> TestClient {
-  expect publish_samples().put("/guides/plug", guide).status() == 200
-  ann = hire("ann", "mechanic")
-  _ = open_job(ann, add_van("Van 7"), "plug")
+// Gives each answer after its gap.
+fn answer_after(mechanic: TestClient, job_id: Int, turns: [(Duration, Text)]) {
   for (gap, body) in turns {
     wait(gap)
-    _ = answer(ann, 1, [body])
+    _ = answer(mechanic, job_id, [body])
   }
-
-  ann
 }
 
 test "going back from a check doesn't make it look instant" {
   with_server(() => {
-    ann = plug_job(wet_or_dry, [
+    (ann, id) = first_job("plug", wet_or_dry)
+    answer_after(ann, id, [
       (0s, found("wet")),
       (120s, back),
       (10s, found("dry")),
       (10s, found("done")),
     ])
-    _ = close(ann, 1, "repaired")
+    _ = close(ann, id, "repaired")
     job = open_with_limit(ann, "1", "plug")
     expect job.int_at("estimate.minutes_left") == 2 and in_time(job) == (0, 0, true, 2)
     expect counted("plug", "swap") == (1, 0, 0)
@@ -1446,14 +1367,15 @@ test "going back from a check doesn't make it look instant" {
 test "a check isn't timed after a back that only took back its safety confirmation" {
   with_server(() => {
     guide = wet_or_dry.replace(`"Swap",`, `"Swap", "safety": ["ignition-off"],`)
-    ann = plug_job(guide, [
+    (ann, id) = first_job("plug", guide)
+    answer_after(ann, id, [
       (0s, found("wet")),
       (2s, ignition_off),
       (120s, back),
       (3s, ignition_off),
       (10s, found("done")),
     ])
-    expect timings(ann, 1) == [none, 2, none, 3, none]
+    expect timings(ann, id) == [none, 2, none, 3, none]
   })
 }
 
@@ -1461,13 +1383,14 @@ test "after going back, the clock still times a check that the job hasn't been a
   with_server(() => {
     wipe = `"wipe": {"type": "check", "text": "Wipe", "minutes": 2, "results": {"done": "fixed"}},`
     guide = wet_or_dry.replace(`"dry": "swap"}},`, `"dry": "wipe"}},` + wipe)
-    ann = plug_job(guide, [
+    (ann, id) = first_job("plug", guide)
+    answer_after(ann, id, [
       (0s, found("wet")),
       (120s, back),
       (10s, found("dry")),
       (120s, found("done")),
     ])
-    expect timings(ann, 1) == [none, none, none, 120]
+    expect timings(ann, id) == [none, none, none, 120]
   })
 }
 
