@@ -1,6 +1,10 @@
 // Helpers for scenes, which run the real server beside an empty database.
 import json
-import server/scenarios { Reply, TestClient, as_user }
+import sim
+import tasks
+import server/scenarios { Reply, TestClient, as_user, wait }
+import ./branches { Branch, Count }
+import ./counts { Total }
 import ./samples { no_crank_json }
 
 pub const admin_token: Str = "the admin's token for tests"
@@ -72,6 +76,8 @@ pub fn found(name: Str) -> Text {
   json.object().object("answer", json.object().put("result", name)).finish()
 }
 
+pub fn with_minutes(body: Str, minutes: Int) -> Text { "\{\"minutes\":{minutes},{body[1..]}" }
+
 // Gives each answer in turn, and returns the job as it then is.
 pub fn answer(mechanic: TestClient, job_id: Int, answers: [Text]) -> Reply {
   var job = mechanic.get("/jobs/{job_id}")
@@ -95,10 +101,24 @@ pub fn close(mechanic: TestClient, job_id: Int, outcome: Str) -> Reply {
   mechanic.put("/jobs/{job_id}/outcome", json.object().put("outcome", outcome).finish())
 }
 
-// Each branch of the guide that has been taken, as in "jump starts 2".
-pub fn branch_counts(guide: Str = "no-crank") -> List<Text> {
-  page = admin().get("/guides/{guide}/branches")
-  List.filled_by(Size(page.int_at("items.size")), i => {
-    "{page.text_at("items.{i}.step")} {page.text_at("items.{i}.result")} {page.int_at("items.{i}.jobs")}"
-  })
+// The count of each branch of the guide that has been taken.
+pub fn branch_counts(guide: Str) -> Map<Branch, Count> {
+  items = admin().get("/guides/{guide}/branches?limit=100").json_at("items")
+  Map.of(json.decode<List<Total>>(items), total => (total.branch.value, total.count.value))
+}
+
+// The same without their times, as in "jump starts 2".
+pub fn jobs_by_branch(guide: Str = "no-crank") -> List<Text> {
+  branch_counts(guide).map((branch, count) => "{branch.step} {branch.result} {count.jobs}")
+}
+
+// Sends the two requests at about the same time. The test runs many times, with other orders and
+// gaps.
+pub fn race(first: concurrent fn() -> Reply, second: concurrent fn() -> Reply) -> (Reply, Reply) {
+  replies = simulate(only: [], () => tasks.map_index(2, i => {
+    wait(100us * Sim.below(200))
+    if i == 0 { first() } else { second() }
+  }))
+
+  (replies[0], replies[1])
 }

@@ -14,9 +14,9 @@ import ./advice
 import ./branches { Branch, Count }
 import ./charts
 import ./club {
-  add_van, admin, admin_token, answer, back, branch_counts, close, found, hire, ignition_off,
-  open_job, open_with_limit, skip, publish, first_job, publish_samples, set_up, remove_limit,
-  set_limit, with_limit, with_token,
+  add_van, admin, admin_token, answer, back, branch_counts, jobs_by_branch, race, with_minutes,
+  close, found, hire, ignition_off, open_job, open_with_limit, skip, publish, first_job,
+  publish_samples, set_up, remove_limit, set_limit, with_limit, with_token,
 }
 import ./guides { chain, lamps, long_repair, one_check, wet_or_dry }
 import ./model
@@ -418,7 +418,7 @@ test "an answer takes the time since the last one, unless the mechanic says how 
     wait(1m)
     _ = answer(ann, id, [ignition_off])
     wait(5m)
-    _ = answer(ann, id, [found("low"), `{"answer":{"result":"starts"},"minutes":7}`])
+    _ = answer(ann, id, [found("low"), with_minutes(found("starts"), 7)])
     history = ann.get("/jobs/{id}/answers")
     expect history.int_at("items.1.seconds") == 300 and history.int_at("items.2.seconds") == 420
     expect history.text_at("items.1.step") == "first-test/voltage"
@@ -429,8 +429,7 @@ test "an answer takes the time since the last one, unless the mechanic says how 
 test "an answer that's sent again with other minutes is refused, since they can't be saved" {
   with_server(() => {
     (ann, id) = first_job()
-    (mistyped, corrected) =
-      (`{"answer":{"result":"low"},"minutes":200}`, `{"answer":{"result":"low"},"minutes":2}`)
+    (mistyped, corrected) = (with_minutes(found("low"), 200), with_minutes(found("low"), 2))
     job = answer(ann, id, [ignition_off, mistyped])
     refusal = ann.put("/jobs/{id}/answers/2", corrected)
     expect refusal.status() == 409 and refusal.text_at("code") == "wrong_turn"
@@ -477,13 +476,10 @@ test "a job that's opened while an editor publishes gets one whole edition, and 
     expect eve.put("/procedures/cells", battery_json.replace("Measure", "NEW")).status() == 200
     new_guide = guide_that_calls("cells").replace("Connect", "NEW")
 
-    replies = simulate(only: [], () => tasks.map_index(2, i => {
-      wait(100us * Sim.below(200))
-      if i == 0 { open_job(ann, 1) } else { eve.put("/guides/no-crank?replaces=1", new_guide) }
-    }))
-
-    expect replies[0].status() == 201 and replies[1].status() == 200
-    (id, version) = (replies[0].int_at("id"), replies[0].int_at("guide_version"))
+    (opened, published) =
+      race(() => open_job(ann, 1), () => eve.put("/guides/no-crank?replaces=1", new_guide))
+    expect opened.status() == 201 and published.status() == 200
+    (id, version) = (opened.int_at("id"), opened.int_at("guide_version"))
     for body in [ignition_off, found("low")] {
       job = answer(ann, id, [body])
       expect job.int_at("guide_version") == version and job.contains("NEW") == (version == 2)
@@ -507,13 +503,13 @@ test "a job counts on its branches when it's finished, and can't be finished aga
   with_server(() => {
     (ann, id) = first_job()
     _ = answer(ann, id, jump_start())
-    expect branch_counts().is_empty()
+    expect jobs_by_branch().is_empty()
 
     job = close(ann, id, "repaired")
     expect job.text_at("status") == "repaired" and not job.contains("next")
     expect close(ann, id, "repaired").body == job.body
     expect close(ann, id, each("towed", "canceled")).text_at("code") == "job_closed"
-    expect branch_counts() == counts_of_jump_starts(1)
+    expect jobs_by_branch() == counts_of_jump_starts(1)
   })
 }
 
@@ -527,7 +523,7 @@ test "a job that's towed early counts as far as it got, and a canceled one not a
     mistake = open_job(ann, 1).int_at("id")
     _ = answer(ann, mistake, jump_start())
     expect close(ann, mistake, "canceled").text_at("status") == "canceled"
-    expect branch_counts() == ["first-test/headlights dim 1", "first-test/voltage (skipped) 1"]
+    expect jobs_by_branch() == ["first-test/headlights dim 1", "first-test/voltage (skipped) 1"]
   })
 }
 
@@ -540,7 +536,7 @@ test "jobs that are each finished twice at once count once, whatever fails" {
 
     _ = simulate(() => tasks.map_index(4, i => close(ann, ids[i % 2], "repaired")))
     for id in ids { expect close(ann, id, "repaired").status() == 200 }
-    expect branch_counts() == counts_of_jump_starts(2)
+    expect jobs_by_branch() == counts_of_jump_starts(2)
   })
 }
 
@@ -556,9 +552,9 @@ test "an answer that races with the outcome is either counted or refused" {
 
     expect statuses[closer] == 200
     if statuses[1 - closer] == 200 {
-      expect branch_counts() == ["first-test/voltage low 1"]
+      expect jobs_by_branch() == ["first-test/voltage low 1"]
     } else {
-      expect statuses[1 - closer] == 409 and branch_counts().is_empty()
+      expect statuses[1 - closer] == 409 and jobs_by_branch().is_empty()
     }
   })
 }
@@ -575,7 +571,7 @@ test "finished jobs turn the advice to a tow, even on an open job and after a ne
     _ = admin().put("/guides/no-crank?replaces=1", no_crank_json.replace("Tighten", "Clean"))
     for _ in 0..2 {
       past = open_job(ann, 1).int_at("id")
-      _ = answer(ann, past, to_starter + [`{"answer":{"result":"silent"},"minutes":30}`])
+      _ = answer(ann, past, to_starter + [with_minutes(found("silent"), 30)])
       _ = close(ann, past, "towed")
     }
 
@@ -697,13 +693,11 @@ test "a job that's opened while an editor publishes gets the limit of its own ve
   with_server(() => {
     (eve, ann) = set_up()
     _ = eve.put("/guides/no-crank?replaces=1", with_limit(no_crank_json, "20"))
-    replies = simulate(only: [], () => tasks.map_index(2, i => {
-      wait(100us * Sim.below(200))
-      if i == 0 { return open_job(ann, 1) }
-      eve.put("/guides/no-crank?replaces=2", with_limit(no_crank_json, "30"))
-    }))
-
-    expect replies[0].int_at("time_limit") == 10 * replies[0].int_at("guide_version")
+    (job, _) = race(
+      () => open_job(ann, 1),
+      () => eve.put("/guides/no-crank?replaces=2", with_limit(no_crank_json, "30")),
+    )
+    expect job.int_at("time_limit") == 10 * job.int_at("guide_version")
   })
 }
 
@@ -786,15 +780,11 @@ test "a limit that races with the outcome is either kept or refused" {
   with_server(() => {
     (ann, id) = first_job()
     _ = set_limit(ann, id, "20")
-    replies = simulate(only: [], () => tasks.map_index(2, i => {
-      wait(100us * Sim.below(200))
-      if i == 0 { set_limit(ann, id, "30") } else { close(ann, id, "towed") }
-    }))
-
-    is_kept = replies[0].status() == 200
-    expect is_kept or replies[0].text_at("code") == "job_closed"
-    expect replies[1].int_at("time_limit") == if is_kept { 30 } else { 20 }
-    expect ann.get("/jobs/{id}").body == replies[1].body
+    (changed, closed) = race(() => set_limit(ann, id, "30"), () => close(ann, id, "towed"))
+    is_kept = changed.status() == 200
+    expect is_kept or changed.text_at("code") == "job_closed"
+    expect closed.int_at("time_limit") == if is_kept { 30 } else { 20 }
+    expect ann.get("/jobs/{id}").body == closed.body
   })
 }
 
@@ -833,15 +823,11 @@ test "answers use up the limit, which never changes the next step or refuses one
   with_server(() => {
     (_, ann) = set_up()
     id = open_with_limit(ann, "19").int_at("id")
-    job = answer(ann, id, [
-      `{"answer":{"safety":"ignition-off"},"minutes":1}`,
-      `{"answer":{"result":"normal"},"minutes":4}`,
-    ])
+    job = answer(ann, id, [with_minutes(ignition_off, 1), with_minutes(found("normal"), 4)])
     expect job.text_at("next.type") == "check" and job.text_at("next.step") == "starter"
     expect in_time(job) == (5, 0, true, 20)
     expect in_time(set_limit(ann, id, "20")) == (5, 50, false, none)
-    expect in_time(answer(ann, id, [`{"answer":{"result":"starts"},"minutes":30}`]))
-      == (35, 100, false, none)
+    expect in_time(answer(ann, id, [with_minutes(found("starts"), 30)])) == (35, 100, false, none)
     expect in_time(set_limit(ann, id, "1")) == (35, 100, false, none)
   })
 }
@@ -852,7 +838,7 @@ test "a job that's towed for lack of time counts as far as it got" {
     id = open_with_limit(ann, "5").int_at("id")
     expect in_time(answer(ann, id, [ignition_off, found("normal")])) == (0, 0, true, 15)
     expect not close(ann, id, "towed").contains("estimate")
-    expect branch_counts() == ["first-test/voltage normal 1"]
+    expect jobs_by_branch() == ["first-test/voltage normal 1"]
   })
 }
 
@@ -896,7 +882,7 @@ test "a check is charged its usual time, against what the clock has left" {
   with_server(() => {
     (_, ann) = set_up("short", one_check)
     past = open_job(ann, 1, "short").int_at("id")
-    _ = answer(ann, past, [`{"answer":{"result":"done"},"minutes":6}`])
+    _ = answer(ann, past, [with_minutes(found("done"), 6)])
     _ = close(ann, past, "repaired")
     expect in_time(open_with_limit(ann, "5", "short")) == (0, 0, true, 6)
     expect in_time(open_with_limit(ann, "6", "short")) == (0, 100, false, none)
@@ -920,7 +906,7 @@ test "the time used is the clock's or the answers', whichever is more, and is ro
       _ = answer(ann, id, [body])
     }
 
-    job = answer(ann, id, [`{"answer":{"result":"starts"},"minutes":7}`])
+    job = answer(ann, id, [with_minutes(found("starts"), 7)])
     expect job.int_at("estimate.minutes_used") == 8
 
     // This gap is too long to be a timing, but the clock still has it.
@@ -1004,8 +990,6 @@ test "a clock that's set back doesn't charge a step more than its minutes" {
 }
 
 // ## Going back
-
-fn with_minutes(body: Str, minutes: Int) -> Text { "\{\"minutes\":{minutes},{body[1..]}" }
 
 // As in "3: check charge".
 fn next_step(job: Reply) -> Text {
@@ -1107,7 +1091,7 @@ test "an answer that was taken back isn't counted, and nor is an ending that was
     (ann, id) = first_job("lamps", lamps)
     _ = answer(ann, id, [ignition_off, found("low"), found("dead"), back])
     job = close(ann, id, "towed")
-    expect branch_counts("lamps") == ["test/voltage low 1"]
+    expect jobs_by_branch("lamps") == ["test/voltage low 1"]
 
     refusal = ann.put("/jobs/{id}/answers/5", back)
     expect refusal.status() == 409 and refusal.text_at("code") == "job_closed"
@@ -1160,17 +1144,14 @@ test "a back that races with the outcome either takes its answer out of the coun
   with_server(() => {
     (ann, id) = first_job("lamps", lamps)
     _ = answer(ann, id, [ignition_off, found("normal")])
-    replies = simulate(only: [], () => tasks.map_index(2, i => {
-      wait(100us * Sim.below(200))
-      if i == 0 { ann.put("/jobs/{id}/answers/3", back) } else { close(ann, id, "towed") }
-    }))
-
-    expect replies[1].status() == 200
-    if replies[0].status() == 200 {
-      expect branch_counts("lamps").is_empty()
+    (answered, closed) =
+      race(() => ann.put("/jobs/{id}/answers/3", back), () => close(ann, id, "towed"))
+    expect closed.status() == 200
+    if answered.status() == 200 {
+      expect jobs_by_branch("lamps").is_empty()
     } else {
-      expect replies[0].text_at("code") == "job_closed"
-      expect branch_counts("lamps") == ["test/voltage normal 1", "tow towed 1"]
+      expect answered.text_at("code") == "job_closed"
+      expect jobs_by_branch("lamps") == ["test/voltage normal 1", "tow towed 1"]
     }
   })
 }
@@ -1239,15 +1220,6 @@ fn timings(mechanic: TestClient, job_id: Int) -> List<Int?> {
   listed.at("items").items().map(item => item.at("seconds").opt_int())
 }
 
-// Returns `jobs`, `timed_jobs` and `seconds` for the step's only branch that has been taken.
-fn counted(guide: Str, step: Str) -> (Int, Int, Int) {
-  page = admin().get("/guides/{guide}/branches")
-  totals = json.decode<List<counts.Total>>(page.json_at("items"))
-  [total] = totals.filter(total => total.branch.value.step == step) else panic("it has one branch")
-  count = total.count.value
-  (count.jobs, count.timed_jobs, count.seconds)
-}
-
 test "one forgotten job doesn't turn everyone's advice to a tow" {
   with_server(() => {
     (_, ann) = set_up("chain", chain([2]))
@@ -1265,7 +1237,11 @@ test "one forgotten job doesn't turn everyone's advice to a tow" {
 
     job = open_job(ann, 1, "chain")
     expect job.int_at("estimate.minutes_left") == 2 and in_time(job) == (0, 100, false, none)
-    expect timings(ann, 11) == [none] and counted("chain", "c1") == (11, 10, 1_200)
+    expect timings(ann, 11) == [none]
+    expect branch_counts("chain") == Map.of_pairs([
+      (Branch { step: "c1", result: "done" }, Count { jobs: 11, timed_jobs: 10, seconds: 1_200 }),
+      (Branch { step: "fixed", result: "repaired" }, Count { jobs: 11 }),
+    ])
   })
 }
 
@@ -1282,8 +1258,12 @@ test "answers that arrive together don't make checks look instant" {
     _ = open_with_limit(ann, "22", "chain")
     job = answer(ann, 2, [with_minutes(found("done"), 10)])
     expect job.int_at("estimate.minutes_left") == 20 and in_time(job) == (10, 0, true, 30)
-    expect counted("chain", "c1") == (1, 1, 1_800)
-    for step in ["c2", "c3"] { expect counted("chain", step) == (1, 0, 0) }
+    expect branch_counts("chain") == Map.of_pairs([
+      (Branch { step: "c1", result: "done" }, Count { jobs: 1, timed_jobs: 1, seconds: 1_800 }),
+      (Branch { step: "c2", result: "done" }, Count { jobs: 1 }),
+      (Branch { step: "c3", result: "done" }, Count { jobs: 1 }),
+      (Branch { step: "fixed", result: "repaired" }, Count { jobs: 1 }),
+    ])
   })
 }
 
@@ -1360,7 +1340,11 @@ test "going back from a check doesn't make it look instant" {
     _ = close(ann, id, "repaired")
     job = open_with_limit(ann, "1", "plug")
     expect job.int_at("estimate.minutes_left") == 2 and in_time(job) == (0, 0, true, 2)
-    expect counted("plug", "swap") == (1, 0, 0)
+    expect branch_counts("plug") == Map.of_pairs([
+      (Branch { step: "look", result: "dry" }, Count { jobs: 1 }),
+      (Branch { step: "swap", result: "done" }, Count { jobs: 1 }),
+      (Branch { step: "fixed", result: "repaired" }, Count { jobs: 1 }),
+    ])
   })
 }
 
@@ -1412,7 +1396,7 @@ fn set_up_mechanic(name: Str) -> Customer {
     _ = close(mechanic, open_job(mechanic, van).int_at("id"), outcome)
   }
 
-  _ = answer(mechanic, open, [ignition_off, `{"answer":"skip","minutes":1}`, back])
+  _ = answer(mechanic, open, [ignition_off, with_minutes(skip, 1), back])
   _ = remove_limit(mechanic, open)
   _ = set_limit(mechanic, open, "20")
   for list in ["/jobs", "/jobs/{open}/answers"] {
@@ -1627,6 +1611,6 @@ test "the database refuses to truncate what it keeps, whoever asks" {
     expect rule_against("truncate document cascade") is not none
     expect rule_against("truncate revision") is not none
     expect rule_against("truncate branch_count") is not none
-    expect saved_work() == before and branch_counts() == counts_of_jump_starts(1)
+    expect saved_work() == before and jobs_by_branch() == counts_of_jump_starts(1)
   })
 }

@@ -12,7 +12,6 @@ import ./model { Tree, World }
 import ./names { Name }
 import ./random_books { Draft, one_of, random_book, tools }
 import ./books
-import ./counts
 
 const guide_names: List<Name> = ["first", "second"]
 
@@ -316,11 +315,6 @@ fn Club.close(edit self, take job: Job) {
   }
 
   for guide in guide_names {
-    expect saved_counts(guide) == (@counts.get(guide) else Map())
+    expect club.branch_counts(guide) == (@counts.get(guide) else Map())
   }
-}
-
-fn saved_counts(guide: Name) -> Map<Branch, Count> {
-  items = admin().get("/guides/{guide}/branches?limit=100").json_at("items")
-  Map.of(json.decode<List<counts.Total>>(items), total => (total.branch.value, total.count.value))
 }
