@@ -3,9 +3,13 @@ import json
 import sim
 import tasks
 import server/scenarios { Reply, TestClient, as_user, wait }
+import ./advice { Advice }
 import ./branches { Branch, Count }
+import ./charts { TimeLimit }
 import ./counts { Total }
 import ./samples { no_crank_json }
+
+// ## Setting up
 
 pub const admin_token: Str = "the admin's token for tests"
 
@@ -19,6 +23,10 @@ pub fn hire(name: Str, role: Str) -> TestClient {
   body = json.object().put("name", name).put("role", role).finish()
   id = admin().post("/accounts", body).int_at("id")
   with_token(name, admin().post("/accounts/{id}/token", "").text_at("token"))
+}
+
+pub fn add_van(name: Str, tools: [Str] = ["multimeter", "jump-pack", "spanners"]) -> Int {
+  admin().post("/vans", json.object().put("name", name).put("tools", tools).finish()).int_at("id")
 }
 
 // Hires the editor Eve, who publishes the sample safety step and procedure, and this guide.
@@ -44,6 +52,8 @@ pub fn first_job(name: Str = "no-crank", guide: Str = no_crank_json) -> (TestCli
   (ann, open_job(ann, 1, name).int_at("id"))
 }
 
+// ## Requests
+
 // Publishes over the document's latest version, if it has one.
 pub fn publish(editor: TestClient, path: Str, body: Str) -> Reply {
   latest = editor.get(path)
@@ -53,10 +63,6 @@ pub fn publish(editor: TestClient, path: Str, body: Str) -> Reply {
 
 // Adds a `time_limit` to a JSON object.
 pub fn with_limit(object: Str, limit: Str) -> Text { "\{\"time_limit\":{limit},{object[1..]}" }
-
-pub fn add_van(name: Str, tools: [Str] = ["multimeter", "jump-pack", "spanners"]) -> Int {
-  admin().post("/vans", json.object().put("name", name).put("tools", tools).finish()).int_at("id")
-}
 
 pub fn open_job(mechanic: TestClient, van_id: Int, guide: Str = "no-crank") -> Reply {
   mechanic.post("/jobs", json.object().put("guide", guide).put("van_id", van_id).finish())
@@ -101,17 +107,6 @@ pub fn close(mechanic: TestClient, job_id: Int, outcome: Str) -> Reply {
   mechanic.put("/jobs/{job_id}/outcome", json.object().put("outcome", outcome).finish())
 }
 
-// The count of each branch of the guide that has been taken.
-pub fn branch_counts(guide: Str) -> Map<Branch, Count> {
-  items = admin().get("/guides/{guide}/branches?limit=100").json_at("items")
-  Map.of(json.decode<List<Total>>(items), total => (total.branch.value, total.count.value))
-}
-
-// The same without their times, as in "jump starts 2".
-pub fn jobs_by_branch(guide: Str = "no-crank") -> List<Text> {
-  branch_counts(guide).map((branch, count) => "{branch.step} {branch.result} {count.jobs}")
-}
-
 // Sends the two requests at about the same time. The test runs many times, with other orders and
 // gaps.
 pub fn race(first: concurrent fn() -> Reply, second: concurrent fn() -> Reply) -> (Reply, Reply) {
@@ -121,4 +116,39 @@ pub fn race(first: concurrent fn() -> Reply, second: concurrent fn() -> Reply) -
   }))
 
   (replies[0], replies[1])
+}
+
+// ## Reading replies
+
+// As in "3: check charge".
+pub fn next_step(job: Reply) -> Text {
+  "{job.int_at("next.turn")}: {job.text_at("next.type")} {job.text_at("next.step")}"
+}
+
+// Returns `repair_percent` and `minutes_left`.
+pub fn outlook(job: Reply) -> (Int, Int) {
+  (job.int_at("estimate.repair_percent"), job.int_at("estimate.minutes_left"))
+}
+
+// Returns `minutes_used`, `in_time_percent`, `recommend_tow` and `limit_needed`.
+pub fn in_time(job: Reply) -> (Size?, Int?, Bool, TimeLimit?) {
+  shown = json.decode_strict<Advice>(job.json_at("estimate"))
+  (shown.minutes_used, shown.in_time_percent, shown.recommend_tow, shown.limit_needed)
+}
+
+// The `seconds` that are listed with each turn.
+pub fn timings(mechanic: TestClient, job_id: Int) -> List<Int?> {
+  listed = json.parse(mechanic.get("/jobs/{job_id}/answers").body)
+  listed.at("items").items().map(item => item.at("seconds").opt_int())
+}
+
+// The count of each branch of the guide that has been taken.
+pub fn branch_counts(guide: Str) -> Map<Branch, Count> {
+  items = admin().get("/guides/{guide}/branches?limit=100").json_at("items")
+  Map.of(json.decode<List<Total>>(items), total => (total.branch.value, total.count.value))
+}
+
+// The same without their times, as in "jump starts 2".
+pub fn jobs_by_branch(guide: Str = "no-crank") -> List<Text> {
+  branch_counts(guide).map((branch, count) => "{branch.step} {branch.result} {count.jobs}")
 }

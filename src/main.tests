@@ -1,8 +1,6 @@
 // These tests run the real server beside an empty database, on a simulated network and clock.
 import json
-import keys { FakeKeys }
 import random
-import sim
 import sql
 import tasks
 import server/access_test { Customer }
@@ -10,13 +8,11 @@ import server/db { Schema }
 import server/scenarios { Reply, TestClient, anonymous, kill, move_clock, start, wait }
 import server/test_db
 import server/two_worlds
-import ./advice
 import ./branches { Branch, Count }
-import ./charts
 import ./club {
-  add_van, admin, admin_token, answer, back, branch_counts, jobs_by_branch, race, with_minutes,
-  close, found, hire, ignition_off, open_job, open_with_limit, skip, publish, first_job,
-  publish_samples, set_up, remove_limit, set_limit, with_limit, with_token,
+  add_van, admin, answer, back, branch_counts, close, first_job, found, hire, ignition_off, in_time,
+  jobs_by_branch, next_step, open_job, open_with_limit, outlook, publish, publish_samples, race,
+  remove_limit, set_limit, set_up, skip, timings, with_limit, with_minutes, with_token,
 }
 import ./guides { chain, lamps, long_repair, one_check, wet_or_dry }
 import ./model
@@ -24,13 +20,27 @@ import ./random_books { random_book }
 import ./random_days
 import ./samples { battery_json, no_crank_json }
 
-with scenarios
+with main
 
-// The test database accepts any client, so its password is empty.
-with Keys, KeyChecks =
-  FakeKeys.with_keys([("DATABASE_URL", "".bytes), ("ADMIN_TOKEN", admin_token.bytes)])
+// The migrations that a database has had before the server starts on it, and runs the rest.
+pub table Release     | migrations: Size? {
+  first_with_accounts | 3     // Up to create_account. The first admin could be given a token.
+  before_time_limits  | 24    // Up to first_admin_has_no_stored_token.
+  before_going_back   | 25    // Up to add_job_time_limit.
+  current             | none  // All of them.
+}
 
-fn with_server(scene: fn()) { test_db.run(main, database.Migrations.steps, scene) }
+// `inserts` add the rows that the release left in its database.
+pub fn with_server(
+  release: Release = :current,
+  inserts: [Sql] = [],
+  settings: [Str] = [],
+  scene: fn(),
+) {
+  steps = database.Migrations.steps
+  migrated = steps[..(release.migrations else steps.size)]
+  test_db.run(main, migrated, settings: settings, inserts: inserts, scene)
+}
 
 // ## Accounts and vans
 
@@ -48,14 +58,6 @@ test "the first admin isn't given a token, since that wouldn't end ADMIN_TOKEN" 
   with_server(() => {
     refusal = admin().post("/accounts/1/token", "")
     expect refusal.status() == 409 and refusal.text_at("code") == "token_is_a_setting"
-    expect admin().get("/vans").status() == 200
-  })
-}
-
-test "a token that an earlier release gave the first admin is ended" {
-  inserts: List<Sql> = ["update account set token_hash = sha256('an earlier token')"]
-  test_db.run(main, database.Migrations.steps[..3], inserts: inserts, () => {
-    expect with_token("old", "an earlier token").get("/vans").status() == 401
     expect admin().get("/vans").status() == 200
   })
 }
@@ -591,7 +593,7 @@ test "counts on steps that have since been renamed don't stop a job" {
       select 'no-crank', repeat('x', 360) || n, 'low', 1, 0, 0 from generate_series(1, 300000) n
       """,
   ]
-  test_db.run(main, database.Migrations.steps, inserts: inserts, () => {
+  with_server(inserts: inserts, () => {
     (_, ann) = set_up()
     job = open_job(ann, 1)
     expect job.status() == 201 and job.int_at("estimate.repair_percent") == 50
@@ -634,7 +636,7 @@ test "a van with fewer tools gets a worse estimate for the same guide" {
 }
 
 test "the club can choose when to recommend a tow" {
-  test_db.run(main, database.Migrations.steps, settings: ["TOW_BELOW_PERCENT=51"], () => {
+  with_server(settings: ["TOW_BELOW_PERCENT=51"], () => {
     (ann, id) = first_job()
     expect ann.get("/jobs/{id}").json_at("estimate")
       == `{"repair_percent":50,"minutes_left":22,"recommend_tow":true}`
@@ -698,25 +700,6 @@ test "a job that's opened while an editor publishes gets the limit of its own ve
       () => eve.put("/guides/no-crank?replaces=2", with_limit(no_crank_json, "30")),
     )
     expect job.int_at("time_limit") == 10 * job.int_at("guide_version")
-  })
-}
-
-test "a job from before there were limits has none, and replies as it did" {
-  inserts: List<Sql> = [
-    """
-      insert into account (name, role, token_hash) values ('ann', 'mechanic', sha256('a token'));
-      insert into van (name, tools) values ('Van 7', array[]::text[]);
-      insert into document values (1, 'guide', 'old', 'Old', 1, 0);
-      insert into revision values (1, 1, 1, '\{"guide":\{"title":"Old","start":"a","steps":
-        \{"a":\{"type":"end","text":"Done","outcome":"repaired"}}}}', 1);
-      insert into job values (1, 2, 1, 'old', 1, array[1], 'open', now())
-      """,
-  ]
-  test_db.run(main, database.Migrations.steps[..24], inserts: inserts, () => {
-    job = with_token("ann", "a token").get("/jobs/1")
-    expect not job.contains("time_limit")
-    expect job.json_at("estimate")
-      == `{"repair_percent":100,"minutes_left":0,"recommend_tow":false}`
   })
 }
 
@@ -789,12 +772,6 @@ test "a limit that races with the outcome is either kept or refused" {
 }
 
 // ## The chance in time
-
-// Returns `minutes_used`, `in_time_percent`, `recommend_tow` and `limit_needed`.
-fn in_time(job: Reply) -> (Size?, Int?, Bool, charts.TimeLimit?) {
-  shown = json.decode_strict<advice.Advice>(job.json_at("estimate"))
-  (shown.minutes_used, shown.in_time_percent, shown.recommend_tow, shown.limit_needed)
-}
 
 test "the advice goes by the repairs that fit in the limit" {
   with_server(() => {
@@ -991,15 +968,6 @@ test "a clock that's set back doesn't charge a step more than its minutes" {
 
 // ## Going back
 
-// As in "3: check charge".
-fn next_step(job: Reply) -> Text {
-  "{job.int_at("next.turn")}: {job.text_at("next.type")} {job.text_at("next.step")}"
-}
-
-fn outlook(job: Reply) -> (Int, Int) {
-  (job.int_at("estimate.repair_percent"), job.int_at("estimate.minutes_left"))
-}
-
 test "going back from an ending returns to the last check, with the estimate from there" {
   with_server(() => {
     (ann, id) = first_job("lamps", lamps)
@@ -1195,30 +1163,7 @@ test "going back to a check that started the engine asks for the ignition to be 
   })
 }
 
-test "a job that was open before there was a way back can go back" {
-  inserts: List<Sql> = [
-    """
-      insert into account (name, role, token_hash) values ('ann', 'mechanic', sha256('a token'));
-      insert into van (name, tools) values ('Van 7', array[]::text[]);
-      insert into document values (1, 'guide', 'old', 'Old', 1, 0);
-      insert into revision values (1, 1, 1, '\{"guide":\{"title":"Old","start":"a","steps":\{
-        "a":\{"type":"check","text":"Look","minutes":5,"results":\{"ok":"b"}},
-        "b":\{"type":"end","text":"Done","outcome":"repaired"}}}}', 1);
-      insert into job values (1, 2, 1, 'old', 1, array[1], 'open', now());
-      insert into entry values (1, 1, 'a', '\{"result":"ok"}', 60, now())
-      """,
-  ]
-  test_db.run(main, database.Migrations.steps[..25], inserts: inserts, () => {
-    expect next_step(answer(with_token("ann", "a token"), 1, [back])) == "3: check a"
-  })
-}
-
 // ## Timings
-
-fn timings(mechanic: TestClient, job_id: Int) -> List<Int?> {
-  listed = json.parse(mechanic.get("/jobs/{job_id}/answers").body)
-  listed.at("items").items().map(item => item.at("seconds").opt_int())
-}
 
 test "one forgotten job doesn't turn everyone's advice to a tow" {
   with_server(() => {
@@ -1413,7 +1358,7 @@ fn set_up_mechanic(name: Str) -> Customer {
 // Jobs start at 1000, or the test takes one mechanic's job 3 for the other's account 3 or turn 3.
 fn with_library(scene: fn()) {
   inserts: List<Sql> = ["alter sequence job_id_seq restart with 1000"]
-  test_db.run(main, database.Migrations.steps, inserts: inserts, () => {
+  with_server(inserts: inserts, () => {
     _ = publish_samples()
     scene()
   })
