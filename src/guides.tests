@@ -1,5 +1,6 @@
 // Small guides for scenes to publish, besides the ones in examples/.
 import json
+import ./samples { no_crank_json }
 
 pub const one_check: Str = `
   {"title": "One check", "start": "mend", "steps": {
@@ -47,3 +48,5 @@ pub fn chain(minutes: [Int], text: Str = "Mend", safety: [Str] = []) -> Text {
   guide = json.object().put("title", "A chain").put("start", "c1")
   guide.object("steps", steps.object("fixed", ending)).finish()
 }
+
+pub fn guide_that_calls(procedure: Str) -> Text { no_crank_json.replace("battery", procedure) }
