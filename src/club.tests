@@ -84,6 +84,11 @@ pub fn found(name: Str) -> Text {
 
 pub fn with_minutes(body: Str, minutes: Int) -> Text { "\{\"minutes\":{minutes},{body[1..]}" }
 
+// The answers that take "no-crank" to its repair by way of the jump pack.
+pub fn jump_start() -> List<Text> {
+  [ignition_off, found("low"), found("starts"), ignition_off, found("normal")]
+}
+
 // Gives each answer in turn, and returns the job as it then is.
 pub fn answer(mechanic: TestClient, job_id: Int, answers: [Text]) -> Reply {
   var job = mechanic.get("/jobs/{job_id}")
@@ -151,4 +156,11 @@ pub fn branch_counts(guide: Str) -> Map<Branch, Count> {
 // The same without their times, as in "jump starts 2".
 pub fn jobs_by_branch(guide: Str = "no-crank") -> List<Text> {
   branch_counts(guide).map((branch, count) => "{branch.step} {branch.result} {count.jobs}")
+}
+
+// What `jobs_by_branch` has after this many repairs by `jump_start`.
+pub fn counts_of_jump_starts(jobs: Int) -> List<Text> {
+  ["first-test/voltage low", "jump starts", "running repaired", "second-test/voltage normal"].map(
+    branch => "{branch} {jobs}"
+  )
 }

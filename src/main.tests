@@ -1,22 +1,20 @@
 // These tests run the real server beside an empty database, on a simulated network and clock.
 import json
-import random
 import sql
 import tasks
 import server/access_test { Customer }
 import server/db { Schema }
-import server/scenarios { TestClient, anonymous, kill, move_clock, start, wait }
+import server/scenarios { TestClient, anonymous, move_clock, wait }
 import server/test_db
 import server/two_worlds
 import ./branches { Branch, Count }
 import ./club {
-  add_van, admin, answer, back, branch_counts, close, first_job, found, hire, ignition_off, in_time,
-  jobs_by_branch, next_step, open_job, open_with_limit, outlook, publish, publish_samples, race,
-  remove_limit, set_limit, set_up, skip, timings, with_limit, with_minutes,
+  add_van, admin, answer, back, branch_counts, close, counts_of_jump_starts, first_job, found, hire,
+  ignition_off, in_time, jobs_by_branch, jump_start, next_step, open_job, open_with_limit, outlook,
+  publish, publish_samples, race, remove_limit, set_limit, set_up, skip, timings, with_limit,
+  with_minutes,
 }
-import ./guides { chain, guide_that_calls, lamps, long_repair, one_check, wet_or_dry }
-import ./model
-import ./random_books { random_book }
+import ./guides { chain, lamps, long_repair, one_check, wet_or_dry }
 import ./random_days
 import ./samples { battery_json, no_crank_json }
 
@@ -40,307 +38,6 @@ pub fn with_server(
   steps = database.Migrations.steps
   migrated = steps[..(release.migrations else steps.size)]
   test_db.run(main, migrated, settings: settings, inserts: inserts, scene)
-}
-
-// ## Jobs
-
-test "a mechanic opens a job, and is told what to do first" {
-  with_server(() => {
-    (eve, ann) = set_up()
-    job = open_job(ann, 1)
-    expect job.status() == 201 and job.text_at("status") == "open"
-    expect job.text_at("next.step") == "first-test/voltage" and job.text_at("next.type") == "safety"
-    expect not job.contains("Measure across")
-    expect ann.get("/jobs/{job.int_at("id")}").body == job.body
-    expect ann.get("/jobs?status=open").int_at("items.size") == 1
-    expect ann.get("/jobs?status=towed").int_at("items.size") == 0
-
-    expect open_job(ann, 1, "battery").text_at("code") == "unknown_guide"
-    expect open_job(ann, 2).text_at("code") == "unknown_van"
-    expect open_job(eve, 1).status() == 403
-    expect hire("bo", "mechanic").get("/jobs/{job.int_at("id")}").status() == 404
-  })
-}
-
-test "a retry doesn't open a second job, even if a reply is lost" {
-  with_server(() => {
-    (_, ann) = set_up()
-    retrying = ann.with_header("idempotency-key", "k")
-    _ = simulate(only: [:lost_reply], () => open_job(retrying, 1))
-    expect open_job(retrying, 1).status() == 201
-    expect ann.get("/jobs").int_at("items.size") == 1
-  })
-}
-
-test "a job goes through the same procedure twice, and outlasts a restart" {
-  with_server(() => {
-    (ann, id) = first_job()
-    expect ann.put("/jobs/{id}/answers/1", found("low")).text_at("code") == "safety_first"
-    expect answer(ann, id, [ignition_off]).json_at("next.results") == `["low","normal"]`
-    expect answer(ann, id, [found("low")]).text_at("next.step") == "jump"
-    job = answer(ann, id, [found("starts")])
-    expect job.text_at("next.step") == "second-test/voltage"
-      and job.text_at("next.type") == "safety"
-
-    kill()
-    start([])
-    job_at_end = answer(ann, id, [ignition_off, found("normal")])
-    expect job_at_end.text_at("next.step") == "running"
-    expect job_at_end.text_at("next.expected") == "repaired"
-  })
-}
-
-test "a repeated answer changes nothing, and can't confirm a safety step that has been undone" {
-  with_server(() => {
-    (ann, id) = first_job()
-    job = answer(ann, id, [ignition_off, found("low"), found("starts")])
-    expect ann.put("/jobs/{id}/answers/1", ignition_off).body == job.body
-    expect ann.put("/jobs/{id}/answers/2", found("normal")).text_at("code") == "wrong_turn"
-    expect ann.put("/jobs/{id}/answers/{each(-1, 0, 5)}", ignition_off).text_at("code")
-      == "wrong_turn"
-    expect ann.get("/jobs/{id}/answers").int_at("items.size") == 3
-  })
-}
-
-test "of two different answers at once, only one is recorded" {
-  with_server(() => {
-    (ann, id) = first_job()
-    _ = answer(ann, id, [ignition_off])
-    answers = [found("low"), found("normal")]
-    statuses = tasks.map_index(2, i => ann.put("/jobs/{id}/answers/2", answers[i]).status())
-    expect statuses.sorted() == [200, 409]
-    expected = if statuses[0] == 200 { "jump" } else { "starter" }
-    expect ann.get("/jobs/{id}").text_at("next.step") == expected
-  })
-}
-
-test "an answer takes the time since the last one, unless the mechanic says how long" {
-  with_server(() => {
-    (ann, id) = first_job()
-    wait(1m)
-    _ = answer(ann, id, [ignition_off])
-    wait(5m)
-    _ = answer(ann, id, [found("low"), with_minutes(found("starts"), 7)])
-    history = ann.get("/jobs/{id}/answers")
-    expect history.int_at("items.1.seconds") == 300 and history.int_at("items.2.seconds") == 420
-    expect history.text_at("items.1.step") == "first-test/voltage"
-    expect history.text_at("items.1.answer.result") == "low"
-  })
-}
-
-test "an answer that's sent again with other minutes is refused, since they can't be saved" {
-  with_server(() => {
-    (ann, id) = first_job()
-    (mistyped, corrected) = (with_minutes(found("low"), 200), with_minutes(found("low"), 2))
-    job = answer(ann, id, [ignition_off, mistyped])
-    refusal = ann.put("/jobs/{id}/answers/2", corrected)
-    expect refusal.status() == 409 and refusal.text_at("code") == "wrong_turn"
-    expect ann.put("/jobs/{id}/answers/2", each(mistyped, found("low"))).body == job.body
-  })
-}
-
-test "a van that lacks a tool is told so, and can take the way round" {
-  with_server(() => {
-    (ann, id) = first_job()
-    _ = admin().put("/vans/1/tools", `{"tools":["spanners"]}`)
-    job = ann.get("/jobs/{id}")
-    expect job.text_at("next.type") == "missing_tools"
-      and job.json_at("next.tools") == `["multimeter"]`
-    expect answer(ann, id, [skip]).text_at("next.step") == "first-test/headlights"
-  })
-}
-
-test "an open job keeps its guide, procedures and safety steps, and a new job gets the latest" {
-  with_server(() => {
-    (ann, id) = first_job()
-    for (path, body) in [
-      ("/safety-steps/ignition-off", samples.ignition_off_json.replace("Switch", "NEW")),
-      ("/procedures/battery", battery_json.replace("Measure", "NEW")),
-      ("/guides/no-crank", no_crank_json.replace("Connect", "NEW")),
-    ] {
-      expect admin().put("{path}?replaces=1", body).int_at("version") == 2
-    }
-
-    new_id = open_job(ann, 1).int_at("id")
-    answers: List<List<Text>> = [[], [ignition_off], [found("low")]]
-    for step in answers {
-      (old_job, new_job) = (answer(ann, id, step), answer(ann, new_id, step))
-      expect not old_job.contains("NEW") and old_job.int_at("guide_version") == 1
-      expect new_job.contains("NEW") and new_job.int_at("guide_version") == 2
-    }
-  })
-}
-
-// The new version calls another procedure, so a job that mixed the two would have no way to start.
-test "a job that's opened while an editor publishes gets one whole edition, and keeps it" {
-  with_server(() => {
-    (eve, ann) = set_up()
-    expect eve.put("/procedures/cells", battery_json.replace("Measure", "NEW")).status() == 200
-    new_guide = guide_that_calls("cells").replace("Connect", "NEW")
-
-    (opened, published) =
-      race(() => open_job(ann, 1), () => eve.put("/guides/no-crank?replaces=1", new_guide))
-    expect opened.status() == 201 and published.status() == 200
-    (id, version) = (opened.int_at("id"), opened.int_at("guide_version"))
-    for body in [ignition_off, found("low")] {
-      job = answer(ann, id, [body])
-      expect job.int_at("guide_version") == version and job.contains("NEW") == (version == 2)
-    }
-  })
-}
-
-// ## Finished jobs
-
-fn jump_start() -> List<Text> {
-  [ignition_off, found("low"), found("starts"), ignition_off, found("normal")]
-}
-
-fn counts_of_jump_starts(jobs: Int) -> List<Text> {
-  ["first-test/voltage low", "jump starts", "running repaired", "second-test/voltage normal"].map(
-    branch => "{branch} {jobs}"
-  )
-}
-
-test "a job counts on its branches when it's finished, and can't be finished again" {
-  with_server(() => {
-    (ann, id) = first_job()
-    _ = answer(ann, id, jump_start())
-    expect jobs_by_branch().is_empty()
-
-    job = close(ann, id, "repaired")
-    expect job.text_at("status") == "repaired" and not job.contains("next")
-    expect close(ann, id, "repaired").body == job.body
-    expect close(ann, id, each("towed", "canceled")).text_at("code") == "job_closed"
-    expect jobs_by_branch() == counts_of_jump_starts(1)
-  })
-}
-
-test "a job that's towed early counts as far as it got, and a canceled one not at all" {
-  with_server(() => {
-    (ann, id) = first_job()
-    _ = answer(ann, id, [skip, found("dim")])
-    expect close(ann, id, "towed").status() == 200
-    expect ann.put("/jobs/{id}/answers/3", ignition_off).text_at("code") == "job_closed"
-
-    mistake = open_job(ann, 1).int_at("id")
-    _ = answer(ann, mistake, jump_start())
-    expect close(ann, mistake, "canceled").text_at("status") == "canceled"
-    expect jobs_by_branch() == ["first-test/headlights dim 1", "first-test/voltage (skipped) 1"]
-  })
-}
-
-test "jobs that are each finished twice at once count once, whatever fails" {
-  set_time_limit(5m)
-  with_server(() => {
-    (ann, first) = first_job()
-    ids = [first, open_job(ann, 1).int_at("id")]
-    for id in ids { _ = answer(ann, id, jump_start()) }
-
-    _ = simulate(() => tasks.map_index(4, i => close(ann, ids[i % 2], "repaired")))
-    for id in ids { expect close(ann, id, "repaired").status() == 200 }
-    expect jobs_by_branch() == counts_of_jump_starts(2)
-  })
-}
-
-test "an answer that races with the outcome is either counted or refused" {
-  with_server(() => {
-    (ann, id) = first_job()
-    _ = answer(ann, id, [ignition_off])
-    closer = each(0, 1)
-    statuses = tasks.map_index(2, i => {
-      if i == closer { return close(ann, id, "towed").status() }
-      ann.put("/jobs/{id}/answers/2", found("low")).status()
-    })
-
-    expect statuses[closer] == 200
-    if statuses[1 - closer] == 200 {
-      expect jobs_by_branch() == ["first-test/voltage low 1"]
-    } else {
-      expect statuses[1 - closer] == 409 and jobs_by_branch().is_empty()
-    }
-  })
-}
-
-// ## Estimates
-
-test "finished jobs turn the advice to a tow, even on an open job and after a new version" {
-  with_server(() => {
-    (ann, id) = first_job()
-    to_starter = [ignition_off, found("normal")]
-    expect answer(ann, id, to_starter).json_at("estimate")
-      == `{"repair_percent":50,"minutes_left":15,"recommend_tow":false}`
-
-    _ = admin().put("/guides/no-crank?replaces=1", no_crank_json.replace("Tighten", "Clean"))
-    for _ in 0..2 {
-      past = open_job(ann, 1).int_at("id")
-      _ = answer(ann, past, to_starter + [with_minutes(found("silent"), 30)])
-      _ = close(ann, past, "towed")
-    }
-
-    // It's only advice, so the next check comes with it.
-    job = ann.get("/jobs/{id}")
-    expect job.json_at("estimate") == `{"repair_percent":25,"minutes_left":25,"recommend_tow":true}`
-    expect job.text_at("next.type") == "check"
-  })
-}
-
-// The largest guide leaves this many if its steps are renamed before each of 150 jobs.
-test "counts on steps that have since been renamed don't stop a job" {
-  set_time_limit(2m)
-  inserts: List<Sql> = [
-    """
-      insert into branch_count
-      select 'no-crank', repeat('x', 360) || n, 'low', 1, 0, 0 from generate_series(1, 300000) n
-      """,
-  ]
-  with_server(inserts: inserts, () => {
-    (_, ann) = set_up()
-    job = open_job(ann, 1)
-    expect job.status() == 201 and job.int_at("estimate.repair_percent") == 50
-  })
-}
-
-test "a job reads the counts of its own book's branches, and no others" (seed: u32) {
-  var rng = random.new(seed), own = Set<Branch>(), earlier = Set<Branch>()
-  book = random_book(edit rng).bound() else panic("random books are sound")
-  earlier_book = random_book(edit rng).bound() else panic("random books are sound")
-  model.add_branches(model.write_out(book), edit own)
-  model.add_branches(model.write_out(earlier_book), edit earlier)
-
-  // Each step of either book has a count for every result, in this guide and in another.
-  steps = Set.of(own.union(earlier).map(branch => branch.step)).keys()
-  count = Count { jobs: 1, timed_jobs: 1, seconds: "mine".size }
-  with_server(() => {
-    with db.Pool = db.new_pool(), db.Db = test_db.of_scene() {
-      read_counts = db.transaction(tx => {
-        tx.execute("""
-          insert into branch_count
-          select guide, step, result, 1, 1, length(guide)
-          from unnest(array['mine', 'another']) guide, unnest({steps}::text[]) step,
-            unnest(array['yes', 'no', 'renamed', 'repaired', 'towed', '(skipped)']) result
-          """)
-        counts.of_book(edit tx, "mine", book)
-      })
-
-      expect read_counts == Map.of(own.keys(), branch => (branch, count))
-    }
-  })
-}
-
-test "a van with fewer tools gets a worse estimate for the same guide" {
-  with_server(() => {
-    (_, ann) = set_up()
-    expect open_job(ann, add_van("Empty", [])).json_at("estimate")
-      == `{"repair_percent":0,"minutes_left":2,"recommend_tow":true}`
-  })
-}
-
-test "the club can choose when to recommend a tow" {
-  with_server(settings: ["TOW_BELOW_PERCENT=51"], () => {
-    (ann, id) = first_job()
-    expect ann.get("/jobs/{id}").json_at("estimate")
-      == `{"repair_percent":50,"minutes_left":22,"recommend_tow":true}`
-  })
 }
 
 // ## Time limits
@@ -864,6 +561,31 @@ test "going back to a check that started the engine asks for the ignition to be 
 }
 
 // ## Timings
+
+test "an answer takes the time since the last one, unless the mechanic says how long" {
+  with_server(() => {
+    (ann, id) = first_job()
+    wait(1m)
+    _ = answer(ann, id, [ignition_off])
+    wait(5m)
+    _ = answer(ann, id, [found("low"), with_minutes(found("starts"), 7)])
+    history = ann.get("/jobs/{id}/answers")
+    expect history.int_at("items.1.seconds") == 300 and history.int_at("items.2.seconds") == 420
+    expect history.text_at("items.1.step") == "first-test/voltage"
+    expect history.text_at("items.1.answer.result") == "low"
+  })
+}
+
+test "an answer that's sent again with other minutes is refused, since they can't be saved" {
+  with_server(() => {
+    (ann, id) = first_job()
+    (mistyped, corrected) = (with_minutes(found("low"), 200), with_minutes(found("low"), 2))
+    job = answer(ann, id, [ignition_off, mistyped])
+    refusal = ann.put("/jobs/{id}/answers/2", corrected)
+    expect refusal.status() == 409 and refusal.text_at("code") == "wrong_turn"
+    expect ann.put("/jobs/{id}/answers/2", each(mistyped, found("low"))).body == job.body
+  })
+}
 
 test "one forgotten job doesn't turn everyone's advice to a tow" {
   with_server(() => {
