@@ -3,6 +3,7 @@ import json
 import sim
 import tasks
 import server/scenarios { Reply, TestClient, as_user, wait }
+import server/test_db
 import ./advice { Advice }
 import ./branches { Branch, Count }
 import ./charts { TimeLimit }
@@ -163,4 +164,12 @@ pub fn counts_of_jump_starts(jobs: Int) -> List<Text> {
   ["first-test/voltage low", "jump starts", "running repaired", "second-test/voltage normal"].map(
     branch => "{branch} {jobs}"
   )
+}
+
+// Every job, answer, van and document, straight from the database.
+pub fn saved_work() -> List<List<Text?>> {
+  test_db.rows("""
+    select job::text from job union select entry::text from entry
+    union select van::text from van union select document::text from document order by 1
+    """)
 }
