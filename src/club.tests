@@ -39,8 +39,8 @@ pub fn publish_samples(name: Str = "no-crank", guide: Str = no_crank_json) -> Te
   eve
 }
 
-// Also hires the mechanic Ann, and adds van 1, which has all the tools. Returns Eve and Ann, who
-// are accounts 2 and 3.
+// Also hires the mechanic Ann, and adds van 1, which has the samples' tools. Returns Eve and Ann,
+// who are accounts 2 and 3.
 pub fn set_up(name: Str = "no-crank", guide: Str = no_crank_json) -> (TestClient, TestClient) {
   (eve, ann) = (publish_samples(name, guide), hire("ann", "mechanic"))
   _ = add_van("Van 7")

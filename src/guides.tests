@@ -33,6 +33,13 @@ pub const wet_or_dry: Str = `
     "fixed": {"type": "end", "text": "Fixed", "outcome": "repaired"}}}
   `
 
+pub const needs_jack: Str = `
+  {"title": "A flat tire", "start": "lift", "steps": {
+    "lift": {"type": "check", "text": "Lift", "minutes": 10, "tools": ["jack"],
+      "results": {"done": "fixed"}},
+    "fixed": {"type": "end", "text": "Fixed", "outcome": "repaired"}}}
+  `
+
 // Its checks c1, c2 and so on take these minutes, and lead by "done" to the repair "fixed". Any
 // optional field that isn't needed is left out.
 pub fn chain(minutes: [Int], text: Str = "Mend", safety: [Str] = []) -> Text {

@@ -1,10 +1,11 @@
 // The advice on a job that has a time limit.
 import server/scenarios { move_clock, wait }
 import ../club {
-  admin, answer, close, first_job, found, ignition_off, in_time, jobs_by_branch, open_job,
-  open_with_limit, publish, remove_limit, set_limit, set_up, with_limit, with_minutes,
+  admin, answer, close, first_job, found, ignition_off, in_time, jobs_by_branch, next_step,
+  open_job, open_with_limit, outlook, publish, remove_limit, set_limit, set_up, with_limit,
+  with_minutes,
 }
-import ../guides { chain, long_repair, one_check }
+import ../guides { chain, long_repair, needs_jack, one_check }
 import ../main { with_server }
 
 with main
@@ -188,6 +189,30 @@ test "time at a check that the van has no tools for isn't taken off the way roun
     expect in_time(set_limit(ann, id, "18")) == (0, 38, false, none)
     wait(90s)
     expect in_time(ann.get("/jobs/{id}")) == (1, 13, true, 19)
+  })
+}
+
+test "a wait for a missing tool counts as work on the check that's then shown" {
+  with_server(() => {
+    (_, ann) = set_up("tire", needs_jack)
+    _ = open_with_limit(ann, "11", "tire")
+    wait(150s)
+    expect in_time(ann.get("/jobs/1")) == (2, 0, true, none)
+
+    _ = admin().put("/vans/1/tools", `{"tools":["jack"]}`)
+    job = ann.get("/jobs/1")
+    expect next_step(job) == "1: check lift" and outlook(job) == (100, 10)
+    expect in_time(job) == (2, 100, false, none)
+  })
+}
+
+test "a safety step that a check lists twice is charged and confirmed once" {
+  with_server(() => {
+    (eve, ann) = set_up("chain", chain([5], safety: ["ignition-off", "ignition-off"]))
+    expect publish(eve, "/safety-steps/ignition-off", `{"text":"Off","minutes":2}`).status() == 200
+    job = open_with_limit(ann, "6", "chain")
+    expect outlook(job) == (100, 7) and in_time(job) == (0, 0, true, 7)
+    expect next_step(answer(ann, 1, [ignition_off])) == "2: check c1"
   })
 }
 

@@ -177,3 +177,34 @@ test "going back to a check that started the engine asks for the ignition to be 
     expect next_step(answer(ann, id, [ignition_off])) == "6: check jump"
   })
 }
+
+test "results and returns that are named back and skip are like any others" {
+  with_server(() => {
+    procedure = `
+      {"title": "Odd names", "start": "look", "steps": {
+        "look": {"type": "check", "text": "Look", "minutes": 5,
+          "results": {"back": "back", "skip": "skip"}},
+        "back": {"type": "return"},
+        "skip": {"type": "return"}}}
+      `
+    guide = `
+      {"title": "Odd names", "start": "test", "steps": {
+        "test": {"type": "call", "procedure": "odd", "results": {"back": "fixed", "skip": "tow"}},
+        "fixed": {"type": "end", "text": "Fixed", "outcome": "repaired"},
+        "tow": {"type": "end", "text": "Tow", "outcome": "towed"}}}
+      `
+    (eve, ann) = set_up()
+    expect eve.put("/procedures/odd", procedure).status() == 200
+    expect eve.put("/guides/odd", guide).status() == 200
+    for name in ["back", "skip"] {
+      expect eve.get("/procedures/odd").json_at("steps.{name}") == `{"type":"return"}`
+    }
+
+    id = open_job(ann, 1, "odd").int_at("id")
+    expect next_step(answer(ann, id, [found("back")])) == "2: end fixed"
+    expect next_step(answer(ann, id, [back])) == "3: check test/look"
+    expect next_step(answer(ann, id, [found("skip")])) == "4: end tow"
+    expect close(ann, id, "towed").status() == 200
+    expect jobs_by_branch("odd") == ["test/look skip 1", "tow towed 1"]
+  })
+}

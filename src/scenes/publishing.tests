@@ -188,6 +188,18 @@ test "a document is fetched with its version, and only published over the latest
   })
 }
 
+test "a version that isn't there gets 404, and a malformed request gets 400 even if it's stale" {
+  with_server(() => {
+    eve = publish_samples("short", one_check)
+    for (version, status) in [("0", 404), ("-1", 404), ("x", 400)] {
+      expect eve.get("/guides/short?version={version}").status() == status
+    }
+
+    expect eve.put("/guides/short?replaces=9223372036854775808", one_check).status() == 400
+    expect eve.put("/guides/short?replaces=2", one_check.replace("title", "titel")).status() == 400
+  })
+}
+
 test "of ten publishes at once one is saved, and a stale one is refused ahead of its flaws" {
   with_server(() => {
     eve = hire("eve", "editor")

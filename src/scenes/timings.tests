@@ -3,10 +3,10 @@ import json
 import server/scenarios { TestClient, wait }
 import ../branches { Branch, Count }
 import ../club {
-  admin, answer, back, branch_counts, close, first_job, found, ignition_off, in_time, open_job,
-  open_with_limit, publish, set_up, skip, timings, with_limit, with_minutes,
+  admin, answer, back, branch_counts, close, first_job, found, ignition_off, in_time, next_step,
+  open_job, open_with_limit, outlook, publish, set_up, skip, timings, with_limit, with_minutes,
 }
-import ../guides { chain, one_check, wet_or_dry }
+import ../guides { chain, needs_jack, one_check, wet_or_dry }
 import ../main { with_server }
 
 with main
@@ -133,6 +133,55 @@ test "a safety confirmation is timed by any gap of up to four hours" {
     wait(1s * seconds)
     _ = answer(ann, id, [ignition_off])
     expect timings(ann, id) == [seconds]
+  })
+}
+
+test "an instant confirmation matches a repeat with 0 minutes, and an untimed result doesn't" {
+  with_server(() => {
+    (ann, id) = first_job("chain", chain([10], safety: ["ignition-off"]))
+    _ = answer(ann, id, [ignition_off, found("done")])
+    expect timings(ann, id) == [0, none]
+
+    before = ann.get("/jobs/{id}/answers")
+    expect ann.put("/jobs/{id}/answers/1", with_minutes(ignition_off, 0)).status() == 200
+    refusal = ann.put("/jobs/{id}/answers/2", with_minutes(found("done"), 0))
+    expect refusal.status() == 409 and refusal.text_at("code") == "wrong_turn"
+    expect ann.get("/jobs/{id}/answers").body == before.body
+  })
+}
+
+test "the clock times a result that's given while a tool is missing" {
+  with_server(() => {
+    (ann, id) = first_job("tire", needs_jack)
+    expect next_step(ann.get("/jobs/{id}")) == "1: missing_tools lift"
+    wait(6s)
+    _ = answer(ann, id, [found("done")])
+    _ = close(ann, id, "repaired")
+    expect branch_counts("tire") == Map.of_pairs([
+      (Branch { step: "lift", result: "done" }, Count { jobs: 1, timed_jobs: 1, seconds: 6 }),
+      (Branch { step: "fixed", result: "repaired" }, Count { jobs: 1 }),
+    ])
+  })
+}
+
+test "a skip's time is counted apart, and moves neither the odds nor the check's usual time" {
+  with_server(() => {
+    guide = `
+      {"title": "A way round", "start": "mend", "steps": {
+        "mend": {"type": "check", "text": "Mend", "minutes": 10, "if_skipped": "tow",
+          "results": {"done": "fixed"}},
+        "fixed": {"type": "end", "text": "Fixed", "outcome": "repaired"},
+        "tow": {"type": "end", "text": "Tow", "outcome": "towed"}}}
+      `
+    (ann, id) = first_job("round", guide)
+    _ = answer(ann, id, [with_minutes(skip, 30)])
+    _ = close(ann, id, "towed")
+    skipped = Count { jobs: 1, timed_jobs: 1, seconds: 1_800 }
+    expect branch_counts("round") == Map.of_pairs([
+      (Branch { step: "mend", result: "(skipped)" }, skipped),
+      (Branch { step: "tow", result: "towed" }, Count { jobs: 1 }),
+    ])
+    expect outlook(open_job(ann, 1, "round")) == (100, 10)
   })
 }
 
