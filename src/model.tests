@@ -1,5 +1,5 @@
-// A slow, plain version of a job, which shares no logic with the program. It writes a guide out as
-// a tree, with a copy of a procedure in place of each call, and tries every way through it.
+// A slow, plain version of an estimate, which shares no logic with the program. It writes a guide
+// out as a tree, with a copy of a procedure in place of each call, and tries every way through it.
 import ./books { Book }
 import ./branches { Branch, Count }
 import ./charts { Chart, Check, Ending }
@@ -45,15 +45,11 @@ fn tree_from(
   }
 }
 
-// Returns the safety steps that are still done after going back from here. `confirmed` is the one
-// whose confirmation is taken back, if any. A check that could be shown may have been begun.
-pub fn done_after_back(tree: Frozen<Tree>, done: [Name], confirmed: Name?) -> List<Name> {
-  var still_done = done.filter(name => name != confirmed)
-  if tree is :fork(fork) and fork.check.safety.all(name => done.has(name)) {
-    still_done.retain(name => not fork.check.undoes.has(name))
+pub fn path_of(tree: Frozen<Tree>) -> Text {
+  match tree {
+    :leaf(path, _) => path
+    :fork(fork) => fork.path
   }
-
-  still_done
 }
 
 pub data World { book: Book, van: Set<Name>, counts: Map<Branch, Count> }

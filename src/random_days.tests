@@ -5,13 +5,15 @@ import json
 import random { Rng }
 import server/scenarios { Reply, TestClient, kill, start, wait }
 import ./advice { Advice }
+import ./books
 import ./branches { Branch, Count }
-import ./charts { Chart, TimeLimit }
+import ./charts { Chart, Outcome, TimeLimit }
 import ./club { admin }
-import ./model { Tree, World }
+import ./model { World }
+import ./model_jobs { ModelJob, Prompt }
 import ./names { Name }
 import ./random_books { Draft, one_of, random_book, tools }
-import ./books
+import ./walks { Answer }
 
 const guide_names: List<Name> = ["first", "second"]
 
@@ -20,19 +22,11 @@ type Job {
   owner: Size,  // Each mechanic has their own van.
   guide: Name,
   book: books.Book,
-  tree: Frozen<Tree>,
+  model: ModelJob,
   limit: TimeLimit?,
   opened_at: Moment,
   turned_at: Moment,  // The time of its latest turn, or else of its opening.
-  turn: Int = 1,
-  done: List<Name> = [],
-  standing: List<Given> = [],
-  taken_back: List<Given> = [],
-  untimed: Set<Text> = Set(),  // Each check that a `back` was sent at or returned to.
 }
-
-// A confirmation names its safety step, and a result or a skip its branch.
-data Given { turn: Int, at: Frozen<Tree>, seconds: Int?, confirmed: Name?, branch: Branch? }
 
 type Club {
   rng: Rng,
@@ -117,9 +111,9 @@ fn Club.open(edit self) {
   draft = Draft { ..@shared, guide: @guides.get(guide) else panic("both are published") }
   book = draft.bound() else panic("random books are sound")
   reply = club.open_job(@mechanics[owner], owner + 1, guide)
-  (tree, limit) = (model.write_out(book), draft.guide.time_limit)
+  (fresh, limit) = (ModelJob(model.write_out(book)), draft.guide.time_limit)
   (id, opened_at) = (reply.int_at("id"), json.decode<Moment>(reply.json_at("opened_at")))
-  job = Job { id, owner, guide, tree, book, limit, opened_at, turned_at: opened_at }
+  job = Job { id, owner, guide, book, model: fresh, limit, opened_at, turned_at: opened_at }
   @compare(job, reply)
   @open_jobs.push(job)
 }
@@ -133,44 +127,22 @@ fn Club.wait_on(self, job: Job, time: Duration) {
   if job.limit is none { return }
 
   fall = earlier.int_at("estimate.in_time_percent") - later.int_at("estimate.in_time_percent")
-  usual_end = job.turned_at + 1m * @world_of(job).shown_minutes(job.tree, job.done)
+  usual_end = job.turned_at + 1m * @world_of(job).shown_minutes(job.model.tree, job.model.done)
   expect if usual_end - Clock.now() >= 1m { fall == 0 } else { fall >= 0 }
 }
 
 fn Club.work_on(edit self, take job: Job) {
-  :fork(fork) = copy job.tree else return @close(job)
+  :fork(fork) = copy job.model.tree else return @close(job)
   minutes: Int? = if @rng.below(2) == 0 { @rng.below(30) } else { none }
   wait(random_gap(edit @rng, fork.check.minutes))
 
-  var given = Given { turn: job.turn, at: job.tree, seconds: none, confirmed: none, branch: none }
-  var answer = `"skip"`
-  if fork.detour is some(detour) and @rng.below(5) == 0 {
-    given.branch = Branch { step: fork.path, result: "(skipped)" }
-    job.tree = detour
-  } else if fork.check.safety.first_where(name => not job.done.has(name)) is some(name) {
-    expect @send(job, `{"result":"yes"}`, minutes).text_at("code") == "safety_first"
-    answer = json.object().put("safety", name).finish()
-    given.confirmed = name
-    job.done.push(name)
-  } else {
-    name = one_of(edit @rng, fork.ways.keys())
-    answer = json.object().put("result", name).finish()
-    given.branch = Branch { step: fork.path, result: name }
-    job.tree = fork.ways.get(name) else panic("it's one of the keys")
+  answer = job.model.random_answer(edit @rng)
+  if answer is :safety(_) {
+    expect @send(job, :result("yes"), minutes).text_at("code") == "safety_first"
   }
 
-  if given.branch is not none { job.done.retain(name => not fork.check.undoes.has(name)) }
-
-  (reply, began_at) = (@send(job, answer, minutes), job.turned_at)
-  @end_turn(edit job)
-  gap = (job.turned_at - began_at).seconds()
-  if minutes is some(reported) {
-    given.seconds = reported * 60
-  } else if gap <= 14_400 and (given.branch is none or job.can_time(fork, gap)) {
-    given.seconds = gap
-  }
-
-  job.standing.push(given)
+  reply = @send(job, answer, minutes)
+  @end_turn(edit job, answer, minutes)
   @compare(job, reply)
   @open_jobs.push(job)
 }
@@ -184,40 +156,30 @@ fn random_gap(edit rng: Rng, check_minutes: Int) -> Duration {
   }
 }
 
-fn Job.can_time(self, fork: model.Fork, gap: Int) -> Bool {
-  not (gap < 5 or gap > 180 * fork.check.minutes + 600 or @untimed.has(fork.path))
-}
-
 fn Club.go_back(edit self, take job: Job) {
-  replies = List.filled_by(1 + @rng.below(2), _ => @send(job, `"back"`, none))
-  if job.standing.pop() is some(given) {
-    for place in [job.tree, given.at] {
-      if place is :fork(fork) { job.untimed.add(fork.path) }
-    }
-
-    job.done = model.done_after_back(job.tree, job.done, given.confirmed)
-    job.tree = given.at
-    @end_turn(edit job)
-    job.taken_back.push(given)
-    for reply in replies { @compare(job, reply) }
-  } else {
+  replies = List.filled_by(1 + @rng.below(2), _ => @send(job, :back, none))
+  if job.model.standing.is_empty() {
     for reply in replies { expect reply.text_at("code") == "nothing_to_take_back" }
+  } else {
+    @end_turn(edit job, :back, none)
+    for reply in replies { @compare(job, reply) }
   }
 
   @open_jobs.push(job)
 }
 
-fn Club.send(self, job: Job, answer: Str, minutes: Int?) -> Reply {
-  body = "\{\"answer\":{answer},\"minutes\":{json.encode(minutes)}}"
-  @mechanics[job.owner].put("/jobs/{job.id}/answers/{job.turn}", body)
+fn Club.send(self, job: Job, answer: Answer, minutes: Int?) -> Reply {
+  body = "\{\"answer\":{model_jobs.json_of(answer)},\"minutes\":{json.encode(minutes)}}"
+  @mechanics[job.owner].put("/jobs/{job.id}/answers/{job.model.turn}", body)
 }
 
 // A request takes a moment, so the model goes by the time that was saved with the turn.
-fn Club.end_turn(self, edit job: Job) {
+fn Club.end_turn(self, edit job: Job, answer: Answer, minutes: Int?) {
   listed = @mechanics[job.owner].get("/jobs/{job.id}/answers?limit=100")
-  job.turned_at = json.decode<Moment>(listed.json_at("items.{job.turn - 1}.recorded_at"))
-  expect job.turned_at.is_within_last(1s, Clock.now())
-  job.turn += 1
+  recorded_at = json.decode<Moment>(listed.json_at("items.{job.model.turn - 1}.recorded_at"))
+  expect recorded_at.is_within_last(1s, Clock.now())
+  job.model.record(answer, minutes, (recorded_at - job.turned_at).seconds())
+  job.turned_at = recorded_at
 }
 
 fn Club.world_of(self, job: Job) -> World {
@@ -226,27 +188,24 @@ fn Club.world_of(self, job: Job) -> World {
 
 fn Club.compare(self, job: Job, reply: Reply) {
   world = @world_of(job)
-  (chance, minutes) = world.outlook(job.tree, job.done)
+  (chance, minutes) = world.outlook(job.model.tree, job.model.done)
 
   // The reply's figures are rounded.
   expect (F64(reply.int_at("estimate.repair_percent")) - chance * 100.0).abs() < 0.5 + 1e-9
   expect (F64(reply.int_at("estimate.minutes_left")) - minutes).abs() < 0.5 + 1e-9
-  expect reply.int_at("next.turn") == job.turn
+  expect reply.int_at("next.turn") == job.model.turn
   compare_in_time(job, reply, world)
+  expect reply.text_at("next.step") == job.model.path()
+  expect prompt_of(reply) == job.model.prompt(world)
+}
 
-  (step, kind) = (reply.text_at("next.step"), reply.text_at("next.type"))
-  match job.tree {
-    :leaf(path, _) => expect step == path and kind == "end"
-    :fork(fork) => {
-      expect step == fork.path
-      if not world.has_tools(fork.check) {
-        expect kind == "missing_tools"
-      } else if fork.check.safety.first_where(name => not job.done.has(name)) is some(name) {
-        expect kind == "safety" and reply.text_at("next.name") == name
-      } else {
-        expect kind == "check" and reply.text_at("next.text") == fork.check.text
-      }
-    }
+fn prompt_of(reply: Reply) -> Prompt {
+  match reply.text_at("next.type") {
+    "safety" => :safety(reply.text_at("next.name"))
+    "check" => :check(reply.text_at("next.text"))
+    "missing_tools" => :missing_tools
+    "end" => :end(json.decode<Outcome>(reply.json_at("next.expected")))
+    else => panic("a step has one of those types")
   }
 }
 
@@ -261,12 +220,12 @@ fn compare_in_time(job: Job, reply: Reply, world: World) {
 
   expect reply.int_at("time_limit") == limit
   used = reply.int_at("estimate.minutes_used")
-  answered = job.standing.sum(given => given.seconds else 0) / 60
+  answered = job.model.standing.sum(given => given.seconds else 0) / 60
   expect answered <= used <= max(answered, (Clock.now() - job.opened_at).seconds() / 60)
 
   ways = model.after_spending(
-    world.timed_ways(job.tree, job.done),
-    world.shown_minutes(job.tree, job.done),
+    world.timed_ways(job.model.tree, job.model.done),
+    world.shown_minutes(job.model.tree, job.model.done),
     spent: used - max(answered, (job.turned_at - job.opened_at).seconds() / 60),
   )
   percents = List.filled_by(241, other => model.chance_in_time(ways, max(other - used, 0)) * 100.0)
@@ -290,21 +249,19 @@ fn Club.close(edit self, take job: Job) {
   }
 
   listed = @mechanics[job.owner].get("/jobs/{job.id}/answers?limit=100")
-  expect listed.int_at("items.size") == job.turn - 1
-  for turn in 1..job.turn {
+  expect listed.int_at("items.size") == job.model.turn - 1
+  for turn in 1..job.model.turn {
     expect listed.json_at("items.{turn - 1}").contains("taken_back")
-      == job.taken_back.any(given => given.turn == turn)
+      == job.model.taken_back.any(given => given.turn == turn)
   }
 
-  for given in job.standing + job.taken_back {
+  for given in job.model.standing + job.model.taken_back {
     item = json.parse(listed.json_at("items.{given.turn - 1}"))
     expect item.at("seconds").opt_int() == given.seconds
   }
 
-  var taken = job.standing.filter_map(given => given.branch.map(branch => (branch, given.seconds)))
-  if job.tree is :leaf(step, _) { taken.push((Branch { step, result: outcome }, none)) }
   if outcome != "canceled" {
-    for (branch, seconds) in taken {
+    for (branch, seconds) in job.model.branches_taken(outcome) {
       edit total = @counts.get_or_insert(job.guide, Map()).get_or_insert(branch, Count {})
       total.jobs += 1
       if seconds is some(timing) {

@@ -5,17 +5,14 @@ import ./chances { Chance }
 import ./charts { Call, Chart, Check, Ending, SafetyStep, Step }
 import ./estimates
 import ./model { TimedWay, Tree, World }
+import ./model_jobs { ModelJob, Prompt }
 import ./names { Name }
 import ./random_books { Draft, one_of, random_book, tools }
 import ./vetting { Flaw, Library }
-import ./walks { Walk }
+import ./walks { Instruction, Walk }
 
 fn add_random_counts(edit rng: Rng, tree: Frozen<Tree>, edit counts: Map<Branch, Count>) {
-  step = match tree {
-    :leaf(path, _) => path
-    :fork(fork) => fork.path
-  }
-
+  step = model.path_of(tree)
   if counts.has(Branch { step, result: "(skipped)" }) { return }
   for name in ["(skipped)", "yes", "no", "repaired", "towed"] {
     jobs = rng.below(6)
@@ -50,66 +47,42 @@ fn compare_in_time(repair: Chance, ways: [TimedWay]) {
   }
 }
 
+fn prompt_of(instruction: Instruction) -> Prompt {
+  match instruction {
+    :safety(step) => :safety(step.name)
+    :check(check) => :check(check.text)
+    :missing_tools(_) => :missing_tools
+    :end(ending) => :end(ending.expected)
+  }
+}
+
 fn play(edit rng: Rng, draft: Draft) {
   book = draft.bound() else panic("a vetted book is sound")
-  var tree = model.write_out(book), done = List<Name>(), walk = Walk(book)
+  var job = ModelJob(model.write_out(book)), walk = Walk(book)
   var world = World { book, van: Set.of(tools.filter(_ => rng.below(5) > 0)), counts: Map() }
-  add_random_counts(edit rng, tree, edit world.counts)
+  add_random_counts(edit rng, job.tree, edit world.counts)
 
-  // Where each answer that stands was given, and any safety step that it confirmed.
-  var standing = List<(Frozen<Tree>, Name?)>()
   loop {
-    if standing.is_empty() { expect walk.record(:back) fails :nothing_to_take_back }
-    while rng.below(4) == 0 and standing.pop() is some((earlier, confirmed)) {
+    if job.standing.is_empty() { expect walk.record(:back) fails :nothing_to_take_back }
+    while rng.below(4) == 0 and not job.standing.is_empty() {
       walk.record(:back)
-      done = model.done_after_back(tree, done, confirmed)
-      tree = earlier
+      job.record(:back)
     }
 
-    (chance, minutes) = world.outlook(tree, done)
+    (chance, minutes) = world.outlook(job.tree, job.done)
     estimate = estimates.estimate(walk, world.van, world.counts)
     expect (estimate.repair.overall - chance).abs() < 1e-9
     expect (estimate.minutes_left - minutes).abs() < 1e-9
-    compare_in_time(estimate.repair, world.timed_ways(tree, done))
+    compare_in_time(estimate.repair, world.timed_ways(job.tree, job.done))
 
-    told = walk.instruction(world.van)
-    fork = match copy tree {
-      :fork(fork) => fork
-      :leaf(path, ending) => {
-        expect walk.cursor.path() == path and told is :end(end) and end.expected == ending.outcome
-        return
-      }
-    }
+    expect walk.cursor.path() == job.path()
+    expect prompt_of(walk.instruction(world.van)) == job.prompt(world)
+    if job.tree is :leaf(_, _) { return }
 
-    expect walk.cursor.path() == fork.path
-    due = fork.check.safety.first_where(name => not done.has(name))
-    if not world.has_tools(fork.check) {
-      expect told is :missing_tools(_)
-    } else if due is some(name) {
-      expect told is :safety(step) and step.name == name
-    } else {
-      expect told is :check(shown) and shown.text == fork.check.text
-    }
-
-    // The mechanic sometimes skips a check, and otherwise borrows any tool that's missing.
-    if fork.detour is some(detour) and rng.below(5) == 0 {
-      walk.record(:skip)
-      standing.push((tree, none))
-      tree = detour
-    } else if due is some(name) {
-      expect walk.record(:result("yes")) fails :safety_first
-      walk.record(:safety(name))
-      standing.push((tree, name))
-      done.push(name)
-      continue
-    } else {
-      name = one_of(edit rng, fork.ways.keys())
-      walk.record(:result(name))
-      standing.push((tree, none))
-      tree = fork.ways.get(name) else panic("it's one of the keys")
-    }
-
-    done.retain(name => not fork.check.undoes.has(name))
+    answer = job.random_answer(edit rng)
+    if answer is :safety(_) { expect walk.record(:result("yes")) fails :safety_first }
+    walk.record(answer)
+    job.record(answer)
   }
 }
 
