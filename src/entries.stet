@@ -4,9 +4,9 @@ import json { Json }
 import sql { Row }
 import server/db { Page, PageRequest, Tx }
 import ./access { Mechanic }
-import ./charts { Minutes, max_minutes }
+import ./charts { max_minutes }
 import ./transcripts
-import ./walks { Answer, Walk }
+import ./walks { Answer }
 
 pub type Seconds = Int where 0 <= it <= max_minutes * 60
 
@@ -19,36 +19,6 @@ pub data Entry is Json, Row {
   seconds: Seconds?,
   recorded_at: Moment,
 }
-
-// A longer gap than any step may take means that the job was left open, and isn't a timing.
-pub fn time_taken(reported: Minutes?, since_last_answer: Duration) -> Seconds? {
-  if reported is some(minutes) { return minutes * 60 }
-  Seconds.of(since_last_answer.seconds())
-}
-
-expect time_taken(3, 9h) == 180 and time_taken(none, 90s) == 90 and time_taken(none, 4h) == 14_400
-expect time_taken(none, 4h + 1s) is none and time_taken(none, 0s - 5s) is none
-
-// Whether the clock can time this as the walk's next answer. Every turn restarts the clock, so
-// where a job has gone back, it might only time the last tap.
-pub fn is_clocked(answer: Answer, walk: Walk, gap: Duration) -> Bool {
-  match answer {
-    :safety(_) => true
-    :result(_) | :skip => walk.cursor.book.step(walk.cursor.at) is :check(check)
-      and is_likely(gap, check.minutes)
-      and not walk.went_back_here()
-    :back => false
-  }
-}
-
-// A shorter gap suggests answers that were sent together, and a longer one a job that was
-// forgotten.
-fn is_likely(gap: Duration, expected: Minutes) -> Bool {
-  5 <= gap.seconds() <= (3 * expected + 10) * 60
-}
-
-expect is_likely(5s, 2) and not is_likely(4s + 999ms, 2)
-expect is_likely(960s + 999ms, 2) and not is_likely(961s, 2)
 
 // Returns the results, skips and confirmations that haven't been taken back, in order.
 pub fn standing(history: [Entry]) -> List<Entry> {

@@ -19,6 +19,7 @@ import ./estimates
 import ./library { Edition }
 import ./names { Name }
 import ./refusals
+import ./timings
 import ./transcripts { Transcript }
 import ./vans
 import ./walks { Answer, Instruction, Refusal, Walk }
@@ -164,44 +165,30 @@ fn record_answer(mechanic: Mechanic, edit tx: Tx, id: Int, turn: Int, new: NewAn
       }
   }
 
-  // An answer that's acknowledged is saved once, now or before.
+  // It's timed as the rule says, by its minutes or by the gap since the turn before.
+  claim before entries.add(_, _, _, entry) {
+    last replay(_, job, history) returned walk
+      and last database_time returned now
+      and entry.recorded_at == now
+      and walk.transcript().is_right_timing(
+        entry.seconds,
+        new.answer,
+        new.minutes,
+        (now - (history.last()?.recorded_at else job.opened_at)).seconds(),
+      )
+  }
+
+  // An answer that's acknowledged is saved once, now or before, with any minutes that came with it.
   claim if succeeds {
     last entries.of_job(_, _, id) returned history
-      and entries.add.calls.size
-        == if history.any(entry => entry.turn == turn and entry.answer.value == new.answer) {
-          0
-        } else {
-          1
-        }
-  }
-
-  // So are the minutes that came with it.
-  claim before entries.add(_, _, _, entry) {
-    if new.minutes is some(minutes) { entry.seconds == some(minutes * 60) }
-  }
-
-  claim if succeeds and new.minutes is some(minutes) and entries.add never called {
-    last entries.of_job(_, _, id) returned history
-      and any entry in history { entry.turn == turn and entry.seconds == some(minutes * 60) }
-  }
-
-  // A `back` has no timing.
-  claim before entries.add(_, _, _, entry) {
-    if new.answer == :back { entry.seconds is none }
-  }
-
-  // A result or a skip with no minutes is timed by the gap since the turn before, exactly if the
-  // rules accept that gap.
-  claim before entries.add(_, _, _, entry) {
-    if new.answer is :result(_) | :skip and new.minutes is none {
-      last replay(_, job, history) returned walk
-        and last database_time returned now
-        and entry.recorded_at == now
-        and walk.transcript().is_right_timing(
-          entry.seconds,
-          (now - (history.last()?.recorded_at else job.opened_at)).seconds(),
-        )
-    }
+      and if history.any(entry => entry.turn == turn and entry.answer.value == new.answer) {
+        entries.add never called
+          and if new.minutes is some(minutes) {
+            any entry in history { entry.turn == turn and entry.seconds == some(minutes * 60) }
+          }
+      } else {
+        entries.add.calls.size == 1
+      }
   }
 
   // The answers that it's judged by are read under the lock.
@@ -221,9 +208,7 @@ fn record_answer(mechanic: Mechanic, edit tx: Tx, id: Int, turn: Int, new: NewAn
 
   var walk = replay(edit tx, job, history)
   now = database_time(edit tx)
-  gap = now - job.last_turn_at(history)
-  is_timed = new.minutes is not none or entries.is_clocked(new.answer, walk, gap)
-  seconds = if is_timed { entries.time_taken(new.minutes, gap) } else { none }
+  seconds = timings.of_answer(walk, new.answer, new.minutes, now - job.last_turn_at(history))
 
   asked_at = walk.cursor.path()
   walk.record(new.answer) catch Refusal(refusal) { fail refusals.of_answer(refusal) }

@@ -141,14 +141,28 @@ pub spec fn Transcript.went_back_at(self, position: Position) -> Bool {
     or (last == :back and (before.position() == position or @position() == position))
 }
 
-// `timing` is right for a result or a skip here that has no minutes, and came after `gap` seconds.
-pub spec fn Transcript.is_right_timing(self, timing: Int?, gap: Int) -> Bool {
-  some(:check(check)) = @step() else return false
-  if 5 <= gap <= 60 * min(3 * check.minutes + 10, 240) and not @went_back_at(@position()) {
-    timing is some(seconds) and seconds == gap
-  } else {
-    timing is none
+// `timing` is right for this as the next answer, if it came with `minutes` after `gap` seconds.
+pub spec fn Transcript.is_right_timing(
+  self,
+  timing: Int?,
+  answer: Answer,
+  minutes: Int?,
+  gap: Int,
+) -> Bool {
+  match (answer, minutes) {
+    (:back, _) => timing is none
+    (_, some(reported)) => timing is some(seconds) and seconds == 60 * reported
+    (:safety(_), none) if 0 <= gap <= 60 * 240 => timing is some(seconds) and seconds == gap
+    (:result(_) | :skip, none) if @times_check_by(gap) => timing is some(seconds) and seconds == gap
+    else => timing is none
   }
+}
+
+// The clock may time the check here by a gap of this many seconds.
+spec fn Transcript.times_check_by(self, gap: Int) -> Bool {
+  @step() is some(:check(check))
+    and 5 <= gap <= 60 * min(3 * check.minutes + 10, 240)
+    and not @went_back_at(@position())
 }
 
 // ## Lemmas
