@@ -36,7 +36,7 @@ fn add_results(
       :end(_) => by_step[prefix + id] = Outcome.all.map(outcome => "{outcome}")
       :call(call) =>
         add_results(book, call.procedure, callers + [Place { procedure, step: id }], edit by_step)
-      :back => {}
+      :return => {}
     }
   }
 }
@@ -52,13 +52,13 @@ spec fn took(entry: Entry, branch: Branch) -> Bool {
 // The tally has one job on each branch that was taken, and has no other branch.
 pub spec fn is_tally_of(
   tally: Map<Branch, Count>,
-  history: [Entry],
+  standing: [Entry],
   ending: Text?,
   outcome: Str,
 ) -> Bool {
   (every branch: Branch {
     tally.has(branch)
-      == ((any entry in history { took(entry, branch) })
+      == ((any entry in standing { took(entry, branch) })
         or (ending == some(branch.step) and branch.result == outcome))
   }) and every _, count in tally { count.jobs == 1 }
 }
@@ -67,18 +67,19 @@ spec fn has_time_of(count: Count, time: Seconds?) -> Bool {
   count.timed_jobs == (if time is none { 0 } else { 1 }) and count.seconds == (time else 0)
 }
 
-// Returns what one job adds to the counts. `ending` is the path of the ending, if it got to one.
-pub fn tally(history: [Entry], ending: Text?, outcome: Outcome) -> Map<Branch, Count> {
-  claim is_tally_of(result, history, ending, outcome.name)
+// Returns what one job adds to the counts. `standing` has its answers that weren't taken back, and
+// `ending` is the path of its ending, if it got to one.
+pub fn tally(standing: [Entry], ending: Text?, outcome: Outcome) -> Map<Branch, Count> {
+  claim is_tally_of(result, standing, ending, outcome.name)
 
   // A branch has the time of the answer that took it, and an ending has none.
   claim every branch, count in result {
     (ending == some(branch.step) and has_time_of(count, none))
-      or any entry in history { took(entry, branch) and has_time_of(count, entry.seconds) }
+      or any entry in standing { took(entry, branch) and has_time_of(count, entry.seconds) }
   }
 
   var taken = Map<Branch, Count>()
-  for entry in history {
+  for entry in standing {
     name: Text = match entry.answer.value {
       :result(found) => found
       :skip => skipped

@@ -5,8 +5,8 @@ fn at(step: Str, answer: Answer, seconds: Seconds?) -> Entry {
 }
 
 test "a job counts on its results, its skips and its ending, with the times that it has" {
-  history = [at("a", :safety("chocks"), 5), at("a", :result("low"), 60), at("b", :skip, none)]
-  expect tally(history, "tow", :towed) == Map.of_pairs([
+  standing = [at("a", :safety("chocks"), 5), at("a", :result("low"), 60), at("b", :skip, none)]
+  expect tally(standing, "tow", :towed) == Map.of_pairs([
     (Branch { step: "a", result: "low" }, Count { jobs: 1, timed_jobs: 1, seconds: 60 }),
     (Branch { step: "b", result: "(skipped)" }, Count { jobs: 1 }),
     (Branch { step: "tow", result: "towed" }, Count { jobs: 1 }),

@@ -26,13 +26,10 @@ pub Chart is Json { null_is_none = false }
 pub data Procedure { title: Title, start: Name, steps: Steps }
 pub Procedure is Json
 
-// The name of a step that goes `back` is the procedure's result.
-pub type Step = check(Check) | call(Call) | back | end(Ending)
+// The name of a `return` step is the procedure's result.
+pub type Step = check(Check) | call(Call) | return | end(Ending)
 
-pub Step is Json {
-  tag = :member("type")
-  back as "return"
-}
+pub Step is Json { tag = :member("type") }
 
 // A test or a repair that the mechanic carries out.
 pub data Check {
@@ -68,7 +65,7 @@ pub fn Step.successors(self) -> List<Name> {
       successors
     }
     :call(call) => call.results.values()
-    :back | :end(_) => []
+    :return | :end(_) => []
   }
 }
 

@@ -71,7 +71,7 @@ pub fn Cursor.enter_procedure(edit self) {
 
 // Goes from a return to the step that the latest open call names for it, and closes that call.
 pub fn Cursor.return_to_caller(edit self) {
-  proved require @book.written(@at) is some(:back)
+  proved require @book.written(@at) is some(:return)
   claim never panics
   claim @moves_left() < (old self).moves_left()
   claim identical(@book, old @book)

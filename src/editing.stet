@@ -34,38 +34,50 @@ pub fn add_routes(edit router: http.Router<Credential>) {
 
 // ## Publishing
 
-data Base { replaces: Version? = none }
-Base is http.Query { null_is_none = false }
+data ReplacedVersion { replaces: Version? = none }
+ReplacedVersion is http.Query { null_is_none = false }
 
 data Published is Json { version: Int }
 
-fn publish_guide(editor: Editor, edit tx: Tx, name: Name, base: Base, chart: Chart) -> Published {
-  publish(edit tx, editor, name, base, :guide(chart))
+fn publish_guide(
+  editor: Editor,
+  edit tx: Tx,
+  name: Name,
+  query: ReplacedVersion,
+  chart: Chart,
+) -> Published {
+  publish(edit tx, editor, name, query, :guide(chart))
 }
 
 fn publish_procedure(
   editor: Editor,
   edit tx: Tx,
   name: Name,
-  base: Base,
+  query: ReplacedVersion,
   sent: Procedure,
 ) -> Published {
   chart = Chart { title: sent.title, start: sent.start, steps: sent.steps, time_limit: none }
-  publish(edit tx, editor, name, base, :procedure(chart))
+  publish(edit tx, editor, name, query, :procedure(chart))
 }
 
 fn publish_safety_step(
   editor: Editor,
   edit tx: Tx,
   name: Name,
-  base: Base,
+  query: ReplacedVersion,
   step: SafetyStep,
 ) -> Published {
-  publish(edit tx, editor, name, base, :safety(step))
+  publish(edit tx, editor, name, query, :safety(step))
 }
 
-fn publish(edit tx: Tx, editor: Editor, name: Name, base: Base, content: Content) -> Published {
-  version = library.publish(edit tx, editor, name, base.replaces, content) catch Flaw(flaw) {
+fn publish(
+  edit tx: Tx,
+  editor: Editor,
+  name: Name,
+  query: ReplacedVersion,
+  content: Content,
+) -> Published {
+  version = library.publish(edit tx, editor, name, query.replaces, content) catch Flaw(flaw) {
     fail refusals.of_flaw(flaw)
   }
 

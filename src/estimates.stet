@@ -96,7 +96,7 @@ spec fn procedure_at(cursor: cursors.Cursor, depth: Int) -> Name? {
 
 spec fn are_returns(book: Book, procedure: Name?, flows: Flows) -> Bool {
   every step: Name {
-    if flows.has(step) { book.written(Place { procedure, step }) is some(:back) }
+    if flows.has(step) { book.written(Place { procedure, step }) is some(:return) }
   }
 }
 
@@ -198,7 +198,7 @@ fn Forecast.pour(
           call,
         )
       }
-      :back => exits[id] = flow
+      :return => exits[id] = flow
 
       // A guide may say to tow because the car isn't safe, so past jobs don't overrule that.
       :end(ending) => if ending.outcome == :repaired {

@@ -23,7 +23,7 @@ fn tree_from(
   path = "{prefix}{id}"
   match chart.steps.get(id) else panic("no such step") {
     :end(ending) => Frozen.of(Tree.leaf(path, ending))
-    :back => afterward.get(id) else panic("nowhere to return to")
+    :return => afterward.get(id) else panic("nowhere to return to")
     :call(call) => {
       var ways = Map<Name, Frozen<Tree>>()
       for name, next in call.results {

@@ -31,7 +31,7 @@ spec fn Position.moved(self, book: Book) -> Position? {
         step: (try book.procedures.get(call.procedure)).start,
       },
     }
-    :back => {
+    :return => {
       caller = try @callers.last()
       :call(call) = try book.written(caller) else return none
       Position {
@@ -93,6 +93,10 @@ pub spec fn Position.is_hopeless(self, book: Book, van: Set<Name>) -> Bool {
     } else {
       true
     }
-    :call(_) | :back => if @moved(book) is some(next) { next.is_hopeless(book, van) } else { true }
+    :call(_) | :return => if @moved(book) is some(next) {
+      next.is_hopeless(book, van)
+    } else {
+      true
+    }
   }
 }

@@ -51,7 +51,7 @@ pub data Draft { guide: Chart, procedures: Map<Name, Chart>, safety: Map<Name, S
 pub fn Draft.bound(self) -> Book? { Book.of(@guide, @procedures, @safety) }
 
 pub fn random_book(edit rng: Rng) -> Draft {
-  returns: List<(Name, Step)> = [("yes", :back), ("no", :back)]
+  returns: List<(Name, Step)> = [("yes", :return), ("no", :return)]
   endings: List<(Name, Step)> = [
     ("fixed", :end(Ending { text: "Fixed", outcome: :repaired })),
     ("tow", :end(Ending { text: "Tow", outcome: :towed })),

@@ -111,8 +111,8 @@ test "a guide that's damaged at random is either refused, or can be played to it
     (1, :check(check)) => check.if_skipped = name
     (0, :call(call)) => call.procedure = name
     (1, :call(call)) => call.results = Map.of_pairs([("yes", name)])
-    (_, :back) => step = :end(Ending { text: "Stop", outcome: :towed })
-    else => step = :back
+    (_, :return) => step = :end(Ending { text: "Stop", outcome: :towed })
+    else => step = :return
   }
 
   vet(book) catch Flaw(flaw) {

@@ -52,11 +52,11 @@ fn Shelf.is_sound_step(
     :call(call) => @procedures.get(call.procedure) is some(procedure)
       and @surveys.get(call.procedure) is some(called)
       and called.length < distance
-      and (every id, exit in procedure.steps { exit is not :back or call.results.has(id) })
+      and (every id, exit in procedure.steps { exit is not :return or call.results.has(id) })
       and (every _, next in call.results {
         leads_to(chart, survey, next, distance - called.length)
       })
-    :back => not is_guide
+    :return => not is_guide
     :end(_) => is_guide
   }
 }

@@ -291,7 +291,7 @@ pub proof fn stays_valid(before: Transcript, answer: Answer) {
 }
 
 // The answer at this index confirmed the safety step, and none since has undone it.
-pub spec fn Transcript.stands_since(self, index: Int, name: Name) -> Bool {
+pub spec fn Transcript.is_done_since(self, index: Int, name: Name) -> Bool {
   0 <= index < @answers.size
     and @answers[index] == :safety(name)
     and every later in index + 1..@answers.size { not @until(later).undoes(@answers[later], name) }
@@ -301,7 +301,7 @@ pub spec fn Transcript.stands_since(self, index: Int, name: Name) -> Bool {
 pub proof fn done_means_confirmed(transcript: Transcript, name: Name) {
   decreases transcript.answers.size
   claim if transcript.is_done(name) {
-    any index in 0..transcript.answers.size { transcript.stands_since(index, name) }
+    any index in 0..transcript.answers.size { transcript.is_done_since(index, name) }
   }
 
   if transcript.answers.size > 0 {

@@ -93,7 +93,7 @@ fn Vetter.vet_chart(edit self, name: Name, chart: Chart, is_guide: Bool) -> Outl
         outline.steps_in_full += called.steps_in_full
         outline.nesting = max(outline.nesting, called.nesting + 1)
       }
-      :back => {
+      :return => {
         if is_guide {
           fail Flaw { problem: :return_in_guide, chart: name, step: id }
         }

@@ -86,7 +86,7 @@ fn calling(procedures: [Name]) -> Chart {
     steps["s{at}"] = :call(Call { procedure, results: Map.of_pairs([("done", next)]) })
   }
 
-  steps["done"] = :back
+  steps["done"] = :return
   Chart { title: "Calls", start: if procedures.is_empty() { "done" } else { "s0" }, steps }
 }
 

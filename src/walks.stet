@@ -131,7 +131,7 @@ pub fn Walk.instruction(self, van: Set<Name>) -> Instruction {
       })
     }
     :end(ending) => :end(RecordOutcome { text: ending.text, expected: ending.outcome })
-    :call(_) | :back => panic("the cursor rests at a check or an ending")
+    :call(_) | :return => panic("the cursor rests at a check or an ending")
   }
 }
 
@@ -293,7 +293,7 @@ fn follow_calls(edit cursor: Cursor) {
 
     match cursor.book.step(cursor.at) {
       :call(_) => cursor.enter_procedure()
-      :back => cursor.return_to_caller()
+      :return => cursor.return_to_caller()
       :check(_) | :end(_) => return
     }
   }
