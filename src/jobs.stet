@@ -24,6 +24,8 @@ import ./transcripts { Transcript }
 import ./vans
 import ./walks { Answer, Instruction, Refusal, Walk }
 
+part jobs/rows, jobs/clock, jobs/replies
+
 // Each change replies with the job as it then is, which is worked out after the commit.
 pub fn add_routes(edit router: http.Router<Credential>) {
   router.change_then("POST /jobs", open_job, show_new_job)
@@ -41,66 +43,6 @@ pub fn add_routes(edit router: http.Router<Credential>) {
 // The id of the job to reply with. There's no audit note to go with it.
 type Changed = http.Noted<db.NoNote, Int>
 fn changed(id: Int) -> Changed { http.Noted { note: (), reply: id } }
-
-type Paging = owned.Wanted<100>
-
-type Status = open | repaired | towed | canceled
-Status is Json
-Status is Row
-
-data Summary is Json, Row {
-  id: Int,
-  guide: Name,
-  guide_version: Int,
-  van_id: Int,
-  status: Status,
-  opened_at: Moment,
-  time_limit: TimeLimit?,
-}
-
-data Job is Row {
-  id: Int,
-  edition: Edition,
-  van_id: Int,
-  status: Status,
-  opened_at: Moment,
-  time_limit: TimeLimit?,
-}
-
-fn Job.last_turn_at(self, history: [Entry]) -> Moment {
-  history.last()?.recorded_at else @opened_at
-}
-
-fn find_job(edit tx: Tx, mechanic: Mechanic, id: Int) -> Job {
-  error.found(tx.find<Job>(access.own_jobs(mechanic), id))
-}
-
-// Every change to a job begins with this, so they take turns.
-fn lock_job(edit tx: Tx, mechanic: Mechanic, id: Int) -> Job {
-  error.found(tx.find_for_update<Job>(access.own_jobs(mechanic), id))
-}
-
-// Every copy of the server goes by this one clock.
-fn database_time(edit tx: Tx) -> Moment { row.required(tx.one<Moment>("select now()")) }
-
-fn replay(edit tx: Tx, job: Job, history: [Entry]) -> Walk {
-  // The book is that of the job's own edition, and the answers are all of these, in order.
-  claim if succeeds {
-    last library.book_of(_, edition) returned book
-      and edition == job.edition
-      and identical(result.transcript(), Transcript {
-        book,
-        answers: history.map(entry => entry.answer.value),
-      })
-  }
-
-  walks.replay(
-    library.book_of(edit tx, job.edition),
-    history.map(entry => entry.answer.value),
-  ) catch Refusal(_) {
-    panic("a saved answer was accepted by this book")
-  }
-}
 
 // ## Opening a job
 
@@ -125,14 +67,6 @@ fn open_job(mechanic: Mechanic, edit tx: Tx, new: NewJob) -> Changed {
     returning id
     """))
   changed(id)
-}
-
-fn show_new_job(mechanic: Mechanic, edit tx: Tx, id: Int) -> Created<JobView>? {
-  claim if succeeds {
-    last show_job(_, _, id) returned view and identical(result, some(Created(view)))
-  }
-
-  Created(show_job(mechanic, edit tx, id))
 }
 
 // ## Answering
@@ -220,11 +154,6 @@ fn record_answer(mechanic: Mechanic, edit tx: Tx, id: Int, turn: Int, new: NewAn
   changed(id)
 }
 
-fn list_answers(mechanic: Mechanic, edit tx: Tx, id: Int, paging: Paging) -> Page<entries.Listed> {
-  job = find_job(edit tx, mechanic, id)
-  entries.page(edit tx, mechanic, job.id, paging.page())
-}
-
 // ## Changing the time limit
 
 data NewLimit is Json { minutes: TimeLimit }
@@ -240,13 +169,6 @@ fn remove_limit(mechanic: Mechanic, edit tx: Tx, id: Int) -> Changed {
   lock_open_job(edit tx, mechanic, id)
   save_limit(edit tx, mechanic, id, none)
   changed(id)
-}
-
-fn lock_open_job(edit tx: Tx, mechanic: Mechanic, id: Int) {
-  claim if succeeds { last lock_job(_, _, id) returned job and job.status == :open }
-
-  job = lock_job(edit tx, mechanic, id)
-  if job.status != :open { fail already_closed(job) }
 }
 
 fn save_limit(edit tx: Tx, mechanic: Mechanic, id: Int, limit: TimeLimit?) {
@@ -322,124 +244,4 @@ spec fn ending_of(walk: Walk) -> Text? {
 
 fn set_status(edit tx: Tx, mechanic: Mechanic, id: Int, status: Status) {
   tx.must_change("update {access.own_jobs(mechanic)} set status = {status} where id = {id}")
-}
-
-fn already_closed(job: Job) -> error.Error {
-  error.conflict("the job was closed as {job.status}", code: "job_closed")
-}
-
-// ## Showing jobs
-
-data Filter is http.Query { status: Status? = none }
-
-fn list_jobs(mechanic: Mechanic, filter: Filter, paging: Paging) -> Page<Summary> {
-  var rows = access.own_jobs(mechanic).read_only()
-  if filter.status is some(status) { rows = rows.where("status = {status}") }
-  db.page<Summary>(rows, "id desc", paging.page())
-}
-
-data JobView is Json { summary: format.Flat<Summary>, next: Next? = none, estimate: Advice? = none }
-data Next { turn: Int, step: Text, instruction: format.Flat<Instruction> }
-
-fn show_job(mechanic: Mechanic, edit tx: Tx, id: Int) -> JobView {
-  // An open job shows the instruction that's right for its saved answers and its van.
-  claim if succeeds {
-    last find_job(_, _, id) returned job
-      and (result.next is not none) == (job.status == :open)
-      and if result.next is some(next) {
-        last entries.of_job(_, _, id) returned history
-          and last replay(_, job, history) returned walk
-          and last vans.tools_in(_, job.van_id) returned some(van)
-          and walk.transcript().is_right_instruction(next.instruction.value, van)
-          and next.turn == history.size + 1
-          and next.step == walk.cursor.path()
-      }
-  }
-
-  // It's weighed from where it is, with its own van's tools and its own guide's counts.
-  claim before estimates.estimate(weighed, tools, past) {
-    last find_job(_, _, id) returned job
-      and last replay(_, job, _) returned walk
-      and identical(weighed, walk)
-      and last vans.tools_in(_, job.van_id) returned some(van)
-      and identical(tools, van)
-      and last counts.of_book(_, job.edition.guide, book) returned saved
-      and identical(book, walk.cursor.book)
-      and identical(past, saved)
-  }
-
-  // The advice in the reply is made from that estimate.
-  claim if succeeds and result.next is not none {
-    last estimates.estimate returned estimate
-      and last advice.advise(advised, _, _) returned shown
-      and identical(advised, estimate)
-      and result.estimate == some(shown)
-  }
-
-  // It goes by the limit that the reply shows, and by the time that this job has used.
-  claim if succeeds {
-    last find_job(_, _, id) returned job and result.summary.value.time_limit == job.time_limit
-  }
-
-  claim before advice.advise(_, _, budget) {
-    last find_job(_, _, id) returned job
-      and budget?.limit == job.time_limit
-      and if budget is some(time) {
-        last entries.of_job(_, _, id) returned history
-          and last database_time returned now
-          and time.used == entries.minutes_used(history, now - job.opened_at)
-          and time.used - time.on_step == min(
-            time.used,
-            entries.minutes_used(history, job.last_turn_at(history) - job.opened_at),
-          )
-      }
-  }
-
-  job = find_job(edit tx, mechanic, id)
-  summary = format.Flat(job.summary())
-  if job.status != :open { return JobView { summary } }
-
-  history = entries.of_job(edit tx, mechanic, id)
-  walk = replay(edit tx, job, history)
-  van = vans.tools_in(edit tx, job.van_id) else panic("a foreign key keeps a job's van")
-  next = Next {
-    turn: history.size + 1,
-    step: walk.cursor.path(),
-    instruction: format.Flat(walk.instruction(van)),
-  }
-
-  past_jobs = counts.of_book(edit tx, job.edition.guide, walk.cursor.book)
-  estimate = estimates.estimate(walk, van, past_jobs)
-  budget = budget_of(edit tx, job, history)
-  shown = advice.advise(estimate, settings.Given<TowPolicy>.get(), budget)
-  JobView { summary, next, estimate: shown }
-}
-
-fn budget_of(edit tx: Tx, job: Job, history: [Entry]) -> Budget? {
-  limit = try job.time_limit
-  used = entries.minutes_used(history, database_time(edit tx) - job.opened_at)
-  used_at_turn = entries.minutes_used(history, job.last_turn_at(history) - job.opened_at)
-
-  // If the clock has been set back, the minutes used haven't grown.
-  Budget { limit, used, on_step: max(used - used_at_turn, 0) }
-}
-
-fn show_changed_job(mechanic: Mechanic, edit tx: Tx, id: Int) -> JobView? {
-  claim if succeeds {
-    last show_job(_, _, id) returned view and identical(result, some(view))
-  }
-
-  show_job(mechanic, edit tx, id)
-}
-
-fn Job.summary(self) -> Summary {
-  Summary {
-    id: @id,
-    guide: @edition.guide,
-    guide_version: @edition.guide_version,
-    van_id: @van_id,
-    status: @status,
-    opened_at: @opened_at,
-    time_limit: @time_limit,
-  }
 }
