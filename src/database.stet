@@ -162,7 +162,8 @@ pub Migrations is db.Schema {
       "add_job_time_limit",
       "alter table job add column time_limit bigint check (time_limit between 1 and 240)",
     ),
-    // This changes nothing, but stops a rollback to a build that can't read the answer "back".
+    // This changes nothing, but makes `out/deploy back` refuse a build that can't read the answer
+    // "back". Such a build still serves if it's started directly.
     db.step("answer_may_be_back", "select 1 as answer_may_be_back"),
   ]
 }
