@@ -4,98 +4,85 @@
 1. I'm never sent to a check before its safety steps are done.
 2. A shared procedure always brings me back to the place that called it.
 3. A finished job counts exactly once on each branch that it took and didn't take back, and on no other.
-4. My open job keeps the guide that it began with, whatever the editors publish.
+   An answer that I took back never moves anyone's odds or usual times.
+4. My open job keeps the guide, procedures and safety steps that it began with, whatever the editors
+   publish.
 5. No guide leaves me stuck: every result leads somewhere, and every way comes to an end.
 6. The estimate never counts on a check that my van has no tools for.
-7. Nobody else records on my job, and only editors change a guide.
+7. Only editors change a guide. Nobody records on my job or changes its limit without a token of mine,
+   not even by publishing a guide.
 8. Once a token has been replaced, nothing more is saved with it.
 9. The chance in time never counts on work that, at the usual times, doesn't fit in the time that I
    have left, safety steps included. Of the step that I'm shown, that's the part that's still to do.
    Any wait since my latest turn, even for a missing tool, counts as work on that step, and can make
    the chance in time too high.
-10. More time never lowers that chance. It's never above the chance of a repair, and equals it when
-    every way fits.
-11. Nobody else changes my job's limit, not even by publishing a guide.
-12. An answer that I took back never moves anyone's odds or usual times.
-13. One tap on Back takes back one answer at most, however often or late my phone sends it.
-14. A publish never replaces a version other than the one that its editor named.
-15. The clock alone never raises my chance in time, nor lowers it while the step that I'm shown has a
-    minute or more of its rounded usual time left.
-16. Only `minutes` that I gave, or a gap that README.md's rules accept, becomes a check's timing.
+10. More time never lowers that chance. The clock alone never raises it, nor lowers it while the step
+    that I'm shown has a minute or more of its rounded usual time left. It's never above the chance of
+    a repair, and equals it when every way fits.
+11. One tap on Back takes back one answer at most, however often or late my phone sends it.
+12. A publish never replaces a version other than the one that its editor named.
+13. Only `minutes` that I gave, or a gap that README.md's rules accept, becomes a check's timing.
 
 ## Other rules
+These are the ones that neither SPEC.md nor README.md gives.
+
 Estimates
 - A result's odds are its jobs plus one, out of the same total for all of the check's results. So a
   new check's results are equally likely, and a new guide's advice rests on no evidence.
-- A check's time is the mean of its timings, with the editor's minutes as one of them. A safety step
-  always takes the editor's minutes, and is only charged where it isn't already done.
-- A timing is settled as its answer is saved. One that an older build saved still counts, even if it's
-  outside today's bounds.
+- A check's time is the mean of its results' timings, with the editor's minutes as one of them. A safety
+  step always takes the editor's minutes, and is only charged where it isn't already done.
+- A timing is settled as its answer is saved, so one from an older build counts even if it's outside
+  today's bounds.
 - At an ending that expects a repair, the chance is the share of jobs there that were repaired, with
   the editor's word as one more. At one that expects a tow it's 0, whatever past jobs did.
-- A check needs the tools of its safety steps too. If the van lacks one, the estimate takes the way
-  round, or counts that branch as a tow if there's none.
+- If the van lacks a tool for a check or its safety steps, and there's no way round, that branch counts
+  as a tow.
 - The minutes left run until the guide ends either way, and leave out the tow.
 - An open job's estimate uses the latest counts, and the van's tools as they are now.
-- Each place that calls a procedure has its own counts, so a new guide learns nothing from the others.
+- An exact half may round either way in a percentage or `minutes_left`.
 
 Time limits
-- A limit is 1 to 240 whole minutes from the job's opening. A job that's opened without one takes its
-  guide's, once. A procedure can't have one.
+- A procedure can't have a limit.
 - `null` isn't a way to say "no limit", and gets 400. On a closed job, even a bad limit gets 409.
-- A limit is only advice. It never changes the next step or refuses an answer, and a job that's towed
-  for lack of time counts like any other.
 - The minutes used are the clock's since the opening, or the total of the answers' times if that's
   more, rounded down. An answer that has no timing, or was taken back, adds nothing to that total.
-- The time left is the limit less the minutes used, and never under 0. A way that takes exactly that
-  long fits, so a job that's at an ending keeps its chance, however late it is.
+- The time left is never under 0. A way that takes exactly that long fits, so a job that's at an ending
+  keeps its chance, however late it is.
 - The chance in time has the same ways, odds and endings as the chance of a repair. No check is skipped
-  to save time, and one that the van lacks tools for takes none.
-- On a way, each check takes its usual time to the nearest minute, with halves rounded up.
+  to save time.
 - Each of a check's safety steps is charged too, unless it would be done on every way from the current
   step to that check, whether they fit or not. Each place that calls a procedure is judged by itself.
 - While missing tools are shown, no step is under way, so every step is charged in full.
 
 Jobs
-- A mechanic may use any van, and may close a job at any step. It then counts as far as it got.
+- A mechanic may use any van, and may close a job at any step.
 - Jobs are numbered across the club, so a mechanic can tell how many the others have opened.
-- A branch is a check's result, a skip or an ending's outcome. A call's results have no counts of
-  their own.
-- The outcome of a job that's closed before an ending doesn't count. Only its answers do.
-- A canceled job isn't finished, and counts for nothing.
-- A turn can't be changed, so sending it another answer or other `minutes` gets 409. To correct one,
-  go back and answer again.
-- Any check with a way round may be skipped. A skip is counted apart and doesn't move the odds. It
-  undoes the check's `undoes` too, in case the mechanic had begun.
-- Safety steps are confirmed one at a time, in the check's order, and only when they're asked for.
-- An answer isn't refused for a missing tool, since the mechanic may have borrowed one. But the check
-  and its safety steps aren't shown until an admin adds the tool to the van.
-- A safety step stays done until a check that lists it under `undoes`, or until its confirmation is
-  taken back. Time doesn't undo it.
-- An open job doesn't get a corrected procedure or safety step.
-- Counts are never rebuilt from jobs, so correcting one takes a migration.
+- A turn can't be changed, so sending it another answer or other `minutes` gets 409.
+- Any check with a way round may be skipped.
+- An answer isn't refused for a missing tool, since the mechanic may have borrowed one.
+- A mechanic isn't told if their open job's guide, procedures or safety steps have been corrected.
 
-Going back
-- A `back` takes back the latest result, skip or confirmation that stands, even at an ending, and returns
-  to its step. It uses up a turn, has no timing and is never itself taken back.
-- It doesn't restore a safety step that a check undid. Leaving a check that isn't answered undoes its
-  `undoes` too, if its own safety steps were done, since it may have been begun.
+Safety steps
+- They're confirmed one at a time, in the check's order, and only when they're asked for.
+- Time doesn't undo one. A check that lists it under `undoes` does, even if that's skipped, in case the
+  mechanic had begun.
 - A confirmation still stands after a check has undone its safety step. So going back over it takes a
   tap, though that safety step may be the one that's already shown.
-- An ending only counts if the job is there when it's closed.
 
-Accounts
-- An admin can issue a token for any mechanic, and so act as them. That's the exception to rules 7
-  and 11.
-- Nothing lists or disables accounts. To shut someone out, an admin replaces their token.
+Counts
+- A branch is a check's result, a skip or an ending's outcome. A call's results have no counts of
+  their own, and a skip's count doesn't move the odds.
+- The outcome of a job that isn't at an ending when it's closed doesn't count, so such a tow teaches the
+  estimate nothing.
+- Counts go by the names of the guide, the calls, the step and the result. So each place that calls a
+  procedure has its own, a new guide learns nothing from the others, and a new version keeps them. An
+  editor who changes what a step means should rename it.
+- Counts are never rebuilt from jobs, so correcting one takes a migration.
 
 Publishing
 - A guide can't loop. "Try again" is written as a second check.
 - A new version of a procedure or a safety step applies to every new job at once. It's refused if it
   would break a caller. To give a procedure a new result, add that to its callers first.
-- Counts go by the names of the guide, the calls, the step and the result, so they carry over to a
-  new version. An editor who changes what a step means should rename it.
-- Every version is kept, and nothing can be deleted.
 - A `replaces` that's empty, or too large for 64 bits, gets 400. A 400 or a 413 comes ahead of
   `stale_version`, and `library_full` after it.
 

@@ -242,6 +242,14 @@ step that its answer was for, with the calls that were open then.
 - Each answer is saved under the step that it was for, and a `back` under the one that it returned to.
 - An answer that's acknowledged is saved with any `minutes` that came with it. Rule 16 has the rest.
 
+It's also proved that neither an answer that was taken back nor its time is counted
+(src/transcripts.stet, src/entries.stet, src/jobs/):
+- A job counts just the answers that stand, and is at the check or ending that those alone lead to.
+- An answer that was taken back never stands again.
+- A `back` is saved with no timing. A second result or skip at a check has one only if it has `minutes`.
+
+That a taken-back answer's time leaves `minutes_used`, and the list's `taken_back`, are only tested.
+
 The database lets a job close only once, and a count only grow, by one job at a time. It doesn't
 compare the counts with the jobs. That they stay exact is tested, through retries, crashes, races and
 two real copies of the server.
@@ -278,6 +286,10 @@ that a job's rows are only reached as a mechanic's own. The database keeps a job
 Signing in and roles are only tested. So is that no route lets another mechanic change a job, or tell
 what was answered in one that isn't finished.
 
+It's proved (src/main.stet) that only the two `time-limit` routes change a job's limit, and only while
+it's open. The database refuses any change to a closed job. That a guide's limit is copied once, from
+the job's own version, and that publishing leaves it alone, are only tested.
+
 **8. A replaced token saves nothing.** It's proved (src/main.stet) that every write follows a check of
 the caller's token, `hold_token`, in the same transaction. That this check refuses a replaced token is
 only tested, by replacing it while a write waits.
@@ -292,42 +304,27 @@ minute.
 **10. More time never lowers that chance.** These are proved (src/chances.stet, src/advice.stet) for
 the same answers, van and counts, and through all rounding:
 - A higher limit never shows a lower chance in time, or brings on a tow.
+- With the same limit, the chance in time never rises as `minutes_used` grows. It stays the same while
+  the growth since the latest turn is under the shown step's minutes.
 - The chance in time is never above the chance of a repair.
 - Another limit lifts the advice to tow exactly if it's at least `limit_needed`. If that's left out,
   none does.
 
-That the two chances are equal when every way fits is only tested, to the last bit.
+That the two chances are equal when every way fits is only tested, to the last bit. Working out the
+shown step's minutes, `minutes_used` and the latest turn's time is only tested too, on random days with
+waits.
 
-**11. Nobody else changes my limit.** It's proved (src/main.stet) that only the two `time-limit`
-routes change a job's limit, and only while it's open. As in rule 7, they only reach the mechanic's
-own jobs. The database refuses any change to a closed job. That a guide's limit is copied once, from
-the job's own version, and that publishing leaves it alone, are only tested.
-
-**12. An answer that's taken back moves no odds or times.** What's proved is that neither it nor its
-time is counted (src/transcripts.stet, src/entries.stet, src/jobs/):
-- A job counts just the answers that stand, and is at the check or ending that those alone lead to.
-- An answer that was taken back never stands again.
-- A `back` is saved with no timing. A second result or skip at a check has one only if it has `minutes`.
-
-That a taken-back answer's time leaves `minutes_used`, and the list's `taken_back`, are only tested.
-
-**13. One tap takes back one answer at most.** It's proved (src/transcripts.stet,
+**11. One tap takes back one answer at most.** It's proved (src/transcripts.stet,
 src/jobs/answering.stet) that a `back` takes back the latest answer that stands, and no other. It's
 only saved as the job's next turn, and sending it again with the same turn number saves nothing. The
 database keeps one answer for each turn.
 
-**14. A publish only replaces the version that it names.** This is checked on every publish: it only
+**12. A publish only replaces the version that it names.** This is checked on every publish: it only
 succeeds if the version that the database gives it is the one after `replaces`, or 1 if there's none
 (src/library.stet). That a refused one saves nothing, that just one of several at once gets through, and
 `Document-Version` are only tested.
 
-**15. The clock never raises the chance in time, nor lowers it while my step has a minute left.** This
-is proved (src/advice.stet) for the same answers, limit, van and counts. As `minutes_used` grows, that
-chance never rises, and stays the same while the growth since the latest turn is under the shown
-step's minutes. Working out those minutes, `minutes_used` and the latest turn's time is only tested,
-on random days with waits.
-
-**16. Only my minutes or an accepted gap become a check's timing.** It's proved (src/timings.stet,
+**13. Only my minutes or an accepted gap become a check's timing.** It's proved (src/timings.stet,
 src/jobs/answering.stet) that an answer is saved with the `minutes` that came with it. If none did,
 it's saved with its gap exactly when the rules in "How answers are timed" accept that, and otherwise
 with no timing.
