@@ -240,7 +240,7 @@ step that its answer was for, with the calls that were open then.
 - It counts once on each result and skip that stands, with that answer's time, and on its ending if
   it's at one. It counts nowhere else.
 - Each answer is saved under the step that it was for, and a `back` under the one that it returned to.
-- An answer that's acknowledged is saved with any `minutes` that came with it. Rule 16 has the rest.
+- An answer that's acknowledged is saved with any `minutes` that came with it. Rule 13 has the rest.
 
 It's also proved that neither an answer that was taken back nor its time is counted
 (src/transcripts.stet, src/entries.stet, src/jobs/):
